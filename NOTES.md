@@ -1,0 +1,17 @@
+# Notes
+
+## Open questions
+SPEC.md leaves these open. Each can change the answer for a loss, so the owner should confirm them.
+
+1. **How is warning counted?** In calendar days: the mailing day doesn't count, and the cancellation day does. Weekends and holidays are ordinary days. Where the law wants whole clear days, add one to `notice_days`.
+2. **Does a paused cancellation need a new notice?** No. The spec says that orders "pause" cancellations, so one takes effect at the midnight when the protection ends. A notice may also be mailed during an order. Some real orders forbid both.
+3. **Does an order extend the time to reinstate a policy that was canceled before it began?** No.
+4. **Does a reinstatement with no gap cover a loss that happened before the payment?** Yes. An insurer that never wants this sets `no_gap_days` to 0.
+
+## Rules that must always hold
+1. A notice that gave too little warning never cancels my policy.
+2. A moratorium protects only the addresses and dates that it names, and my policy is never canceled while one protects it.
+3. Covered periods and gaps fill my policy's term exactly, without overlapping.
+4. If I pay each installment on time, or pay what a notice asks before it takes effect, I don't lose coverage.
+5. The answer for my loss is what the timeline shows at that moment.
+6. If I pay the amount that I'm quoted by its deadline, I stay insured, and a cent less wouldn't do.
