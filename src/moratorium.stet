@@ -1,0 +1,85 @@
+// Emergency orders that pause cancellations in the areas that they list.
+import time { Date }
+import ./calendar { Minute }
+
+// Places are named by codes, which have one spelling. With names, a home in "Saint Lucie" would
+// silently miss an order for "St. Lucie County".
+pub type State = distinct Text where is_state_code(it), "must be two capital letters, such as FL"
+
+pub type County = distinct Text
+  where is_five_digits(it), "must be a county's five-digit FIPS code, such as 12071"
+
+pub type Zip = distinct Text where is_five_digits(it), "must be a five-digit ZIP code"
+
+fn is_state_code(code: Str) -> Bool { code.size == 2 and code.bytes.all(c => c is 'A'..='Z') }
+fn is_five_digits(code: Str) -> Bool { code.size == 5 and code.bytes.all(c => c.is_digit()) }
+
+pub data Address { state: State, county: County, zip: Zip }
+
+pub type Area = statewide | county(County) | zip(Zip)
+
+// An order runs from the start of `from` to the end of `through`. Its areas lie within its state.
+pub data Order { name: Text, state: State, areas: List<Area>, from: Date, through: Date }
+  where not areas.is_empty(), "must list at least one area",
+    from <= through, "can't end before it begins"
+
+fn Area.contains(self, address: Address) -> Bool {
+  match self {
+    :statewide => true
+    :county(county) => county == address.county
+    :zip(zip) => zip == address.zip
+  }
+}
+
+pub fn Order.protects(self, address: Address, at: Minute) -> Bool {
+  claim result == names(self, address, at)
+
+  Minute.start_of(@from) <= at <= Minute.end_of(@through)
+    and @state == address.state
+    and @areas.any(area => area.contains(address))
+}
+
+// Whether the order names both this address and the date on which this minute falls.
+spec fn names(order: Order, address: Address, at: Minute) -> Bool {
+  order.from.day_number() <= Int(at).floor_div(24 * 60) <= order.through.day_number()
+    and order.state == address.state
+    and any area in order.areas {
+      area == :statewide or area == :county(address.county) or area == :zip(address.zip)
+    }
+}
+
+pub spec fn is_protected(orders: [Order], address: Address, at: Minute) -> Bool {
+  any order in orders { names(order, address, at) }
+}
+
+// An unbroken stretch of protection, which may pass from one order to the next.
+pub data Pause { orders: List<Text>, through: Minute }
+
+// Returns the pause that holds up a cancellation that's due at `due`, if there is one.
+pub fn find_pause(orders: [Order], address: Address, due: Minute) -> Pause? {
+  claim (result is not none) == is_protected(orders, address, due)
+
+  // Every minute of a pause is named by an order, and the minute after it isn't.
+  claim if result is some(pause) {
+    due <= pause.through and every at: Minute {
+      if due <= at <= pause.through + 1 {
+        is_protected(orders, address, at) == (at <= pause.through)
+      }
+    }
+  }
+
+  first = try orders.first_where(order => order.protects(address, due))
+  var pause = Pause { orders: [first.name], through: Minute.end_of(first.through) }
+  while Minute.of(Int(pause.through) + 1) is some(midnight) {
+    invariant due <= pause.through
+    invariant every at: Minute {
+      if due <= at <= pause.through { is_protected(orders, address, at) }
+    }
+
+    next = orders.first_where(order => order.protects(address, midnight)) else break
+    pause.orders.push(next.name)
+    pause.through = Minute.end_of(next.through)
+  }
+
+  pause
+}
