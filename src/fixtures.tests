@@ -1,5 +1,6 @@
 // Short ways to write the values that tests need.
 import time { Date }
+import ./account { Account, Amount, Installment, Payment, ReturnedChecks }
 import ./calendar { Minute }
 import ./moratorium { Address, Area, Order }
 
@@ -17,4 +18,24 @@ pub fn home() -> Address { Address { state: "FL", county: "12071", zip: "33901" 
 
 pub fn order(from: Str, through: Str, area: Area = :statewide, name: Str = "EO 1") -> Order {
   Order { name, state: "FL", areas: [area], from: day(from), through: day(through) }
+}
+
+pub fn paid(amount: Amount, received: Str) -> Payment {
+  Payment { received: minute(received), amount }
+}
+
+pub fn bounced(amount: Amount, received: Str, returned: Str) -> Payment {
+  Payment { received: minute(received), amount, returned: day(returned) }
+}
+
+// $100 is due on the first of September, October and November.
+pub fn autumn_bills() -> List<Installment> {
+  ["09-01", "10-01", "11-01"].map(due => Installment { due: day(due), amount: 100 })
+}
+
+pub fn autumn_account(
+  payments: [Payment],
+  returned_checks: ReturnedChecks = :never_paid,
+) -> Account {
+  Account { installments: autumn_bills(), payments, returned_checks }
 }

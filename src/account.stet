@@ -1,0 +1,70 @@
+// What a household was billed and what it paid. Payments go to the oldest installment first, so
+// running totals are all that the rules need.
+import time { Date }
+import ./calendar { Minute }
+
+pub type Usd = Decimal(2)
+pub type Amount = Usd where it > 0, "must be more than zero"
+
+// It can be paid until the end of the day that it's due.
+pub data Installment { due: Date, amount: Amount }
+
+// `returned` is the day that the bank sent the check back, if it did.
+pub data Payment { received: Minute, amount: Amount, returned: Date? = none }
+  where returned is not some(date) or received <= Minute.end_of(date),
+    "can't be returned before it's received"
+
+// What becomes of a check that stopped a cancellation or reinstated a policy, and then came back.
+pub type ReturnedChecks =
+  | never_paid       // It did neither, so the cancellation stands.
+  | need_new_notice  // What it did stands, and the insurer has to mail another notice.
+
+pub data Account {
+  installments: List<Installment>,
+  payments: List<Payment>,
+  returned_checks: ReturnedChecks,
+}
+
+pub fn Installment.is_late_at(self, at: Minute) -> Bool { Minute.end_of(@due) < at }
+
+fn Payment.is_on_books(self, at: Minute) -> Bool {
+  @received <= at and (@returned is not some(date) or at < Minute.start_of(date))
+}
+
+// Whether a payment counts toward keeping or regaining coverage at this time.
+fn Account.honors(self, payment: Payment, at: Minute) -> Bool {
+  match @returned_checks {
+    :never_paid => payment.received <= at and payment.returned is none
+    :need_new_notice => payment.is_on_books(at)
+  }
+}
+
+fn Account.billed_before(self, at: Minute) -> Usd {
+  @installments.sum(bill => if bill.is_late_at(at) { bill.amount } else { Usd(0) })
+}
+
+// What the insurer's books showed as overdue at the time, when nobody knew which checks would come
+// back. It's negative if the household had paid ahead.
+pub fn Account.overdue(self, at: Minute) -> Usd {
+  @billed_before(at)
+    - @payments.sum(payment => if payment.is_on_books(at) { payment.amount } else { Usd(0) })
+}
+
+// Whether the payments that count cover every installment whose day has passed.
+pub fn Account.is_caught_up(self, at: Minute) -> Bool {
+  @billed_before(at)
+    <= @payments.sum(payment => if @honors(payment, at) { payment.amount } else { Usd(0) })
+}
+
+// The total of the payments that count, out of those received in this stretch of time.
+pub fn Account.paid_between(self, after: Minute, through: Minute) -> Usd {
+  @payments.sum(payment => {
+    counts = after < payment.received <= through and @honors(payment, payment.received)
+    if counts { payment.amount } else { Usd(0) }
+  })
+}
+
+// Returns the earliest time at which a payment was received and `is_enough` held.
+pub fn Account.first_receipt(self, is_enough: pure fn(Minute) -> Bool) -> Minute? {
+  @payments.map(payment => payment.received).filter(at => is_enough(at)).min()
+}
