@@ -3,6 +3,7 @@ import time { Date }
 import ./account { Account, Amount, Installment, Payment, ReturnedChecks }
 import ./calendar { Minute }
 import ./moratorium { Address, Area, Order }
+import ./timeline { Period, Span }
 
 // A date in 2026, such as "09-28", or a whole date.
 pub fn day(text: Str) -> Date {
@@ -39,3 +40,15 @@ pub fn autumn_account(
 ) -> Account {
   Account { installments: autumn_bills(), payments, returned_checks }
 }
+
+pub fn span(from: Str, until: Str) -> Span { Span { from: minute(from), until: minute(until) } }
+
+pub fn covered(from: Str, until: Str) -> Period {
+  Period { span: span(from, until), is_covered: true }
+}
+
+pub fn gap(from: Str, until: Str) -> Period {
+  Period { span: span(from, until), is_covered: false }
+}
+
+pub fn term() -> Span { span("01-01T00:01", "12-31T00:01") }
