@@ -3,6 +3,7 @@ import time { Date }
 import ./account { Account, Amount, Installment, Payment, ReturnedChecks }
 import ./calendar { Minute }
 import ./moratorium { Address, Area, Order }
+import ./policy { Notice, Policy, Rules }
 import ./timeline { Period, Span }
 
 // A date in 2026, such as "09-28", or a whole date.
@@ -52,3 +53,29 @@ pub fn gap(from: Str, until: Str) -> Period {
 }
 
 pub fn term() -> Span { span("01-01T00:01", "12-31T00:01") }
+
+pub const usual_rules = Rules {
+  notice_days: 10,
+  mailing_days: 2,
+  reinstatement_days: 30,
+  no_gap_days: 5,
+  returned_checks: :never_paid,
+}
+
+pub fn notice(mailed: Str, cancels: Str) -> Notice {
+  Notice { mailed: day(mailed), cancels: minute(cancels) }
+}
+
+// It gives exactly the warning that the usual rules ask for.
+pub fn september_notice() -> Notice { notice("09-03", "09-15T00:01") }
+
+pub fn autumn_policy(payments: [Payment], notices: [Notice]) -> Policy {
+  Policy {
+    number: "HO-1",
+    address: home(),
+    term: term(),
+    installments: autumn_bills(),
+    payments,
+    notices,
+  }
+}

@@ -1,0 +1,87 @@
+// Decides whether a notice cancels the policy, and when.
+import time
+import ./account { Usd }
+import ./calendar { Minute }
+import ./moratorium { Order, Pause, find_pause, is_protected }
+import ./policy { Notice, Policy, Rules }
+
+pub data Warning { days_given: Int, days_needed: Int }
+pub data Unpaid { takes_effect: Minute, amount: Usd }
+
+pub type Outcome =
+  | too_little_warning(Warning)
+  | nothing_overdue  // No installment was overdue on the day that it was mailed.
+  | paid(Minute)     // What it asked for was paid in time.
+  | term_ends_first
+  | cancels(Unpaid)
+
+pub data Ruling { notice: Notice, pause: Pause? = none, outcome: Outcome }
+
+pub spec fn gave_enough_warning(notice: Notice, rules: Rules) -> Bool {
+  (notice.mailed.day_number() + rules.mailing_days + rules.notice_days) * 24 * 60
+    <= Int(notice.cancels)
+}
+
+// Whether `at` is the first minute, from the notice's own time on, that's in the term and that no
+// order protects.
+pub spec fn is_first_chance(at: Minute, notice: Notice, policy: Policy, orders: [Order]) -> Bool {
+  notice.cancels <= at
+    and policy.term.from <= at < policy.term.until
+    and not is_protected(orders, policy.address, at)
+    and every earlier: Minute {
+      if notice.cancels <= earlier < at and policy.term.from <= earlier {
+        is_protected(orders, policy.address, earlier)
+      }
+    }
+}
+
+// Judges a notice as if it were the only one.
+pub fn judge(notice: Notice, policy: Policy, rules: Rules, orders: [Order]) -> Ruling {
+  claim result.notice == notice
+  claim (result.outcome is :too_little_warning(_)) == not gave_enough_warning(notice, rules)
+  claim if result.outcome is :cancels(unpaid) {
+    is_first_chance(unpaid.takes_effect, notice, policy, orders)
+  }
+
+  // A notice only outlasts the term if orders protect whatever was left of it.
+  claim if result.outcome is :term_ends_first {
+    every at: Minute {
+      if notice.cancels <= at and policy.term.contains(at) {
+        is_protected(orders, policy.address, at)
+      }
+    }
+  }
+
+  warning = Warning {
+    days_given: time.days_between(notice.mailed, notice.cancels.date()),
+    days_needed: rules.notice_days + rules.mailing_days,
+  }
+
+  if warning.days_given < warning.days_needed {
+    return Ruling { notice, outcome: :too_little_warning(warning) }
+  }
+
+  account = policy.account(rules)
+  mailed = Minute.start_of(notice.mailed)
+  demanded = account.overdue(mailed)
+  if demanded <= 0 { return Ruling { notice, outcome: :nothing_overdue } }
+
+  due = max(notice.cancels, policy.term.from)
+  pause = find_pause(orders, policy.address, due)
+  deadline =
+    Minute(min(if pause is some(held) { held.through + 1 } else { due }, policy.term.until))
+  paid =
+    account.first_receipt(at => at <= deadline and account.paid_between(mailed, at) >= demanded)
+  outcome: Outcome = if paid is some(at) {
+    :paid(at)
+  } else if deadline == policy.term.until {
+    :term_ends_first
+  } else {
+    :cancels(Unpaid {
+      takes_effect: deadline,
+      amount: demanded - account.paid_between(mailed, deadline),
+    })
+  }
+
+  Ruling { notice, pause, outcome }
+}

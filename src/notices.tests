@@ -1,0 +1,89 @@
+import ./account { Payment }
+import ./fixtures {
+  autumn_policy, bounced, minute, notice, order, paid, september_notice, span, usual_rules,
+}
+
+fn outcome_of(
+  mailed: Notice,
+  payments: [Payment] = [],
+  orders: [Order] = [],
+  rules: Rules = usual_rules,
+) -> Outcome {
+  judge(mailed, autumn_policy(payments, [mailed]), rules, orders).outcome
+}
+
+fn cancels(at: Str, amount: Usd) -> Outcome {
+  :cancels(Unpaid { takes_effect: minute(at), amount })
+}
+
+test "a notice needs its days of warning and its days in the mail" {
+  expect outcome_of(notice("09-03", "09-15T00:00")) == cancels("09-15T00:00", 100)
+  expect outcome_of(notice("09-03", "09-14T23:59"))
+    == :too_little_warning(Warning { days_given: 11, days_needed: 12 })
+}
+
+test "a backdated notice is void" {
+  expect outcome_of(notice("09-20", "09-15T00:01"))
+    == :too_little_warning(Warning { days_given: -5, days_needed: 12 })
+}
+
+test "a moratorium doesn't make up for a short warning" {
+  expect outcome_of(notice("09-03", "09-10T00:01"), orders: [order("09-08", "10-31")])
+    is :too_little_warning(_)
+}
+
+test "a notice is void if nothing was overdue when it was mailed" {
+  expect outcome_of(notice("09-01", "09-15T00:01")) == :nothing_overdue
+  expect outcome_of(september_notice(), [paid(100, "09-02T17:00")]) == :nothing_overdue
+  expect outcome_of(september_notice(), [bounced(100, "09-01T10:00", "09-04")]) == :nothing_overdue
+}
+
+test "a notice may be mailed on the day that a check comes back" {
+  expect outcome_of(september_notice(), [bounced(100, "09-01T10:00", "09-03")])
+    == cancels("09-15T00:01", 100)
+}
+
+test "a payment is in time up to the minute of cancellation" {
+  expect outcome_of(september_notice(), [paid(100, "09-15T00:01")]) == :paid(minute("09-15T00:01"))
+  expect outcome_of(september_notice(), [paid(100, "09-15T00:02")]) == cancels("09-15T00:01", 100)
+}
+
+test "a payment that's a cent short doesn't stop a cancellation" {
+  expect outcome_of(september_notice(), [paid(99.99, "09-10T10:00")])
+    == cancels("09-15T00:01", 0.01)
+}
+
+test "a notice doesn't ask for an installment that falls due after it's mailed" {
+  expect outcome_of(notice("09-25", "10-07T00:01"), [paid(100, "10-05T10:00")])
+    == :paid(minute("10-05T10:00"))
+}
+
+test "the insurer's rule says whether a bad check stops a cancellation" {
+  payments = [bounced(100, "09-12T10:00", each("09-13", "09-20"))]
+  lenient = Rules { ..usual_rules, returned_checks: :need_new_notice }
+  expect outcome_of(september_notice(), payments) == cancels("09-15T00:01", 100)
+  expect outcome_of(september_notice(), payments, rules: lenient) == :paid(minute("09-12T10:00"))
+}
+
+test "a moratorium gives the household until its end to pay" {
+  orders = [order("09-15", "10-31")]
+  expect outcome_of(september_notice(), [], orders) == cancels("11-01T00:00", 100)
+  expect outcome_of(september_notice(), [paid(100, "10-31T16:00")], orders)
+    == :paid(minute("10-31T16:00"))
+}
+
+test "an order for other dates or another area pauses nothing" {
+  other =
+    each(order("09-16", "10-31"), order("09-01", "09-14"), order("09-01", "10-31", :zip("33902")))
+  expect outcome_of(september_notice(), [], [other]) == cancels("09-15T00:01", 100)
+}
+
+test "the term may end before a notice can take effect" {
+  expect outcome_of(notice("12-01", each("12-31T00:01", "9999-12-31T23:59"))) == :term_ends_first
+  expect outcome_of(september_notice(), [], [order("09-01", "9999-12-31")]) == :term_ends_first
+}
+
+test "a notice for a time before the term cancels it from its start" {
+  policy = Policy { ..autumn_policy([], []), term: span("09-20T00:01", "12-31T00:01") }
+  expect judge(september_notice(), policy, usual_rules, []).outcome == cancels("09-20T00:01", 100)
+}

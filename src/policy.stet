@@ -1,0 +1,39 @@
+// The facts that are replayed: the insurer's rules, and one term of one policy.
+import time { Date }
+import ./account { Account, Installment, Payment, ReturnedChecks }
+import ./calendar { Days, Minute }
+import ./moratorium { Address }
+import ./timeline { Span }
+
+// None of these has a default, since each one decides who is covered.
+pub data Rules {
+  notice_days: Days,         // The warning that a notice has to give.
+  mailing_days: Days,        // Days in the mail, which don't count as warning.
+  reinstatement_days: Days,  // How long after a cancellation a payment can reinstate the policy.
+  no_gap_days: Days,         // The first part of that time, in which it leaves no gap.
+  returned_checks: ReturnedChecks,
+} where no_gap_days <= reinstatement_days, "no_gap_days can't be more than reinstatement_days"
+
+// A notice of cancellation for nonpayment. `cancels` is the time that's printed on it.
+pub data Notice { mailed: Date, cancels: Minute }
+
+pub data Loss { id: Text, at: Minute }
+
+// The lists may be in any order.
+pub data Policy {
+  number: Text,
+  address: Address,
+  term: Span,
+  installments: List<Installment>,
+  payments: List<Payment> = [],
+  notices: List<Notice> = [],
+  losses: List<Loss> = [],
+}
+
+pub fn Policy.account(self, rules: Rules) -> Account {
+  Account {
+    installments: @installments,
+    payments: @payments,
+    returned_checks: rules.returned_checks,
+  }
+}
