@@ -14,6 +14,7 @@ pub type Outcome =
   | paid(Minute)     // What it asked for was paid in time.
   | term_ends_first
   | cancels(Unpaid)
+  | already_canceled(Unpaid)  // It would cancel, but the replay found that another got there first.
 
 pub data Ruling { notice: Notice, pause: Pause? = none, outcome: Outcome }
 
