@@ -43,11 +43,25 @@ fn Account.billed_before(self, at: Minute) -> Usd {
   @installments.sum(bill => if bill.is_late_at(at) { bill.amount } else { Usd(0) })
 }
 
+fn Account.booked(self, at: Minute) -> Usd {
+  @payments.sum(payment => if payment.is_on_books(at) { payment.amount } else { Usd(0) })
+}
+
 // What the insurer's books showed as overdue at the time, when nobody knew which checks would come
 // back. It's negative if the household had paid ahead.
-pub fn Account.overdue(self, at: Minute) -> Usd {
-  @billed_before(at)
-    - @payments.sum(payment => if payment.is_on_books(at) { payment.amount } else { Usd(0) })
+pub fn Account.overdue(self, at: Minute) -> Usd { @billed_before(at) - @booked(at) }
+
+// Returns the first due date that the payments so far don't cover, and what they leave to pay by
+// it.
+pub fn Account.first_unpaid(self, at: Minute) -> Installment? {
+  var owed = -@booked(at)
+  bills = @installments.sorted_by(bill => bill.due)
+  for same_day in bills.chunks_by(bill => bill.due) {
+    owed += same_day.sum(bill => bill.amount)
+    if owed > 0 { return Installment { due: same_day[0].due, amount: owed } }
+  }
+
+  none
 }
 
 // Whether the payments that count cover every installment whose day has passed.

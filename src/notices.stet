@@ -16,6 +16,13 @@ pub type Outcome =
   | cancels(Unpaid)
   | already_canceled(Unpaid)  // It would cancel, but the replay found that another got there first.
 
+pub fn Outcome.unpaid(self) -> Unpaid? {
+  match self {
+    :cancels(unpaid) | :already_canceled(unpaid) => unpaid
+    :too_little_warning(_) | :nothing_overdue | :paid(_) | :term_ends_first => none
+  }
+}
+
 pub data Ruling { notice: Notice, pause: Pause? = none, outcome: Outcome }
 
 pub spec fn gave_enough_warning(notice: Notice, rules: Rules) -> Bool {
