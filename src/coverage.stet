@@ -1,0 +1,112 @@
+// The library's entry point: `assess` replays one policy and answers every question about it.
+import ./account { Usd }
+import ./calendar { Minute }
+import ./history { Cancellation, replay }
+import ./losses { Answer, answer }
+import ./moratorium { Order }
+import ./notices { Ruling, gave_enough_warning, is_first_chance }
+import ./policy { Policy, Rules }
+import ./quote { Quote, payment_needed }
+import ./timeline { Timeline }
+
+// Whatever lies after `as_of` is what will happen if nothing more is paid.
+pub data Assessment {
+  policy: Text,
+  as_of: Minute,
+  timeline: Timeline,
+  notices: List<Ruling>,
+  cancellations: List<Cancellation>,
+  losses: List<Answer>,
+  payment_needed: Quote,
+}
+
+pub table Event  | noun: Str {
+  payment        | "a payment"
+  returned_check | "a returned check"
+  notice         | "a notice"
+  loss           | "a loss"
+}
+
+pub type Refusal = in_the_future(Event, Minute) | total_too_large
+
+pub Refusal is Shown {
+  fn text(self) -> Text {
+    match self {
+      :in_the_future(event, at) => "{event.noun} is dated {at}, which is after as_of"
+      :total_too_large => "the amounts are too large to add up"
+    }
+  }
+}
+
+// `as_of` is the time up to which the policy's records are complete.
+pub fn assess(policy: Policy, rules: Rules, orders: [Order], as_of: Minute) -> Assessment
+    uses nothing {
+  claim if succeeds { result.timeline.term == policy.term }
+
+  // Each loss gets one answer, which is what the timeline shows at that moment.
+  claim if succeeds {
+    result.losses.size == policy.losses.size and every i, answered in result.losses {
+      answered.loss == policy.losses[i]
+        and answered.in_force == result.timeline.covers(answered.loss.at)
+    }
+  }
+
+  // Nobody is without coverage unless a notice gave them enough warning, and its time had come at
+  // a moment when no order protected their home.
+  claim if succeeds {
+    every at: Minute {
+      if policy.term.contains(at) and not result.timeline.covers(at) {
+        any canceled in result.cancellations {
+          canceled.at <= at
+            and policy.notices.has(canceled.notice)
+            and gave_enough_warning(canceled.notice, rules)
+            and is_first_chance(canceled.at, canceled.notice, policy, orders)
+        }
+      }
+    }
+  }
+
+  check_dates(policy, as_of)
+  check_total(policy.installments.map(bill => Usd(bill.amount)))
+  check_total(policy.payments.map(payment => Usd(payment.amount)))
+
+  history = replay(policy, rules, orders)
+  account = policy.account(rules)
+  Assessment {
+    policy: policy.number,
+    as_of,
+    losses: policy.losses.map(loss => answer(loss, history, account)),
+    payment_needed: payment_needed(policy, rules, history, as_of),
+    timeline: history.timeline,
+    notices: history.rulings,
+    cancellations: history.cancellations,
+  }
+}
+
+// An event in the future is most likely a mistyped date, and replaying it could deny a good claim.
+fn check_dates(policy: Policy, as_of: Minute) {
+  for payment in policy.payments {
+    check_happened(:payment, payment.received, as_of)
+    if payment.returned is some(date) {
+      check_happened(:returned_check, Minute.start_of(date), as_of)
+    }
+  }
+
+  for notice in policy.notices {
+    check_happened(:notice, Minute.start_of(notice.mailed), as_of)
+  }
+
+  for loss in policy.losses { check_happened(:loss, loss.at, as_of) }
+}
+
+fn check_happened(event: Event, at: Minute, as_of: Minute) {
+  if at > as_of { fail Refusal.in_the_future(event, at) }
+}
+
+// Every sum in the replay is a part of one of the totals that's checked here.
+fn check_total(amounts: [Usd]) {
+  var total = Usd(0)
+  for amount in amounts {
+    total = total.checked_add(amount) else fail Refusal.total_too_large
+  }
+}

@@ -1,0 +1,89 @@
+import ./account { Payment }
+import ./fixtures {
+  autumn_policy, bounced, minute, notice, order, paid, september_notice, usual_rules,
+}
+import ./losses { Reason }
+import ./policy { Loss, Notice }
+
+fn loss_at(
+  at: Str,
+  payments: [Payment],
+  notices: [Notice],
+  orders: [Order] = [],
+) -> (Bool, Reason) {
+  policy = Policy {
+    ..autumn_policy(payments, notices),
+    losses: [Loss { id: "roof", at: minute(at) }],
+  }
+
+  found = assess(policy, usual_rules, orders, minute("12-31T12:00")).losses[0]
+  (found.in_force, found.reason)
+}
+
+test "a loss is covered until the minute of cancellation" {
+  expect loss_at("09-15T00:00", [], [september_notice()]) == (true, :not_canceled)
+  expect loss_at("09-15T00:01", [], [september_notice()]) == (false, :canceled)
+}
+
+test "a loss outside the term isn't covered" {
+  expect loss_at(each("01-01T00:00", "12-31T00:01"), [], []) == (false, :outside_term)
+}
+
+test "a loss after a short notice is covered" {
+  short = [notice("09-03", "09-10T00:01")]
+  expect loss_at("09-28T15:00", [], short) == (true, :void_notice)
+  expect loss_at("09-28T15:00", [paid(100, "09-20T10:00")], short) == (true, :not_canceled)
+}
+
+test "a loss is covered during a pause, and not after it" {
+  orders = [order("09-14", "10-31")]
+  expect loss_at("10-31T23:59", [], [september_notice()], orders) == (true, :paused_by_order)
+  expect loss_at("11-01T00:00", [], [september_notice()], orders) == (false, :canceled)
+  expect loss_at("10-31T23:59", [paid(100, "10-20T10:00")], [september_notice()], orders)
+    == (true, :not_canceled)
+}
+
+test "paying after a loss covers it only if the reinstatement leaves no gap" {
+  notices = [september_notice()]
+  expect loss_at("09-18T15:00", [paid(100, "09-18T16:00")], notices)
+    == (true, :reinstated_without_gap)
+  expect loss_at("09-28T15:00", [paid(100, "09-28T16:00")], notices)
+    == (false, :reinstated_after_loss)
+  expect loss_at("09-28T16:00", [paid(100, "09-28T16:00")], notices) == (true, :not_canceled)
+}
+
+fn assess_in_september(policy: Policy) -> Assessment {
+  assess(policy, usual_rules, [], minute("09-30T23:59"))
+}
+
+test "an event that hasn't happened yet is refused" {
+  expect assess_in_september(autumn_policy([paid(100, "10-01T00:00")], [])) fails :in_the_future(
+    :payment, _,
+  )
+  expect assess_in_september(
+    autumn_policy([bounced(100, "09-29T10:00", "10-01")], [])
+  ) fails :in_the_future(:returned_check, _)
+  expect assess_in_september(
+    autumn_policy([], [notice("10-01", "10-20T00:01")])
+  ) fails :in_the_future(:notice, _)
+
+  losses = [Loss { id: "roof", at: minute("9026-09-28T15:00") }]
+  expect assess_in_september(Policy { ..autumn_policy([], []), losses }) fails :in_the_future(
+    :loss, _,
+  )
+}
+
+test "amounts that can't be added up are refused" {
+  huge = paid(Usd.units(Int.max_value()), "09-01T10:00")
+  expect assess_in_september(autumn_policy([huge, huge], [])) fails :total_too_large
+}
+
+test "any policy at all is assessed or refused" (
+  policy: Policy,
+  rules: Rules,
+  orders: List<Order>,
+  as_of: Minute?,
+) {
+  found = assess(policy, rules, orders, as_of else minute("9999-12-31T23:59")) catch _ { return }
+  expect found.losses.all(answered => answered.in_force == answered.reason.is_in_force)
+}
