@@ -1,9 +1,10 @@
-import ./account { Payment }
+import ./account { Installment, Payment }
 import ./fixtures {
-  autumn_policy, bounced, minute, notice, order, paid, september_notice, usual_rules,
+  autumn_policy, bounced, home, minute, notice, order, paid, september_notice, usual_rules,
 }
 import ./losses { Reason }
 import ./policy { Loss, Notice }
+import ./timeline { Span }
 
 fn loss_at(
   at: Str,
@@ -78,12 +79,17 @@ test "amounts that can't be added up are refused" {
   expect assess_in_september(autumn_policy([huge, huge], [])) fails :total_too_large
 }
 
-test "any policy at all is assessed or refused" (
-  policy: Policy,
+test "any dates and amounts at all are assessed or refused" (
+  term: Span,
+  installments: List<Installment>,
+  payments: List<Payment>,
+  notices: List<Notice>,
+  losses: List<Loss>,
   rules: Rules,
-  orders: List<Order>,
   as_of: Minute?,
 ) {
+  policy = Policy { number: "HO-1", address: home(), term, installments, payments, notices, losses }
+  orders = [order("1970-01-01", "1970-01-31"), order("9000-01-01", "9999-12-31")]
   found = assess(policy, rules, orders, as_of else minute("9999-12-31T23:59")) catch _ { return }
   expect found.losses.all(answered => answered.in_force == answered.reason.is_in_force)
 }
