@@ -1,0 +1,205 @@
+// Tests the whole library on made-up policies. They're crowded into a month, so ties are common.
+import random { Rng }
+import time { Date }
+import ./account { Amount, Installment, Payment, ReturnedChecks, Usd }
+import ./calendar { Minute }
+import ./coverage { Assessment, assess }
+import ./fixtures { home }
+import ./losses { Reason }
+import ./model
+import ./moratorium { Area, Order }
+import ./policy { Loss, Notice, Policy, Rules }
+import ./timeline { Span }
+
+const stories = 3000
+
+data Story { policy: Policy, rules: Rules, orders: List<Order>, now: Minute }
+
+fn date(day: Int) -> Date { Date.from_day_number(day) }
+
+fn some_time_on(day: Int, edit rng: Rng) -> Minute {
+  Minute(day * 1440 + model.times_of_day[rng.below(4)])
+}
+
+fn some_amount(edit rng: Rng) -> Amount { Usd(50 * (1 + rng.below(3))) }
+
+fn some_payment(edit rng: Rng) -> Payment {
+  day = rng.below(model.days)
+  returned: Date? = if rng.below(4) == 0 { date(day + rng.below(6)) } else { none }
+  Payment { received: some_time_on(day, edit rng), amount: some_amount(edit rng), returned }
+}
+
+fn some_notice(edit rng: Rng) -> Notice {
+  day = 1 + rng.below(24)
+  Notice { mailed: date(day), cancels: some_time_on(day - 1 + rng.below(8), edit rng) }
+}
+
+fn some_order(edit rng: Rng) -> Order {
+  areas: List<Area> = [:statewide, :county("12071"), :county("12015"), :zip("33901"), :zip("33902")]
+  day = rng.below(model.days)
+  Order {
+    name: "EO {day}",
+    state: if rng.below(6) == 0 { "GA" } else { "FL" },
+    areas: List.filled_by(1 + rng.below(2), _ => areas[rng.below(areas.size)]),
+    from: date(day),
+    through: date(day + rng.below(8)),
+  }
+}
+
+// A story has a loss at every tick so far.
+fn Story.new(seed: Int) -> Story {
+  var rng = random.new(u64(seed))
+  now = some_time_on(8 + rng.below(model.days - 8), edit rng)
+  no_gap_days = rng.below(4)
+  rules = Rules {
+    notice_days: rng.below(4),
+    mailing_days: rng.below(2),
+    reinstatement_days: no_gap_days + rng.below(10),
+    no_gap_days,
+    returned_checks: ReturnedChecks.all[rng.below(2)],
+  }
+
+  var payments = List.filled_by(rng.below(9), _ => some_payment(edit rng))
+  payments.retain(payment => payment.received <= now)
+  for edit payment in payments {
+    if payment.returned is some(day) and day > now.date() { payment.returned = none }
+  }
+
+  policy = Policy {
+    number: "HO-{seed}",
+    address: home(),
+    term: Span {
+      from: some_time_on(rng.below(5), edit rng),
+      until: some_time_on(24 + rng.below(6), edit rng),
+    },
+    installments: List.filled_by(rng.below(7), _ => Installment {
+      due: date(rng.below(22)),
+      amount: some_amount(edit rng),
+    }),
+    payments,
+    notices: List
+      .filled_by(rng.below(7), _ => some_notice(edit rng))
+      .filter(notice => notice.mailed <= now.date()),
+    losses: model.ticks().filter(at => at <= now).map(at => Loss { id: "", at }),
+  }
+
+  Story { policy, rules, orders: List.filled_by(rng.below(4), _ => some_order(edit rng)), now }
+}
+
+fn Story.assess(self) -> Assessment { assess(@policy, @rules, @orders, @now) }
+
+test "the timeline and each loss agree with the model" {
+  var reasons = Set<Reason>()
+  for seed in 0..stories {
+    story = Story(seed)
+    found = story.assess()
+    covered = model.covered_ticks(story.policy, story.rules, story.orders)
+    for at in model.ticks() {
+      around = found.timeline.periods.filter(period => period.span.from <= at < period.span.until)
+      expect (seed, around.size) == (seed, if story.policy.term.contains(at) { 1 } else { 0 })
+      expect (seed, around.any(period => period.is_covered)) == (seed, covered.has(at))
+    }
+
+    for answer in found.losses {
+      expected = covered.has(answer.loss.at)
+      expect (seed, answer.in_force, answer.reason.is_in_force) == (seed, expected, expected)
+      reasons.add(answer.reason)
+    }
+  }
+
+  expect reasons == Set.of(Reason.all)
+}
+
+test "the order of the records makes no difference" {
+  for seed in 0..stories {
+    var story = Story(seed)
+    before = story.assess()
+    story.policy.installments.reverse()
+    story.policy.payments.reverse()
+    story.policy.notices.reverse()
+    expect story.assess() == before
+  }
+}
+
+test "a household that pays each installment on its due date is never canceled" {
+  for seed in 0..stories {
+    var story = Story(seed)
+    story.now = Minute.end_of(date(model.days))
+    story.policy.payments += story.policy.installments.map(bill => Payment {
+      received: Minute.end_of(bill.due),
+      amount: bill.amount,
+    })
+
+    expect (seed, story.assess().cancellations.size) == (seed, 0)
+  }
+}
+
+fn Story.after_paying(take self, amount: Amount, at: Minute) -> Assessment {
+  @policy.payments.push(Payment { received: at, amount })
+  @now = at
+  @assess()
+}
+
+fn stays_insured(found: Assessment) -> Bool {
+  found.timeline.periods.all(period => period.is_covered or period.span.until <= found.as_of)
+}
+
+fn Story.is_just_enough(self, amount: Usd, at: Minute) -> Bool {
+  stays_insured(@after_paying(amount, at)) and not stays_insured(@after_paying(amount - 0.01, at))
+}
+
+fn Story.is_too_late(self, at: Minute) -> Bool {
+  @after_paying(1_000_000, at).cancellations.any(canceled => canceled.reinstatement is none)
+}
+
+// Tries what the quote says, both now and at its deadline, and then with too little or too late.
+fn Story.has_true_quote(self) -> Bool {
+  found = @assess()
+  match found.payment_needed {
+    :stop_cancellation(demand) => {
+      late = @after_paying(demand.amount, demand.pay_by + 1)
+      @now <= demand.pay_by
+        and [@now, demand.pay_by].all(at => @is_just_enough(demand.amount, at))
+        and late.cancellations.any(canceled => canceled.at == demand.pay_by)
+    }
+    :reinstate(offer) => {
+      holds = [@now, offer.pay_by].all(at => {
+        @is_just_enough(offer.amount, at)
+          and @after_paying(offer.amount, at).timeline.covers(at - 1) != offer.leaves_gap
+      })
+
+      holds
+        and @now <= offer.pay_by
+        and not @is_too_late(offer.last_chance)
+        and @is_too_late(offer.last_chance + 1)
+    }
+    :overdue(amount) => stays_insured(found)
+      and @after_paying(amount, @now).payment_needed is not :overdue(_)
+      and @after_paying(amount - 0.01, @now).payment_needed == :overdue(0.01)
+    :next_installment(bill) => {
+      next_day = Story { ..self, now: Minute.end_of(bill.due) + 1 }
+      stays_insured(found) and next_day.assess().payment_needed == :overdue(bill.amount)
+    }
+    :paid_in_full => {
+      good = @policy.payments.filter(payment => payment.returned is none)
+      stays_insured(found)
+        and good.sum(payment => payment.amount) >= @policy.installments.sum(bill => bill.amount)
+    }
+    :too_late_to_reinstate => @is_too_late(@now)
+    :term_over => @now >= @policy.term.until
+  }
+}
+
+test "paying what's quoted keeps a household insured, and a cent less doesn't" {
+  var demands = 0, offers = 0
+  for seed in 0..stories {
+    story = Story(seed)
+    expect (seed, story.has_true_quote()) == (seed, true)
+
+    quote = story.assess().payment_needed
+    if quote is :stop_cancellation(_) { demands += 1 }
+    if quote is :reinstate(_) { offers += 1 }
+  }
+
+  expect demands > 100 and offers > 100
+}
