@@ -1,4 +1,5 @@
 // The library's entry point: `assess` replays one policy and answers every question about it.
+import json { Json }
 import ./account { Usd }
 import ./calendar { Minute }
 import ./history { Cancellation, replay }
@@ -110,3 +111,5 @@ fn check_total(amounts: [Usd]) {
     total = total.checked_add(amount) else fail Refusal.total_too_large
   }
 }
+
+pub Assessment is Json

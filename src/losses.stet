@@ -45,7 +45,7 @@ fn reason_at(at: Minute, history: History, account: Account) -> Reason {
 
 fn is_paused_at(ruling: Ruling, at: Minute) -> Bool {
   pause = ruling.pause else return false
-  is_settled = ruling.outcome is :paid(paid) and paid <= at
+  is_settled = ruling.outcome is :paid(paid) and paid.at <= at
   ruling.notice.cancels <= at <= pause.through and not is_settled
 }
 

@@ -1,4 +1,5 @@
 // Decides whether a notice cancels the policy, and when.
+import json { Json }
 import time
 import ./account { Usd }
 import ./calendar { Minute }
@@ -6,12 +7,13 @@ import ./moratorium { Order, Pause, find_pause, is_protected }
 import ./policy { Notice, Policy, Rules }
 
 pub data Warning { days_given: Int, days_needed: Int }
+pub data Paid { at: Minute }
 pub data Unpaid { takes_effect: Minute, amount: Usd }
 
 pub type Outcome =
   | too_little_warning(Warning)
   | nothing_overdue  // No installment was overdue on the day that it was mailed.
-  | paid(Minute)     // What it asked for was paid in time.
+  | paid(Paid)       // What it asked for was paid in time.
   | term_ends_first
   | cancels(Unpaid)
   | already_canceled(Unpaid)  // It would cancel, but the replay found that another got there first.
@@ -81,7 +83,7 @@ pub fn judge(notice: Notice, policy: Policy, rules: Rules, orders: [Order]) -> R
   paid =
     account.first_receipt(at => at <= deadline and account.paid_between(mailed, at) >= demanded)
   outcome: Outcome = if paid is some(at) {
-    :paid(at)
+    :paid(Paid { at })
   } else if deadline == policy.term.until {
     :term_ends_first
   } else {
@@ -93,3 +95,5 @@ pub fn judge(notice: Notice, policy: Policy, rules: Rules, orders: [Order]) -> R
 
   Ruling { notice, pause, outcome }
 }
+
+pub Outcome is Json { tag = :member("type") }

@@ -44,7 +44,8 @@ test "a notice may be mailed on the day that a check comes back" {
 }
 
 test "a payment is in time up to the minute of cancellation" {
-  expect outcome_of(september_notice(), [paid(100, "09-15T00:01")]) == :paid(minute("09-15T00:01"))
+  expect outcome_of(september_notice(), [paid(100, "09-15T00:01")])
+    == :paid(Paid { at: minute("09-15T00:01") })
   expect outcome_of(september_notice(), [paid(100, "09-15T00:02")]) == cancels("09-15T00:01", 100)
 }
 
@@ -55,21 +56,22 @@ test "a payment that's a cent short doesn't stop a cancellation" {
 
 test "a notice doesn't ask for an installment that falls due after it's mailed" {
   expect outcome_of(notice("09-25", "10-07T00:01"), [paid(100, "10-05T10:00")])
-    == :paid(minute("10-05T10:00"))
+    == :paid(Paid { at: minute("10-05T10:00") })
 }
 
 test "the insurer's rule says whether a bad check stops a cancellation" {
   payments = [bounced(100, "09-12T10:00", each("09-13", "09-20"))]
   lenient = Rules { ..usual_rules, returned_checks: :need_new_notice }
   expect outcome_of(september_notice(), payments) == cancels("09-15T00:01", 100)
-  expect outcome_of(september_notice(), payments, rules: lenient) == :paid(minute("09-12T10:00"))
+  expect outcome_of(september_notice(), payments, rules: lenient)
+    == :paid(Paid { at: minute("09-12T10:00") })
 }
 
 test "a moratorium gives the household until its end to pay" {
   orders = [order("09-15", "10-31")]
   expect outcome_of(september_notice(), [], orders) == cancels("11-01T00:00", 100)
   expect outcome_of(september_notice(), [paid(100, "10-31T16:00")], orders)
-    == :paid(minute("10-31T16:00"))
+    == :paid(Paid { at: minute("10-31T16:00") })
 }
 
 test "an order for other dates or another area pauses nothing" {

@@ -1,10 +1,12 @@
 // Works out the payment that a household needs to make to stay insured.
+import json { Json }
 import ./account { Account, Installment, Usd }
 import ./calendar { Minute }
 import ./history { History }
 import ./policy { Policy, Rules }
 import ./reinstatement { Deadlines, deadlines }
 
+pub data Arrears { amount: Usd }
 pub data Demand { amount: Usd, pay_by: Minute }
 
 // After `pay_by` the policy costs more to reinstate or is left with a gap, until `last_chance`.
@@ -13,7 +15,7 @@ pub data Offer { amount: Usd, pay_by: Minute, leaves_gap: Bool, last_chance: Min
 pub type Quote =
   | paid_in_full
   | next_installment(Installment)
-  | overdue(Usd)  // The household is behind, but no notice so far will cancel its policy.
+  | overdue(Arrears)  // The household is behind, but no notice so far will cancel its policy.
   | stop_cancellation(Demand)
   | reinstate(Offer)
   | too_late_to_reinstate
@@ -33,7 +35,11 @@ pub fn payment_needed(policy: Policy, rules: Rules, history: History, now: Minut
   }
 
   next = account.first_unpaid(now) else return :paid_in_full
-  if next.is_late_at(now) { :overdue(account.overdue(now)) } else { :next_installment(next) }
+  if next.is_late_at(now) {
+    :overdue(Arrears { amount: account.overdue(now) })
+  } else {
+    :next_installment(next)
+  }
 }
 
 // A payment counts toward every notice that's pending, so the largest amount settles them all.
@@ -59,3 +65,5 @@ fn reinstating(account: Account, by: Deadlines, now: Minute) -> Quote {
     last_chance: by.last_chance,
   })
 }
+
+pub Quote is Json { tag = :member("type") }

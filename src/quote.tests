@@ -31,7 +31,8 @@ test "a household that's up to date is told its next installment" {
 }
 
 test "a void notice sets no deadline" {
-  expect quote_at("10-02T00:00", [], [notice("09-03", "09-10T00:01")]) == :overdue(200)
+  expect quote_at("10-02T00:00", [], [notice("09-03", "09-10T00:01")])
+    == :overdue(Arrears { amount: 200 })
 }
 
 test "a pending notice needs what's left of its amount" {

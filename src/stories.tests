@@ -9,6 +9,7 @@ import ./losses { Reason }
 import ./model
 import ./moratorium { Area, Order }
 import ./policy { Loss, Notice, Policy, Rules }
+import ./quote { Arrears }
 import ./timeline { Span }
 
 const stories = 3000
@@ -173,12 +174,13 @@ fn Story.has_true_quote(self) -> Bool {
         and not @is_too_late(offer.last_chance)
         and @is_too_late(offer.last_chance + 1)
     }
-    :overdue(amount) => stays_insured(found)
+    :overdue(Arrears { amount }) => stays_insured(found)
       and @after_paying(amount, @now).payment_needed is not :overdue(_)
-      and @after_paying(amount - 0.01, @now).payment_needed == :overdue(0.01)
+      and @after_paying(amount - 0.01, @now).payment_needed == :overdue(Arrears { amount: 0.01 })
     :next_installment(bill) => {
       next_day = Story { ..self, now: Minute.end_of(bill.due) + 1 }
-      stays_insured(found) and next_day.assess().payment_needed == :overdue(bill.amount)
+      stays_insured(found)
+        and next_day.assess().payment_needed == :overdue(Arrears { amount: bill.amount })
     }
     :paid_in_full => {
       good = @policy.payments.filter(payment => payment.returned is none)

@@ -1,4 +1,5 @@
 // A policy's term, divided into covered periods and gaps.
+import json { Json }
 import ./calendar { Minute }
 
 // It includes `from`, and stops just short of `until`.
@@ -55,3 +56,5 @@ pub fn Timeline.add_gap(edit self, gap: Span) {
     @periods.push(Period { span: Span { from: gap.until, until: covered.until }, is_covered: true })
   }
 }
+
+pub Timeline is Json

@@ -1,0 +1,27 @@
+// A catastrophe team's file: the insurer's rules, the emergency orders and the policies to assess.
+import json { Json }
+import ./calendar { Minute }
+import ./coverage { Assessment, Refusal, assess }
+import ./moratorium { Order }
+import ./policy { Policy, Rules }
+
+pub data CaseFile { as_of: Minute, rules: Rules, orders: List<Order>, policies: List<Policy> }
+
+CaseFile is Json
+
+pub data RefusedPolicy { number: Text, refusal: Refusal }
+
+pub RefusedPolicy is Shown {
+  fn text(self) -> Text { "policy {@number}: {@refusal}" }
+}
+
+// An unknown field is refused, since a misspelled "payments" would cancel a policy that was paid.
+pub fn CaseFile.parse(source: [u8]) -> CaseFile { json.decode_strict<CaseFile>(source) }
+
+pub fn CaseFile.assess(self) -> List<Assessment> {
+  @policies.map(policy => {
+    assess(policy, @rules, @orders, @as_of) catch refusal {
+      fail RefusedPolicy { number: policy.number, refusal }
+    }
+  })
+}

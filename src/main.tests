@@ -1,0 +1,47 @@
+// These tests run the real main on a simulated machine.
+import server/scenarios { CommandResult, run_command }
+
+const storm: Str = embed "../examples/storm.json"
+
+fn with_tool(scene: fn()) {
+  scenarios.run(main, autostart: false, files: [("storm.json", storm)], scene)
+}
+
+test "each policy gets a line of JSON" with scenarios {
+  with_tool(() => {
+    lines = run_command("storm.json").stdout.lines().map(line => Text(line))
+    expect lines.size == 3
+    expect lines[0].contains(
+      `{"type":"stop_cancellation","amount":1200.00,"pay_by":"2026-11-23T00:00"}`
+    )
+    expect lines[1].contains(`"in_force":true,"reason":"void_notice"`)
+    expect lines[2].contains(`"in_force":false,"reason":"reinstated_after_loss"`)
+  })
+}
+
+test "a mistake in the file is located, and nothing is answered" with scenarios {
+  (right, wrong, place) = each(
+    (`"payments"`, `"paymnets"`, "paymnets"),
+    (`"12071"`, `"Lee"`, "orders[0].areas[0]"),
+    ("15:10", "15:10Z", "policies[0].losses[0].at"),
+    ("980.50", "980.505", "policies[1].installments[0].amount"),
+    ("980.50", "0", "policies[1].installments[0].amount"),
+    ("2026-09-18", "2026-09-13", "policies[2].payments[0]"),
+    ("2026-11-22", "2026-09-22", "orders[0]"),
+    ("2027-03-01T", "2026-03-01T", "policies[0].term"),
+    (`"no_gap_days": 5`, `"no_gap_days": 31`, "no_gap_days"),
+    ("2026-10-02", "2062-10-02", "policy HO-1003: a loss is dated 2062-10-02T06:00"),
+  )
+  with_tool(() => {
+    ran = run_command("", input: storm.replace(right, wrong))
+    expect ran.exit_code == 1 and ran.stdout == ""
+    expect ran.stderr.contains(place)
+  })
+}
+
+test "a file that's missing" with scenarios {
+  with_tool(() => {
+    expect run_command("x")
+      == CommandResult { exit_code: 2, stderr: "inforce: \"x\": no such file or folder\n" }
+  })
+}

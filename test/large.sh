@@ -1,0 +1,29 @@
+#!/bin/sh
+# Runs the built program on a hurricane's worth of policies. All have a valid notice, and an order
+# lists the ZIP codes of half of them.
+set -e
+
+awk 'BEGIN {
+  print "{\"as_of\": \"2026-10-05T09:00\", \"rules\": {\"notice_days\": 10, \"mailing_days\": 2,"
+  print "\"reinstatement_days\": 30, \"no_gap_days\": 5, \"returned_checks\": \"never_paid\"},"
+  print "\"orders\": [{\"name\": \"EO\", \"state\": \"FL\", \"from\": \"2026-09-23\","
+  print "\"through\": \"2026-11-22\", \"areas\": ["
+  for (i = 0; i < 500; i++) printf "%s{\"zip\": \"%d\"}", i ? "," : "", 33000 + i
+  print "]}], \"policies\": ["
+  for (i = 0; i < 100000; i++) {
+    printf "%s{\"number\": \"HO-%d\",", i ? "," : "", i
+    printf "\"address\": {\"state\": \"FL\", \"county\": \"12071\", \"zip\": \"%d\"},", 33000 + i % 1000
+    print "\"term\": {\"from\": \"2026-01-01T00:01\", \"until\": \"2027-01-01T00:01\"},"
+    print "\"installments\": ["
+    for (m = 1; m <= 12; m++) printf "%s{\"due\": \"2026-%02d-01\", \"amount\": 200}", (m > 1 ? "," : ""), m
+    print "], \"payments\": ["
+    for (m = 1; m <= 8; m++) printf "%s{\"received\": \"2026-%02d-01T10:00\", \"amount\": 200}", (m > 1 ? "," : ""), m
+    print "], \"notices\": [{\"mailed\": \"2026-09-12\", \"cancels\": \"2026-09-25T00:01\"}],"
+    print "\"losses\": [{\"id\": \"roof\", \"at\": \"2026-09-28T15:10\"}]}"
+  }
+  print "]}"
+}' > large.json
+
+"$PROGRAM" large.json > answers
+test "$(grep -c '"in_force":true,"reason":"paused_by_order"' answers)" = 50000
+test "$(grep -c '"in_force":false,"reason":"canceled"' answers)" = 50000
