@@ -15,3 +15,15 @@ SPEC.md leaves these open. Each can change the answer for a loss, so the owner s
 4. If I pay each installment on time, or pay what a notice asks before it takes effect, I don't lose coverage.
 5. The answer for my loss is what the timeline shows at that moment.
 6. If I pay the amount that I'm quoted by its deadline, I stay insured, and a cent less wouldn't do.
+
+## Other rules
+- An installment is overdue from the day after it's due. Payments go to the oldest first. There are no fees, and a gap earns no credit.
+- A notice asks for what the books showed as overdue at the start of its mailing day. If that was nothing, it's void.
+- A short notice is void. It isn't moved to a later date, and a moratorium doesn't mend it.
+- A payment in the very minute of a deadline is in time. A loss in the minute of a cancellation isn't covered, and one in the minute of a reinstatement is.
+- A returned check leaves the books at the start of the day that it's returned. One that's returned on the day it was received never counts.
+- An order covers the whole of its first and last days, only within its state. It doesn't undo an earlier cancellation or extend a term.
+- The days for reinstating run from the minute that the cancellation took effect, and stop when the term ends. A second notice doesn't restart them.
+- If several notices are pending, the quote is the amount that settles them all, by the earliest deadline.
+- An offer to reinstate ends when another installment becomes overdue or the time for no gap runs out. `last_chance` is the final deadline.
+- A payment, returned check, mailing or loss that's dated after `as_of` is refused, as is an unknown field.

@@ -22,6 +22,7 @@ pub type Timeline { pub readonly term: Span, pub readonly periods: List<Period> 
   claim every period in @periods {
     @term.from <= period.span.from and period.span.until <= @term.until
   }
+  // allow(slow-guard): a timeline is only written as JSON, and never read.
   claim every later in 0..@periods.size {
     every earlier in 0..later { @periods[earlier].span.until <= @periods[later].span.from }
   }
