@@ -18,6 +18,9 @@ fn report_error(exit_code: u8, message: Str) -> u8 {
 }
 
 fn main() -> u8 {
+  // Unless it was asked for help, it only exits with 0 if its answers were written with none lost.
+  claim if result == 0 { cli.report called or io.with_stdout returned _ }
+
   options = cli.read<Options>("inforce") catch e { return cli.report(e) }
   source = (io.reader_or_stdin(options.file?.path()).read_all()) catch e {
     return report_error(2, "{e}")

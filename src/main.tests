@@ -1,4 +1,5 @@
 // These tests run the real main on a simulated machine.
+import system { FakeEnv, FakeLog, FakeStdin, FakeStdout }
 import server/scenarios { CommandResult, run_command }
 
 const storm: Str = embed "../examples/storm.json"
@@ -44,4 +45,18 @@ test "a file that's missing" with scenarios {
     expect run_command("x")
       == CommandResult { exit_code: 2, stderr: "inforce: \"x\": no such file or folder\n" }
   })
+}
+
+test "lost output is reported, and has its own exit code" {
+  var stdout = FakeStdout.new(), log = FakeLog.new()
+  stdout.lost = true
+  exit_code = with Env = FakeEnv.new(),
+      Stdin = FakeStdin.new(storm),
+      Stdout, Console = edit stdout,
+      Log = edit log {
+    main()
+  }
+
+  expect exit_code == 3
+  expect log.lines.any(line => line.starts_with("inforce: the output is incomplete"))
 }
