@@ -19,6 +19,18 @@ pub RefusedPolicy is Shown {
 pub fn CaseFile.parse(source: [u8]) -> CaseFile { json.decode_strict<CaseFile>(source) }
 
 pub fn CaseFile.assess(self) -> List<Assessment> {
+  // Each policy gets its own assessment, in order, under the file's rules and all of its orders.
+  claim if succeeds {
+    result.size == @policies.size and every i, policy in @policies {
+      assess(policy, @rules, @orders, @as_of) returns assessment and result[i] == assessment
+    }
+  }
+
+  // A file is only refused if one of its policies is.
+  claim if fails {
+    any policy in @policies { assess(policy, @rules, @orders, @as_of) fails _ }
+  }
+
   @policies.map(policy => {
     assess(policy, @rules, @orders, @as_of) catch refusal {
       fail RefusedPolicy { number: policy.number, refusal }

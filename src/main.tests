@@ -3,6 +3,10 @@ import system { FakeEnv, FakeLog, FakeStdin, FakeStdout }
 import server/scenarios { CommandResult, run_command }
 
 const storm: Str = embed "../examples/storm.json"
+const two_storms: Str = embed "../examples/two-storms.json"
+
+// These were worked out by hand. An indented line continues the one above it.
+const two_storms_answers: Str = embed "../examples/two-storms.answers"
 
 fn with_tool(scene: fn()) {
   scenarios.run(main, autostart: false, files: [("storm.json", storm)], scene)
@@ -17,6 +21,13 @@ test "each policy gets a line of JSON" with scenarios {
     )
     expect lines[1].contains(`"in_force":true,"reason":"void_notice"`)
     expect lines[2].contains(`"in_force":false,"reason":"reinstated_after_loss"`)
+  })
+}
+
+test "the whole answer, for several orders and an insurer with long windows" with scenarios {
+  with_tool(() => {
+    expect run_command("", input: two_storms)
+      == CommandResult { stdout: two_storms_answers.replace("\n  ", "").replace("\n ", "") }
   })
 }
 
