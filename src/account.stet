@@ -1,7 +1,9 @@
 // What a household was billed and what it paid. Payments go to the oldest installment first, so
 // running totals are all that the rules need.
+part proofs/account
+
 import time { Date }
-import ./calendar { Minute }
+import ./calendar { Minute, day_of }
 
 pub type Usd = Decimal(2)
 pub type Amount = Usd where it > 0, "must be more than zero"
@@ -23,6 +25,49 @@ pub data Account {
   installments: List<Installment>,
   payments: List<Payment>,
   returned_checks: ReturnedChecks,
+}
+
+// These four totals are what the claims about money are written in. They share no code with the
+// methods below, which are proved to match them.
+
+// The installments whose day has passed.
+pub spec fn fallen_due(installments: [Installment], at: Minute) -> Usd {
+  installments.sum(bill => if bill.due.day_number() < day_of(at) { bill.amount } else { Usd(0) })
+}
+
+// The payments that have been received, and haven't come back yet.
+pub spec fn in_hand(payments: [Payment], at: Minute) -> Usd {
+  payments.sum(payment => if is_in_hand(payment, at) { payment.amount } else { Usd(0) })
+}
+
+// The payments in hand that count toward reinstating a policy.
+pub spec fn honored(payments: [Payment], rule: ReturnedChecks, at: Minute) -> Usd {
+  payments.sum(payment => if is_honored(payment, rule, at) { payment.amount } else { Usd(0) })
+}
+
+// The payments in a stretch of time that count toward a notice.
+pub spec fn credited(
+  payments: [Payment],
+  rule: ReturnedChecks,
+  after: Minute,
+  through: Minute,
+) -> Usd {
+  payments.sum(payment => {
+    counts = after < payment.received <= through and is_honored(payment, rule, payment.received)
+    if counts { payment.amount } else { Usd(0) }
+  })
+}
+
+pub spec fn has_receipt(payments: [Payment], at: Minute) -> Bool {
+  any payment in payments { payment.received == at }
+}
+
+spec fn is_in_hand(payment: Payment, at: Minute) -> Bool {
+  payment.received <= at and (payment.returned is not some(date) or day_of(at) < date.day_number())
+}
+
+spec fn is_honored(payment: Payment, rule: ReturnedChecks, at: Minute) -> Bool {
+  is_in_hand(payment, at) and (payment.returned is none or rule is :need_new_notice)
 }
 
 pub fn Installment.is_late_at(self, at: Minute) -> Bool { Minute.end_of(@due) < at }
@@ -49,7 +94,11 @@ fn Account.booked(self, at: Minute) -> Usd {
 
 // What the insurer's books showed as overdue at the time, when nobody knew which checks would come
 // back. It's negative if the household had paid ahead.
-pub fn Account.overdue(self, at: Minute) -> Usd { @billed_before(at) - @booked(at) }
+pub fn Account.overdue(self, at: Minute) -> Usd {
+  claim result == fallen_due(@installments, at) - in_hand(@payments, at)
+
+  @billed_before(at) - @booked(at)
+}
 
 // Returns the first due date that the payments so far don't cover, and what they leave to pay by
 // it.
@@ -66,12 +115,16 @@ pub fn Account.first_unpaid(self, at: Minute) -> Installment? {
 
 // Whether the payments that count cover every installment whose day has passed.
 pub fn Account.is_caught_up(self, at: Minute) -> Bool {
+  claim result == (fallen_due(@installments, at) <= honored(@payments, @returned_checks, at))
+
   @billed_before(at)
     <= @payments.sum(payment => if @honors(payment, at) { payment.amount } else { Usd(0) })
 }
 
 // The total of the payments that count, out of those received in this stretch of time.
 pub fn Account.paid_between(self, after: Minute, through: Minute) -> Usd {
+  claim result == credited(@payments, @returned_checks, after, through)
+
   @payments.sum(payment => {
     counts = after < payment.received <= through and @honors(payment, payment.received)
     if counts { payment.amount } else { Usd(0) }

@@ -13,7 +13,14 @@ pub type Days = Int where 0 <= it <= 3_652_425
 
 pub type ClockTime = TimeOfDay where it.second == 0 and it.ms == 0, "must be a whole minute"
 
-pub fn Minute.start_of(date: Date) -> Minute { Minute(date.day_number() * minutes_per_day) }
+// The number of the day on which a minute falls, to compare with a date's `day_number`.
+pub spec fn day_of(at: Minute) -> Int { Int(at).floor_div(24 * 60) }
+
+pub fn Minute.start_of(date: Date) -> Minute {
+  claim Int(result) == date.day_number() * 24 * 60
+
+  Minute(date.day_number() * minutes_per_day)
+}
 
 pub fn Minute.end_of(date: Date) -> Minute { Minute((date.day_number() + 1) * minutes_per_day - 1) }
 

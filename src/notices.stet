@@ -1,7 +1,7 @@
 // Decides whether a notice cancels the policy, and when.
 import json { Json }
 import time
-import ./account { Usd }
+import ./account { Usd, credit_comes_with_a_receipt, credit_grows, credited, fallen_due, in_hand }
 import ./calendar { Minute }
 import ./moratorium { Order, Pause, find_pause, is_protected }
 import ./policy { Notice, Policy, Rules }
@@ -45,12 +45,47 @@ pub spec fn is_first_chance(at: Minute, notice: Notice, policy: Policy, orders: 
     }
 }
 
+// What was overdue at the start of the day that the notice was mailed.
+pub spec fn asked_for(notice: Notice, policy: Policy) -> Usd {
+  mailed = Minute.start_of(notice.mailed)
+  fallen_due(policy.installments, mailed) - in_hand(policy.payments, mailed)
+}
+
+pub spec fn left_to_pay(notice: Notice, at: Minute, policy: Policy, rules: Rules) -> Usd {
+  asked_for(notice, policy)
+    - credited(policy.payments, rules.returned_checks, Minute.start_of(notice.mailed), at)
+}
+
+// Whether this is the minute at which the notice cancels the policy, unless another already has.
+pub spec fn runs_out(
+  notice: Notice,
+  at: Minute,
+  policy: Policy,
+  rules: Rules,
+  orders: [Order],
+) -> Bool {
+  gave_enough_warning(notice, rules)
+    and is_first_chance(at, notice, policy, orders)
+    and left_to_pay(notice, at, policy, rules) > 0
+}
+
 // Judges a notice as if it were the only one.
 pub fn judge(notice: Notice, policy: Policy, rules: Rules, orders: [Order]) -> Ruling {
   claim result.notice == notice
   claim (result.outcome is :too_little_warning(_)) == not gave_enough_warning(notice, rules)
+  claim (result.outcome is :nothing_overdue)
+    == (gave_enough_warning(notice, rules) and asked_for(notice, policy) <= 0)
+
+  // A notice cancels exactly if it's valid and runs out unpaid.
   claim if result.outcome is :cancels(unpaid) {
-    is_first_chance(unpaid.takes_effect, notice, policy, orders)
+    runs_out(notice, unpaid.takes_effect, policy, rules, orders)
+      and unpaid.amount == left_to_pay(notice, unpaid.takes_effect, policy, rules)
+  }
+
+  claim every at: Minute {
+    if runs_out(notice, at, policy, rules, orders) {
+      result.outcome is :cancels(unpaid) and unpaid.takes_effect == at
+    }
   }
 
   // A notice only outlasts the term if orders protect whatever was left of it.
@@ -82,6 +117,17 @@ pub fn judge(notice: Notice, policy: Policy, rules: Rules, orders: [Order]) -> R
     Minute(min(if pause is some(held) { held.through + 1 } else { due }, policy.term.until))
   paid =
     account.first_receipt(at => at <= deadline and account.paid_between(mailed, at) >= demanded)
+  proof credit_comes_with_a_receipt(policy.payments, rules.returned_checks, mailed, deadline)
+  proof credit_grows(policy.payments, rules.returned_checks, mailed, paid else deadline, deadline)
+  prove if paid is some(at) {
+    at <= deadline and left_to_pay(notice, at, policy, rules) <= 0
+  }
+
+  prove (paid is none) == (left_to_pay(notice, deadline, policy, rules) > 0)
+  prove every at: Minute {
+    if is_first_chance(at, notice, policy, orders) { at == deadline }
+  }
+
   outcome: Outcome = if paid is some(at) {
     :paid(Paid { at })
   } else if deadline == policy.term.until {

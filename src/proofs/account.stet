@@ -1,0 +1,38 @@
+// How the totals move as time passes.
+part of account
+
+// The time of the last payment in a stretch of time, or the start of it if there's none.
+pub spec fn last_receipt(payments: [Payment], after: Minute, through: Minute) -> Minute {
+  claim result == after or (after < result <= through and has_receipt(payments, result))
+  claim every payment in payments { not (result < payment.received <= through) }
+
+  last = payments.last() else return after
+  earlier = last_receipt(payments[..payments.size - 1], after, through)
+  if earlier < last.received <= through { last.received } else { earlier }
+}
+
+pub proof fn credit_grows(
+  payments: [Payment],
+  rule: ReturnedChecks,
+  after: Minute,
+  early: Minute,
+  late: Minute,
+) {
+  claim 0 <= credited(payments, rule, after, early)
+  claim if early <= late {
+    credited(payments, rule, after, early) <= credited(payments, rule, after, late)
+  }
+}
+
+// Credit only changes when a payment arrives, so the code needn't look at any other minute.
+pub proof fn credit_comes_with_a_receipt(
+  payments: [Payment],
+  rule: ReturnedChecks,
+  after: Minute,
+  through: Minute,
+) {
+  spec last = last_receipt(payments, after, through)
+
+  claim credited(payments, rule, after, through) == credited(payments, rule, after, last)
+  claim if last == after { credited(payments, rule, after, through) == 0 }
+}
