@@ -8,6 +8,7 @@ import ./moratorium { Order }
 import ./notices { Ruling, gave_enough_warning, is_first_chance }
 import ./policy { Policy, Rules }
 import ./quote { Quote, payment_needed }
+import ./reinstatement { is_due_reinstatement }
 import ./timeline { Timeline }
 
 // Whatever lies after `as_of` is what will happen if nothing more is paid.
@@ -64,6 +65,22 @@ pub fn assess(policy: Policy, rules: Rules, orders: [Order], as_of: Minute) -> A
             and is_first_chance(canceled.at, canceled.notice, policy, orders)
         }
       }
+    }
+  }
+
+  // A canceled policy is reinstated just when and how this insurer's rules say.
+  claim if succeeds {
+    every canceled in result.cancellations {
+      is_due_reinstatement(canceled.reinstatement, canceled.at, policy, rules)
+    }
+  }
+
+  // The gaps in the timeline are exactly those that the cancellations and reinstatements left.
+  claim if succeeds {
+    every at: Minute {
+      result.timeline.covers(at)
+        == (policy.term.contains(at)
+          and not any canceled in result.cancellations { canceled.uncovers(at) })
     }
   }
 

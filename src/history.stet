@@ -3,7 +3,7 @@ import ./calendar { Minute }
 import ./moratorium { Order }
 import ./notices { Ruling, gave_enough_warning, is_first_chance, judge }
 import ./policy { Notice, Policy, Rules }
-import ./reinstatement { Reinstatement, find_reinstatement }
+import ./reinstatement { Reinstatement, find_reinstatement, is_due_reinstatement }
 import ./timeline { Span, Timeline }
 
 pub data Cancellation { notice: Notice, at: Minute, reinstatement: Reinstatement? }
@@ -20,7 +20,7 @@ pub fn Cancellation.gap(self, term: Span) -> Span? {
   if reinstatement.left_gap { Span { from: @at, until: reinstatement.paid } } else { none }
 }
 
-spec fn Cancellation.uncovers(self, at: Minute) -> Bool {
+pub spec fn Cancellation.uncovers(self, at: Minute) -> Bool {
   @at <= at and (@reinstatement is not some(lifted) or (lifted.left_gap and at < lifted.paid))
 }
 
@@ -40,6 +40,10 @@ pub fn replay(policy: Policy, rules: Rules, orders: [Order]) -> History {
     policy.notices.has(cancellation.notice)
       and gave_enough_warning(cancellation.notice, rules)
       and is_first_chance(cancellation.at, cancellation.notice, policy, orders)
+  }
+
+  claim every cancellation in result.cancellations {
+    is_due_reinstatement(cancellation.reinstatement, cancellation.at, policy, rules)
   }
 
   // The gaps are exactly those that the cancellations left.
