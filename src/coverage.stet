@@ -2,13 +2,12 @@
 import json { Json }
 import ./account { Usd }
 import ./calendar { Minute }
-import ./history { Cancellation, replay }
+import ./history { Cancellation, are_cancellations_of, replay }
 import ./losses { Answer, answer }
 import ./moratorium { Order }
 import ./notices { Ruling, gave_enough_warning, is_first_chance }
 import ./policy { Policy, Rules }
 import ./quote { Quote, payment_needed }
-import ./reinstatement { is_due_reinstatement }
 import ./timeline { Timeline }
 
 // Whatever lies after `as_of` is what will happen if nothing more is paid.
@@ -68,11 +67,9 @@ pub fn assess(policy: Policy, rules: Rules, orders: [Order], as_of: Minute) -> A
     }
   }
 
-  // A canceled policy is reinstated just when and how this insurer's rules say.
+  // The policy is canceled and reinstated just when and how this insurer's rules say.
   claim if succeeds {
-    every canceled in result.cancellations {
-      is_due_reinstatement(canceled.reinstatement, canceled.at, policy, rules)
-    }
+    are_cancellations_of(result.cancellations, policy, rules, orders)
   }
 
   // The gaps in the timeline are exactly those that the cancellations and reinstatements left.

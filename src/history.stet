@@ -1,7 +1,7 @@
 // Replays a policy's notices in order, to find its cancellations and its timeline.
 import ./calendar { Minute }
 import ./moratorium { Order }
-import ./notices { Ruling, gave_enough_warning, is_first_chance, judge }
+import ./notices { Ruling, gave_enough_warning, is_first_chance, judge, runs_out }
 import ./policy { Notice, Policy, Rules }
 import ./reinstatement { Reinstatement, find_reinstatement, is_due_reinstatement }
 import ./timeline { Span, Timeline }
@@ -24,11 +24,53 @@ pub spec fn Cancellation.uncovers(self, at: Minute) -> Bool {
   @at <= at and (@reinstatement is not some(lifted) or (lifted.left_gap and at < lifted.paid))
 }
 
+// Whether the policy stood canceled at this minute, even if a later payment closed the gap.
+pub spec fn Cancellation.stands_at(self, at: Minute) -> Bool {
+  @at <= at and (@reinstatement is not some(lifted) or at < lifted.paid)
+}
+
+// It comes from a notice that ran out unpaid, and is lifted just when the rules say.
+pub spec fn Cancellation.is_justified(self, policy: Policy, rules: Rules, orders: [Order]) -> Bool {
+  policy.notices.has(@notice)
+    and runs_out(@notice, @at, policy, rules, orders)
+    and is_due_reinstatement(@reinstatement, @at, policy, rules)
+}
+
+// A policy that stands canceled isn't canceled again, which would restart the time to reinstate.
+pub spec fn are_apart(cancellations: [Cancellation]) -> Bool {
+  every later in 0..cancellations.size {
+    every earlier in 0..later {
+      cancellations[earlier].reinstatement is some(lifted)
+        and lifted.paid <= cancellations[later].at
+    }
+  }
+}
+
+// Whether these are all of a policy's cancellations, and nothing else.
+pub spec fn are_cancellations_of(
+  cancellations: [Cancellation],
+  policy: Policy,
+  rules: Rules,
+  orders: [Order],
+) -> Bool {
+  are_apart(cancellations)
+    and cancellations.all(canceled => canceled.is_justified(policy, rules, orders))
+    and every notice in policy.notices {
+      every at: Minute {
+        if runs_out(notice, at, policy, rules, orders) {
+          any canceled in cancellations { canceled.stands_at(at) }
+        }
+      }
+    }
+}
+
+fn due(ruling: Ruling) -> Minute {
+  if ruling.outcome is :cancels(unpaid) { unpaid.takes_effect } else { ruling.notice.cancels }
+}
+
 // A moratorium can hold several notices until the same minute. The one mailed first then cancels.
 fn replay_order(ruling: Ruling) -> (Minute, Minute, Minute) {
-  notice = ruling.notice
-  due = if ruling.outcome is :cancels(unpaid) { unpaid.takes_effect } else { notice.cancels }
-  (due, Minute.start_of(notice.mailed), notice.cancels)
+  (due(ruling), Minute.start_of(ruling.notice.mailed), ruling.notice.cancels)
 }
 
 pub fn replay(policy: Policy, rules: Rules, orders: [Order]) -> History {
@@ -42,9 +84,7 @@ pub fn replay(policy: Policy, rules: Rules, orders: [Order]) -> History {
       and is_first_chance(cancellation.at, cancellation.notice, policy, orders)
   }
 
-  claim every cancellation in result.cancellations {
-    is_due_reinstatement(cancellation.reinstatement, cancellation.at, policy, rules)
-  }
+  claim are_cancellations_of(result.cancellations, policy, rules, orders)
 
   // The gaps are exactly those that the cancellations left.
   claim every at: Minute {
@@ -55,9 +95,56 @@ pub fn replay(policy: Policy, rules: Rules, orders: [Order]) -> History {
 
   var rulings = policy.notices.map(notice => judge(notice, policy, rules, orders))
   rulings.sort_by(replay_order)
+  prove every notice in policy.notices {
+    any ruling in rulings { ruling.notice == notice }
+  }
+
+  prove every ruling in rulings {
+    every at: Minute {
+      if runs_out(ruling.notice, at, policy, rules, orders) {
+        ruling.outcome is :cancels(unpaid) and unpaid.takes_effect == at
+      }
+    }
+  }
+
+  prove every ruling in rulings {
+    policy.notices.has(ruling.notice)
+      and if ruling.outcome is :cancels(unpaid) {
+        runs_out(ruling.notice, unpaid.takes_effect, policy, rules, orders)
+      }
+  }
+
+  prove every later in 0..rulings.size {
+    every earlier in 0..later { due(rulings[earlier]) <= due(rulings[later]) }
+  }
 
   var history = History { rulings: [], cancellations: [], timeline: Timeline(policy.term) }
-  for ruling in rulings { history.apply(ruling, policy, rules) }
+  for done, ruling in rulings {
+    invariant history.timeline.term == policy.term
+    invariant are_apart(history.cancellations)
+    invariant every canceled in history.cancellations {
+      canceled.is_justified(policy, rules, orders)
+    }
+
+    invariant every canceled in history.cancellations {
+      done > 0 and canceled.at <= due(rulings[done - 1])
+    }
+
+    invariant every i in 0..done {
+      if rulings[i].outcome is :cancels(unpaid) {
+        any canceled in history.cancellations { canceled.stands_at(unpaid.takes_effect) }
+      }
+    }
+
+    invariant every at: Minute {
+      history.timeline.covers(at)
+        == (policy.term.contains(at)
+          and not any canceled in history.cancellations { canceled.uncovers(at) })
+    }
+
+    history.apply(ruling, policy, rules)
+  }
+
   history
 }
 
