@@ -52,6 +52,14 @@ pub fn assess(policy: Policy, rules: Rules, orders: [Order], as_of: Minute) -> A
     }
   }
 
+  // The reason for each answer is true, and agrees with it.
+  claim if succeeds {
+    every answered in result.losses {
+      answered.reason.is_true_at(answered.loss.at, result.cancellations, policy, rules, orders)
+        and answered.reason.is_in_force == answered.in_force
+    }
+  }
+
   // Nobody is without coverage unless a notice gave them enough warning, and its time had come at
   // a moment when no order protected their home.
   claim if succeeds {

@@ -44,6 +44,20 @@ test "a loss is covered during a pause, and not after it" {
     == (true, :not_canceled)
 }
 
+test "a notice explains nothing before its own time" {
+  orders = [order("09-01", "10-31")]
+  expect loss_at("09-15T00:00", [], [september_notice()], orders) == (true, :not_canceled)
+  expect loss_at("09-15T00:01", [], [september_notice()], orders) == (true, :paused_by_order)
+
+  short = [notice("09-03", "09-10T00:01")]
+  expect loss_at("09-10T00:00", [], short) == (true, :not_canceled)
+  expect loss_at("09-10T00:01", [], short) == (true, :void_notice)
+}
+
+test "a notice that was mailed before anything was overdue is void too" {
+  expect loss_at("09-28T15:00", [], [notice("09-01", "09-15T00:01")]) == (true, :void_notice)
+}
+
 test "paying after a loss covers it only if the reinstatement leaves no gap" {
   notices = [september_notice()]
   expect loss_at("09-18T15:00", [paid(100, "09-18T16:00")], notices)

@@ -64,6 +64,21 @@ pub spec fn are_cancellations_of(
     }
 }
 
+// Whether there's a right ruling for each of the policy's notices, and for no others.
+pub spec fn are_rulings_of(
+  rulings: [Ruling],
+  policy: Policy,
+  rules: Rules,
+  orders: [Order],
+) -> Bool {
+  rulings.all(
+    ruling => policy.notices.has(ruling.notice) and ruling.is_right(policy, rules, orders)
+  )
+    and every notice in policy.notices {
+      any ruling in rulings { ruling.notice == notice }
+    }
+}
+
 fn due(ruling: Ruling) -> Minute {
   if ruling.outcome is :cancels(unpaid) { unpaid.takes_effect } else { ruling.notice.cancels }
 }
@@ -84,6 +99,7 @@ pub fn replay(policy: Policy, rules: Rules, orders: [Order]) -> History {
       and is_first_chance(cancellation.at, cancellation.notice, policy, orders)
   }
 
+  claim are_rulings_of(result.rulings, policy, rules, orders)
   claim are_cancellations_of(result.cancellations, policy, rules, orders)
 
   // The gaps are exactly those that the cancellations left.
@@ -114,6 +130,7 @@ pub fn replay(policy: Policy, rules: Rules, orders: [Order]) -> History {
       }
   }
 
+  prove every ruling in rulings { ruling.is_right(policy, rules, orders) }
   prove every later in 0..rulings.size {
     every earlier in 0..later { due(rulings[earlier]) <= due(rulings[later]) }
   }
@@ -121,6 +138,11 @@ pub fn replay(policy: Policy, rules: Rules, orders: [Order]) -> History {
   var history = History { rulings: [], cancellations: [], timeline: Timeline(policy.term) }
   for done, ruling in rulings {
     invariant history.timeline.term == policy.term
+    invariant history.rulings.size == done and every i in 0..done {
+      history.rulings[i].notice == rulings[i].notice
+        and history.rulings[i].is_right(policy, rules, orders)
+    }
+
     invariant are_apart(history.cancellations)
     invariant every canceled in history.cancellations {
       canceled.is_justified(policy, rules, orders)

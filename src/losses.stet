@@ -1,9 +1,10 @@
 // Says whether a policy was in force at the moment of a loss, and why.
-import ./account { Account }
+import ./account { Account, fallen_due, in_hand }
 import ./calendar { Minute }
-import ./history { History }
-import ./notices { Ruling }
-import ./policy { Loss }
+import ./history { Cancellation, History, are_cancellations_of, are_rulings_of }
+import ./moratorium { Order }
+import ./notices { Ruling, is_held_up, is_void_notice }
+import ./policy { Loss, Policy, Rules }
 
 pub table Reason         | is_in_force: Bool {
   not_canceled           | true
@@ -16,6 +17,41 @@ pub table Reason         | is_in_force: Bool {
 }
 
 pub data Answer { loss: Loss, in_force: Bool, reason: Reason }
+
+// What a reason says about the policy at the moment of a loss.
+pub spec fn Reason.is_true_at(
+  self,
+  at: Minute,
+  cancellations: [Cancellation],
+  policy: Policy,
+  rules: Rules,
+  orders: [Order],
+) -> Bool {
+  if not policy.term.contains(at) { return self == :outside_term }
+
+  is_canceled = any canceled in cancellations { canceled.stands_at(at) }
+  is_paused = any notice in policy.notices { is_held_up(notice, at, policy, rules, orders) }
+  seemed_canceled = fallen_due(policy.installments, at) > in_hand(policy.payments, at)
+    and any notice in policy.notices {
+      is_void_notice(notice, policy, rules) and notice.cancels <= at
+    }
+
+  match self {
+    :outside_term => false
+    :canceled => any canceled in cancellations {
+      canceled.stands_at(at) and canceled.reinstatement is none
+    }
+    :reinstated_after_loss => any canceled in cancellations {
+      canceled.stands_at(at) and canceled.reinstatement is some(lifted) and lifted.left_gap
+    }
+    :reinstated_without_gap => any canceled in cancellations {
+      canceled.stands_at(at) and canceled.reinstatement is some(lifted) and not lifted.left_gap
+    }
+    :paused_by_order => not is_canceled and is_paused
+    :void_notice => not is_canceled and not is_paused and seemed_canceled
+    :not_canceled => not is_canceled and not is_paused and not seemed_canceled
+  }
+}
 
 pub fn answer(loss: Loss, history: History, account: Account) -> Answer {
   Answer {

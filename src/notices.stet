@@ -69,9 +69,61 @@ pub spec fn runs_out(
     and left_to_pay(notice, at, policy, rules) > 0
 }
 
+pub spec fn is_void_notice(notice: Notice, policy: Policy, rules: Rules) -> Bool {
+  not gave_enough_warning(notice, rules) or asked_for(notice, policy) <= 0
+}
+
+// Whether the notice would have run out by this minute, if orders hadn't protected the home since.
+pub spec fn is_held_up(
+  notice: Notice,
+  at: Minute,
+  policy: Policy,
+  rules: Rules,
+  orders: [Order],
+) -> Bool {
+  gave_enough_warning(notice, rules)
+    and notice.cancels <= at
+    and left_to_pay(notice, at, policy, rules) > 0
+    and every since: Minute {
+      if notice.cancels <= since <= at and policy.term.from <= since {
+        is_protected(orders, policy.address, since)
+      }
+    }
+}
+
+// Whether a ruling says just when its notice is void, is held up and runs out.
+pub spec fn Ruling.is_right(self, policy: Policy, rules: Rules, orders: [Order]) -> Bool {
+  (@outcome is :too_little_warning(_) | :nothing_overdue) == is_void_notice(@notice, policy, rules)
+    and @has_right_pause(policy, rules, orders)
+    and @has_right_demand(policy, rules, orders)
+}
+
+spec fn Ruling.has_right_pause(self, policy: Policy, rules: Rules, orders: [Order]) -> Bool {
+  every at: Minute {
+    if policy.term.contains(at) {
+      is_held_up(@notice, at, policy, rules, orders)
+        == (@pause is some(pause)
+          and @notice.cancels <= at <= pause.through
+          and (@outcome is not :paid(paid) or at < paid.at))
+    }
+  }
+}
+
+spec fn Ruling.has_right_demand(self, policy: Policy, rules: Rules, orders: [Order]) -> Bool {
+  (:cancels(unpaid) | :already_canceled(unpaid)) = @outcome
+    else return every at: Minute { not runs_out(@notice, at, policy, rules, orders) }
+
+  unpaid.amount == left_to_pay(@notice, unpaid.takes_effect, policy, rules)
+    and runs_out(@notice, unpaid.takes_effect, policy, rules, orders)
+    and every at: Minute {
+      if runs_out(@notice, at, policy, rules, orders) { at == unpaid.takes_effect }
+    }
+}
+
 // Judges a notice as if it were the only one.
 pub fn judge(notice: Notice, policy: Policy, rules: Rules, orders: [Order]) -> Ruling {
   claim result.notice == notice
+  claim result.is_right(policy, rules, orders)
   claim (result.outcome is :too_little_warning(_)) == not gave_enough_warning(notice, rules)
   claim (result.outcome is :nothing_overdue)
     == (gave_enough_warning(notice, rules) and asked_for(notice, policy) <= 0)
@@ -109,6 +161,10 @@ pub fn judge(notice: Notice, policy: Policy, rules: Rules, orders: [Order]) -> R
   account = policy.account(rules)
   mailed = Minute.start_of(notice.mailed)
   demanded = account.overdue(mailed)
+  prove every at: Minute { left_to_pay(notice, at, policy, rules) <= demanded } by {
+    credit_grows(policy.payments, rules.returned_checks, mailed, at, at)
+  }
+
   if demanded <= 0 { return Ruling { notice, outcome: :nothing_overdue } }
 
   due = max(notice.cancels, policy.term.from)
@@ -117,13 +173,19 @@ pub fn judge(notice: Notice, policy: Policy, rules: Rules, orders: [Order]) -> R
     Minute(min(if pause is some(held) { held.through + 1 } else { due }, policy.term.until))
   paid =
     account.first_receipt(at => at <= deadline and account.paid_between(mailed, at) >= demanded)
-  proof credit_comes_with_a_receipt(policy.payments, rules.returned_checks, mailed, deadline)
-  proof credit_grows(policy.payments, rules.returned_checks, mailed, paid else deadline, deadline)
   prove if paid is some(at) {
     at <= deadline and left_to_pay(notice, at, policy, rules) <= 0
   }
 
-  prove (paid is none) == (left_to_pay(notice, deadline, policy, rules) > 0)
+  prove every at: Minute {
+    if at <= deadline {
+      (left_to_pay(notice, at, policy, rules) <= 0) == (paid is some(first) and first <= at)
+    }
+  } by {
+    credit_comes_with_a_receipt(policy.payments, rules.returned_checks, mailed, at)
+    credit_grows(policy.payments, rules.returned_checks, mailed, paid else at, at)
+  }
+
   prove every at: Minute {
     if is_first_chance(at, notice, policy, orders) { at == deadline }
   }
