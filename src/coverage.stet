@@ -42,6 +42,9 @@ pub Refusal is Shown {
 // `as_of` is the time up to which the policy's records are complete.
 pub fn assess(policy: Policy, rules: Rules, orders: [Order], as_of: Minute) -> Assessment
     uses nothing {
+  // A policy is only refused for an event in the future, or for amounts too large to add up.
+  claim succeeds == (policy.has_happened_by(as_of) and policy.can_be_added_up())
+
   claim if succeeds { result.timeline.term == policy.term }
 
   // Each loss gets one answer, which is what the timeline shows at that moment.
@@ -108,6 +111,8 @@ pub fn assess(policy: Policy, rules: Rules, orders: [Order], as_of: Minute) -> A
 
 // An event in the future is most likely a mistyped date, and replaying it could deny a good claim.
 fn check_dates(policy: Policy, as_of: Minute) {
+  claim succeeds == policy.has_happened_by(as_of)
+
   for payment in policy.payments {
     check_happened(:payment, payment.received, as_of)
     if payment.returned is some(date) {
@@ -128,6 +133,9 @@ fn check_happened(event: Event, at: Minute, as_of: Minute) {
 
 // Every sum in the replay is a part of one of the totals that's checked here.
 fn check_total(amounts: [Usd]) {
+  proved require every amount in amounts { amount > 0 }
+  claim succeeds == (amounts.sum(amount => amount.units) <= Int.max_value())
+
   var total = Usd(0)
   for amount in amounts {
     total = total.checked_add(amount) else fail Refusal.total_too_large

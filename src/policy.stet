@@ -1,7 +1,7 @@
 // The facts that are replayed: the insurer's rules, and one term of one policy.
 import time { Date }
 import ./account { Account, Installment, Payment, ReturnedChecks }
-import ./calendar { Days, Minute }
+import ./calendar { Days, Minute, day_of }
 import ./moratorium { Address }
 import ./timeline { Span }
 
@@ -36,4 +36,20 @@ pub fn Policy.account(self, rules: Rules) -> Account {
     payments: @payments,
     returned_checks: rules.returned_checks,
   }
+}
+
+// Whether every payment, returned check, mailing and loss has happened by this minute.
+pub spec fn Policy.has_happened_by(self, now: Minute) -> Bool {
+  @payments.all(payment => payment.received <= now)
+    and @payments.all(
+      payment => payment.returned is not some(date) or date.day_number() <= day_of(now)
+    )
+    and @notices.all(notice => notice.mailed.day_number() <= day_of(now))
+    and @losses.all(loss => loss.at <= now)
+}
+
+// Whether the totals that were billed and paid each fit in a Usd.
+pub spec fn Policy.can_be_added_up(self) -> Bool {
+  @installments.sum(bill => bill.amount.units) <= Int.max_value()
+    and @payments.sum(payment => payment.amount.units) <= Int.max_value()
 }
