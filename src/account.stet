@@ -27,12 +27,20 @@ pub data Account {
   returned_checks: ReturnedChecks,
 }
 
-// These four totals are what the claims about money are written in. They share no code with the
+// These totals are what the claims about money are written in. They share no code with the
 // methods below, which are proved to match them.
 
 // The installments whose day has passed.
 pub spec fn fallen_due(installments: [Installment], at: Minute) -> Usd {
   installments.sum(bill => if bill.due.day_number() < day_of(at) { bill.amount } else { Usd(0) })
+}
+
+pub spec fn billed_through(installments: [Installment], date: Date) -> Usd {
+  installments.sum(bill => if bill.due.day_number() <= date.day_number() {
+    bill.amount
+  } else {
+    Usd(0)
+  })
 }
 
 // The payments that have been received, and haven't come back yet.
@@ -88,6 +96,12 @@ fn Account.billed_before(self, at: Minute) -> Usd {
   @installments.sum(bill => if bill.is_late_at(at) { bill.amount } else { Usd(0) })
 }
 
+fn Account.billed_by(self, date: Date) -> Usd {
+  @installments.sum(bill => {
+    if bill.due.day_number() <= date.day_number() { bill.amount } else { Usd(0) }
+  })
+}
+
 fn Account.booked(self, at: Minute) -> Usd {
   @payments.sum(payment => if payment.is_on_books(at) { payment.amount } else { Usd(0) })
 }
@@ -100,14 +114,30 @@ pub fn Account.overdue(self, at: Minute) -> Usd {
   @billed_before(at) - @booked(at)
 }
 
+// Whether `next` is the first due date that `paid` doesn't cover, with what's left to pay by it.
+pub spec fn is_first_unpaid(next: Installment?, installments: [Installment], paid: Usd) -> Bool {
+  unpaid = next else return installments.sum(bill => bill.amount) <= paid
+  unpaid.amount == billed_through(installments, unpaid.due) - paid
+    and installments.any(bill => bill.due == unpaid.due)
+    and fallen_due(installments, Minute.start_of(unpaid.due)) <= paid
+}
+
 // Returns the first due date that the payments so far don't cover, and what they leave to pay by
 // it.
 pub fn Account.first_unpaid(self, at: Minute) -> Installment? {
-  var owed = -@booked(at)
-  bills = @installments.sorted_by(bill => bill.due)
-  for same_day in bills.chunks_by(bill => bill.due) {
-    owed += same_day.sum(bill => bill.amount)
-    if owed > 0 { return Installment { due: same_day[0].due, amount: owed } }
+  claim is_first_unpaid(result, @installments, in_hand(@payments, at))
+
+  paid = @booked(at)
+  bills = @installments.sorted_by(bill => bill.due.day_number())
+  var billed = Usd(0)
+  for done, bill in bills {
+    invariant billed == bills[..done].sum(earlier => earlier.amount) and billed <= paid
+
+    billed += bill.amount
+    if billed > paid {
+      proof sorted_bills_fall_due_in_order(@installments, bills, done)
+      return Installment { due: bill.due, amount: @billed_by(bill.due) - paid }
+    }
   }
 
   none

@@ -92,6 +92,10 @@ pub fn assess(policy: Policy, rules: Rules, orders: [Order], as_of: Minute) -> A
     }
   }
 
+  claim if succeeds {
+    result.payment_needed.is_right(as_of, result.cancellations, policy, rules, orders)
+  }
+
   check_dates(policy, as_of)
   check_total(policy.installments.map(bill => Usd(bill.amount)))
   check_total(policy.payments.map(payment => Usd(payment.amount)))

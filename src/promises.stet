@@ -3,18 +3,12 @@
 part proofs/promises
 
 import time { Date }
-import ./account { Installment, Usd, fallen_due, in_hand }
+import ./account { Installment, Usd, billed_through, fallen_due, in_hand }
 import ./calendar { Minute, day_of }
 import ./coverage { Assessment, assess }
 import ./moratorium { Order }
 import ./notices { asked_for }
 import ./policy { Notice, Policy, Rules }
-
-spec fn billed_through(date: Date, policy: Policy) -> Usd {
-  policy.installments.sum(bill => {
-    if bill.due.day_number() <= date.day_number() { bill.amount } else { Usd(0) }
-  })
-}
 
 // A check that came back is no part of a promise.
 spec fn cleared_through(date: Date, policy: Policy) -> Usd {
@@ -45,7 +39,7 @@ pub proof fn paying_on_time_keeps_coverage(
   as_of: Minute,
 ) {
   require every bill in policy.installments {
-    billed_through(bill.due, policy) <= cleared_through(bill.due, policy)
+    billed_through(policy.installments, bill.due) <= cleared_through(bill.due, policy)
   }
 
   claim if assess(policy, rules, orders, as_of) returns found { is_never_canceled(found, policy) }

@@ -1,8 +1,10 @@
 // Works out the payment that a household needs to make to stay insured.
 import json { Json }
-import ./account { Account, Installment, Usd }
-import ./calendar { Minute }
-import ./history { History }
+import ./account { Account, Installment, Usd, fallen_due, in_hand, is_first_unpaid }
+import ./calendar { Minute, day_of }
+import ./history { Cancellation, History, are_cancellations_of, are_rulings_of }
+import ./moratorium { Order }
+import ./notices { left_to_pay, runs_out }
 import ./policy { Policy, Rules }
 import ./reinstatement { Deadlines, deadlines }
 
@@ -21,8 +23,105 @@ pub type Quote =
   | too_late_to_reinstate
   | term_over
 
+// What each kind of quote says about the policy. promises.stet proves that paying one works.
+pub spec fn Quote.is_right(
+  self,
+  now: Minute,
+  cancellations: [Cancellation],
+  policy: Policy,
+  rules: Rules,
+  orders: [Order],
+) -> Bool {
+  if now >= policy.term.until { return self is :term_over }
+
+  paid = in_hand(policy.payments, now)
+  overdue = fallen_due(policy.installments, now) - paid
+  is_safe = every canceled in cancellations { canceled.reinstatement is not none }
+  match self {
+    :paid_in_full => is_safe and is_first_unpaid(none, policy.installments, paid)
+    :next_installment(bill) =>
+      is_safe and overdue <= 0 and is_first_unpaid(bill, policy.installments, paid)
+    :overdue(arrears) => is_safe and arrears.amount == overdue and overdue > 0
+    :stop_cancellation(demand) => now <= demand.pay_by
+      and is_canceled_for_good(cancellations, demand.pay_by)
+      and is_largest_pending(demand.amount, now, policy, rules, orders)
+    :reinstate(offer) => offer.amount == overdue and any canceled in cancellations {
+      canceled.reinstatement is none and offer.has_right_dates(canceled.at, now, policy, rules)
+    }
+    :too_late_to_reinstate => any canceled in cancellations {
+      canceled.reinstatement is none
+        and Int(now) - Int(canceled.at) > rules.reinstatement_days * 24 * 60
+    }
+    :term_over => false
+  }
+}
+
+spec fn is_canceled_for_good(cancellations: [Cancellation], at: Minute) -> Bool {
+  any canceled in cancellations { canceled.at == at and canceled.reinstatement is none }
+}
+
+spec fn is_largest_pending(
+  amount: Usd,
+  now: Minute,
+  policy: Policy,
+  rules: Rules,
+  orders: [Order],
+) -> Bool {
+  is_enough = every notice in policy.notices {
+    every at: Minute {
+      if now <= at and runs_out(notice, at, policy, rules, orders) {
+        left_to_pay(notice, at, policy, rules) <= amount
+      }
+    }
+  }
+
+  is_enough and any notice in policy.notices {
+    any at: Minute {
+      now <= at
+        and runs_out(notice, at, policy, rules, orders)
+        and left_to_pay(notice, at, policy, rules) == amount
+    }
+  }
+}
+
+spec fn Offer.has_right_dates(
+  self,
+  canceled: Minute,
+  now: Minute,
+  policy: Policy,
+  rules: Rules,
+) -> Bool {
+  last_chance = min(Int(canceled) + rules.reinstatement_days * 24 * 60, Int(policy.term.until) - 1)
+  no_gap = min(Int(canceled) + rules.no_gap_days * 24 * 60, last_chance)
+  canceled < now
+    and Int(@last_chance) == last_chance
+    and @leaves_gap == (Int(now) > no_gap)
+    and holds_until(
+      @pay_by,
+      now,
+      if @leaves_gap { last_chance } else { no_gap },
+      policy.installments,
+    )
+}
+
+// An offer holds until its time runs out or another installment is about to become overdue.
+spec fn holds_until(pay_by: Minute, now: Minute, limit: Int, installments: [Installment]) -> Bool {
+  ends_a_due_date =
+    installments.any(bill => Int(pay_by) + 1 == (bill.due.day_number() + 1) * 24 * 60)
+  Int(now) <= Int(pay_by) <= limit
+    and (Int(pay_by) == limit or ends_a_due_date)
+    and every bill in installments { not (day_of(now) <= bill.due.day_number() < day_of(pay_by)) }
+}
+
 // `history` is the policy's own, and nothing in the policy has happened after `now`.
 pub fn payment_needed(policy: Policy, rules: Rules, history: History, now: Minute) -> Quote {
+  claim every orders: List<Order> {
+    if are_rulings_of(history.rulings, policy, rules, orders)
+        and are_cancellations_of(history.cancellations, policy, rules, orders) {
+      result.is_right(now, history.cancellations, policy, rules, orders)
+    }
+  }
+
   if now >= policy.term.until { return :term_over }
 
   account = policy.account(rules)
@@ -50,6 +149,21 @@ fn largest_pending(history: History, now: Minute) -> Usd {
 }
 
 fn reinstating(account: Account, by: Deadlines, now: Minute) -> Quote {
+  claim if now > by.last_chance {
+    result is :too_late_to_reinstate
+  } else {
+    result is :reinstate(offer)
+      and offer.amount == fallen_due(account.installments, now) - in_hand(account.payments, now)
+      and offer.last_chance == by.last_chance
+      and offer.leaves_gap == (now > by.no_gap)
+      and holds_until(
+        offer.pay_by,
+        now,
+        Int(if offer.leaves_gap { by.last_chance } else { by.no_gap }),
+        account.installments,
+      )
+  }
+
   if now > by.last_chance { return :too_late_to_reinstate }
 
   leaves_gap = now > by.no_gap

@@ -36,3 +36,22 @@ pub proof fn credit_comes_with_a_receipt(
   claim credited(payments, rule, after, through) == credited(payments, rule, after, last)
   claim if last == after { credited(payments, rule, after, through) == 0 }
 }
+
+proof fn sorted_bills_fall_due_in_order(installments: [Installment], bills: [Installment], i: Int) {
+  require is_permutation(installments, bills), 0 <= i < bills.size
+  require every later in 0..bills.size {
+    every earlier in 0..later {
+      bills[earlier].due.day_number() <= bills[later].due.day_number()
+    }
+  }
+
+  claim fallen_due(installments, Minute.start_of(bills[i].due))
+    <= bills[..i].sum(bill => bill.amount)
+
+  spec midnight = Minute.start_of(bills[i].due)
+  prove fallen_due(installments, midnight) == fallen_due(bills, midnight)
+  prove fallen_due(bills[i..], midnight) == 0
+  prove fallen_due(bills[..i], midnight) <= bills[..i].sum(bill => bill.amount)
+  prove fallen_due(bills, midnight)
+    == fallen_due(bills[..i], midnight) + fallen_due(bills[i..], midnight)
+}

@@ -21,13 +21,13 @@ spec fn last_overdue(installments: [Installment], at: Minute) -> Date? {
 
 proof fn nothing_is_overdue(policy: Policy, at: Minute) {
   require every bill in policy.installments {
-    billed_through(bill.due, policy) <= cleared_through(bill.due, policy)
+    billed_through(policy.installments, bill.due) <= cleared_through(bill.due, policy)
   }
 
   claim fallen_due(policy.installments, at) <= in_hand(policy.payments, at)
 
   if last_overdue(policy.installments, at) is some(date) {
-    prove fallen_due(policy.installments, at) == billed_through(date, policy)
+    prove fallen_due(policy.installments, at) == billed_through(policy.installments, date)
     prove cleared_through(date, policy) <= in_hand(policy.payments, at)
   } else {
     prove fallen_due(policy.installments, at) == 0
