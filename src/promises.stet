@@ -3,12 +3,17 @@
 part proofs/promises
 
 import time { Date }
-import ./account { Installment, Usd, billed_through, fallen_due, in_hand }
+import ./account {
+  Installment, Payment, Usd, billed_through, fallen_due, has_receipt, honored, in_hand,
+}
 import ./calendar { Minute, day_of }
 import ./coverage { Assessment, assess }
+import ./history { Cancellation, are_cancellations_of }
 import ./moratorium { Order }
-import ./notices { asked_for }
+import ./notices { asked_for, left_to_pay, runs_out }
 import ./policy { Notice, Policy, Rules }
+import ./quote { Demand, is_canceled_for_good, is_largest_pending }
+import ./reinstatement { can_reinstate }
 
 // A check that came back is no part of a promise.
 spec fn cleared_through(date: Date, policy: Policy) -> Usd {
@@ -61,5 +66,63 @@ pub proof fn paying_a_notice_stops_it(
       cleared_since_mailing(canceled.notice, canceled.at, policy)
         < asked_for(canceled.notice, policy)
     }
+  }
+}
+
+// Whether `paid` is the same policy with one more payment, which is made after `now` and clears.
+spec fn adds_payment(policy: Policy, payment: Payment, paid: Policy, now: Minute) -> Bool {
+  now <= payment.received
+    and payment.returned is none
+    and paid.payments == policy.payments + [payment]
+    and paid.address == policy.address
+    and paid.term == policy.term
+    and paid.installments == policy.installments
+    and paid.notices == policy.notices
+}
+
+spec fn is_insured_from(from: Minute, found: Assessment) -> Bool {
+  every at: Minute {
+    if from <= at and found.timeline.term.contains(at) { found.timeline.covers(at) }
+  }
+}
+
+// If I pay what I'm quoted to stop a cancellation by its deadline, I stay insured for the rest of
+// the term unless I'm sent another notice. A cent less wouldn't do.
+pub proof fn paying_a_demand_is_just_enough(
+  policy: Policy,
+  rules: Rules,
+  orders: [Order],
+  now: Minute,
+  payment: Payment,
+  paid: Policy,
+  later: Minute,
+) {
+  require adds_payment(policy, payment, paid, now)
+
+  claim if assess(policy, rules, orders, now) returns before
+      and assess(paid, rules, orders, later) returns after
+      and before.payment_needed is :stop_cancellation(demand)
+      and payment.received <= demand.pay_by {
+    is_insured_from(payment.received, after) == (payment.amount >= demand.amount)
+  }
+
+  if assess(policy, rules, orders, now) returns before
+      and assess(paid, rules, orders, later) returns after
+      and before.payment_needed is :stop_cancellation(demand)
+      and payment.received <= demand.pay_by {
+    spec trial = Trial {
+      policy,
+      rules,
+      orders,
+      now,
+      payment,
+      paid,
+      before: before.cancellations,
+      after: after.cancellations,
+    }
+
+    prove trial.is_sound()
+    demand_is_just_enough(trial, demand)
+    insured_if_all_lifted(trial, after)
   }
 }

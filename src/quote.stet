@@ -56,11 +56,11 @@ pub spec fn Quote.is_right(
   }
 }
 
-spec fn is_canceled_for_good(cancellations: [Cancellation], at: Minute) -> Bool {
+pub spec fn is_canceled_for_good(cancellations: [Cancellation], at: Minute) -> Bool {
   any canceled in cancellations { canceled.at == at and canceled.reinstatement is none }
 }
 
-spec fn is_largest_pending(
+pub spec fn is_largest_pending(
   amount: Usd,
   now: Minute,
   policy: Policy,
