@@ -4,7 +4,8 @@ part proofs/promises
 
 import time { Date }
 import ./account {
-  Installment, Payment, Usd, billed_through, fallen_due, has_receipt, honored, in_hand,
+  Installment, Payment, Usd, billed_through, catching_up_settles, fallen_due, has_receipt, honored,
+  in_hand,
 }
 import ./calendar { Minute, day_of }
 import ./coverage { Assessment, assess }
@@ -12,7 +13,7 @@ import ./history { Cancellation, are_cancellations_of }
 import ./moratorium { Order }
 import ./notices { asked_for, left_to_pay, runs_out }
 import ./policy { Notice, Policy, Rules }
-import ./quote { Demand, is_canceled_for_good, is_largest_pending }
+import ./quote { Demand, Offer, is_canceled_for_good, is_largest_pending }
 import ./reinstatement { can_reinstate }
 
 // A check that came back is no part of a promise.
@@ -86,9 +87,20 @@ spec fn is_insured_from(from: Minute, found: Assessment) -> Bool {
   }
 }
 
-// If I pay what I'm quoted to stop a cancellation by its deadline, I stay insured for the rest of
-// the term unless I'm sent another notice. A cent less wouldn't do.
-pub proof fn paying_a_demand_is_just_enough(
+// Whether the time from the cancellation that stood until `paid` ends up covered, or uncovered.
+spec fn closes_gap(is_closed: Bool, before: Assessment, after: Assessment, paid: Minute) -> Bool {
+  every canceled in before.cancellations {
+    every at: Minute {
+      if canceled.reinstatement is none and canceled.at <= at < paid {
+        after.timeline.covers(at) == is_closed
+      }
+    }
+  }
+}
+
+// If I pay what I'm quoted by its deadline, I stay insured for the rest of the term unless I'm sent
+// another notice. A cent less wouldn't do.
+pub proof fn paying_the_quote_is_just_enough(
   policy: Policy,
   rules: Rules,
   orders: [Order],
@@ -100,29 +112,27 @@ pub proof fn paying_a_demand_is_just_enough(
   require adds_payment(policy, payment, paid, now)
 
   claim if assess(policy, rules, orders, now) returns before
-      and assess(paid, rules, orders, later) returns after
-      and before.payment_needed is :stop_cancellation(demand)
-      and payment.received <= demand.pay_by {
-    is_insured_from(payment.received, after) == (payment.amount >= demand.amount)
+      and assess(paid, rules, orders, later) returns after {
+    is_insured = is_insured_from(payment.received, after)
+    match before.payment_needed {
+      :stop_cancellation(demand) => if payment.received <= demand.pay_by {
+        is_insured == (payment.amount >= demand.amount)
+      }
+      :reinstate(offer) => if payment.received <= offer.pay_by {
+        is_insured == (payment.amount >= offer.amount)
+          and if is_insured {
+            closes_gap(not offer.leaves_gap, before, after, payment.received)
+          }
+      }
+      :too_late_to_reinstate => if payment.received < policy.term.until { not is_insured }
+      :paid_in_full | :next_installment(_) | :overdue(_) =>
+        is_insured and is_insured_from(now, before)
+      :term_over => true
+    }
   }
 
   if assess(policy, rules, orders, now) returns before
-      and assess(paid, rules, orders, later) returns after
-      and before.payment_needed is :stop_cancellation(demand)
-      and payment.received <= demand.pay_by {
-    spec trial = Trial {
-      policy,
-      rules,
-      orders,
-      now,
-      payment,
-      paid,
-      before: before.cancellations,
-      after: after.cancellations,
-    }
-
-    prove trial.is_sound()
-    demand_is_just_enough(trial, demand)
-    insured_if_all_lifted(trial, after)
+      and assess(paid, rules, orders, later) returns after {
+    try_quote(Trial { policy, rules, orders, now, payment, paid, before, after })
   }
 }

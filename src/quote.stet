@@ -84,7 +84,7 @@ pub spec fn is_largest_pending(
   }
 }
 
-spec fn Offer.has_right_dates(
+pub spec fn Offer.has_right_dates(
   self,
   canceled: Minute,
   now: Minute,

@@ -55,3 +55,25 @@ proof fn sorted_bills_fall_due_in_order(installments: [Installment], bills: [Ins
   prove fallen_due(bills, midnight)
     == fallen_due(bills[..i], midnight) + fallen_due(bills[i..], midnight)
 }
+
+// A household that has caught up has paid whatever an earlier notice asked for.
+pub proof fn catching_up_settles(
+  installments: [Installment],
+  payments: [Payment],
+  rule: ReturnedChecks,
+  mailed: Minute,
+  caught_up: Minute,
+  later: Minute,
+) {
+  claim if mailed <= caught_up <= later
+      and fallen_due(installments, caught_up) <= honored(payments, rule, caught_up) {
+    fallen_due(installments, mailed) - in_hand(payments, mailed)
+      <= credited(payments, rule, mailed, later)
+  }
+
+  if mailed <= caught_up <= later {
+    prove fallen_due(installments, mailed) <= fallen_due(installments, caught_up)
+    prove honored(payments, rule, caught_up)
+      <= in_hand(payments, mailed) + credited(payments, rule, mailed, later)
+  }
+}

@@ -34,7 +34,7 @@ proof fn nothing_is_overdue(policy: Policy, at: Minute) {
   }
 }
 
-// A policy's cancellations, before and after one more payment.
+// A policy's assessments, before and after one more payment.
 spec data Trial {
   policy: Policy,
   rules: Rules,
@@ -42,15 +42,26 @@ spec data Trial {
   now: Minute,
   payment: Payment,
   paid: Policy,
-  before: List<Cancellation>,
-  after: List<Cancellation>,
+  before: Assessment,
+  after: Assessment,
 }
 
 spec fn Trial.is_sound(self) -> Bool {
   @policy.has_happened_by(@now)
     and adds_payment(@policy, @payment, @paid, @now)
-    and are_cancellations_of(@before, @policy, @rules, @orders)
-    and are_cancellations_of(@after, @paid, @rules, @orders)
+    and are_cancellations_of(@before.cancellations, @policy, @rules, @orders)
+    and are_cancellations_of(@after.cancellations, @paid, @rules, @orders)
+    and shows_its_gaps(@before, @policy)
+    and shows_its_gaps(@after, @paid)
+    and @before.payment_needed.is_right(@now, @before.cancellations, @policy, @rules, @orders)
+}
+
+spec fn shows_its_gaps(found: Assessment, policy: Policy) -> Bool {
+  found.timeline.term == policy.term and every at: Minute {
+    found.timeline.covers(at)
+      == (policy.term.contains(at)
+        and not any canceled in found.cancellations { canceled.uncovers(at) })
+  }
 }
 
 spec fn are_all_lifted(cancellations: [Cancellation]) -> Bool {
@@ -86,20 +97,20 @@ proof fn payment_counts_for_reinstating(trial: Trial, at: Minute) {
 proof fn lifted_by_the_last_payment(trial: Trial) {
   require trial.is_sound()
 
-  claim every canceled in trial.before {
+  claim every canceled in trial.before.cancellations {
     if canceled.reinstatement is some(lifted) { lifted.paid <= trial.now }
   }
 
-  claim every canceled in trial.after {
+  claim every canceled in trial.after.cancellations {
     if canceled.reinstatement is some(lifted) { lifted.paid <= trial.payment.received }
   }
 }
 
 // A cancellation after the payment falls within an earlier one. If that was lifted, so is this.
 proof fn payment_does_no_harm(trial: Trial, canceled: Cancellation) {
-  require trial.is_sound(), trial.after.has(canceled)
+  require trial.is_sound(), trial.after.cancellations.has(canceled)
 
-  claim any was in trial.before {
+  claim any was in trial.before.cancellations {
     was.stands_at(canceled.at)
       and if was.reinstatement is some(first) {
         canceled.reinstatement is some(lifted) and lifted.paid <= first.paid
@@ -109,8 +120,8 @@ proof fn payment_does_no_harm(trial: Trial, canceled: Cancellation) {
   prove canceled.is_justified(trial.paid, trial.rules, trial.orders)
 
   payment_counts_for_notice(trial, canceled.notice, canceled.at)
-  prove any was in trial.before { was.stands_at(canceled.at) }
-  if trial.before.first_where(was => was.stands_at(canceled.at)) is some(was)
+  prove any was in trial.before.cancellations { was.stands_at(canceled.at) }
+  if trial.before.cancellations.first_where(was => was.stands_at(canceled.at)) is some(was)
       and was.reinstatement is some(first) {
     prove was.is_justified(trial.policy, trial.rules, trial.orders)
     payment_counts_for_reinstating(trial, first.paid)
@@ -120,18 +131,18 @@ proof fn payment_does_no_harm(trial: Trial, canceled: Cancellation) {
 
 proof fn demand_is_just_enough(trial: Trial, demand: Demand) {
   require trial.is_sound(), trial.payment.received <= demand.pay_by
-  require is_canceled_for_good(trial.before, demand.pay_by)
+  require is_canceled_for_good(trial.before.cancellations, demand.pay_by)
   require is_largest_pending(demand.amount, trial.now, trial.policy, trial.rules, trial.orders)
 
-  claim are_all_lifted(trial.after) == (trial.payment.amount >= demand.amount)
+  claim are_all_lifted(trial.after.cancellations) == (trial.payment.amount >= demand.amount)
 
   lifted_by_the_last_payment(trial)
-  prove every was in trial.before {
+  prove every was in trial.before.cancellations {
     if was.reinstatement is none { was.at == demand.pay_by }
   }
 
   if trial.payment.amount >= demand.amount {
-    prove every canceled in trial.after { canceled.reinstatement is not none } by {
+    prove every canceled in trial.after.cancellations { canceled.reinstatement is not none } by {
       payment_does_no_harm(trial, canceled)
       payment_counts_for_notice(trial, canceled.notice, canceled.at)
     }
@@ -141,32 +152,193 @@ proof fn demand_is_just_enough(trial: Trial, demand: Demand) {
         if trial.now <= at
             and runs_out(notice, at, trial.policy, trial.rules, trial.orders)
             and left_to_pay(notice, at, trial.policy, trial.rules) == demand.amount {
-          not are_all_lifted(trial.after)
+          not are_all_lifted(trial.after.cancellations)
         }
       }
     } by {
       prove demand.pay_by <= at
       payment_counts_for_notice(trial, notice, at)
-      prove any canceled in trial.after { canceled.stands_at(at) }
+      prove any canceled in trial.after.cancellations { canceled.stands_at(at) }
     }
   }
 }
 
-proof fn insured_if_all_lifted(trial: Trial, after: Assessment) {
-  require trial.is_sound(), after.timeline.term == trial.paid.term
-  require trial.payment.received < trial.paid.term.until
-  require every at: Minute {
-    after.timeline.covers(at)
-      == (trial.paid.term.contains(at)
-        and not any canceled in trial.after { canceled.uncovers(at) })
-  }
+proof fn insured_if_all_lifted(trial: Trial) {
+  require trial.is_sound(), trial.payment.received < trial.paid.term.until
 
-  claim is_insured_from(trial.payment.received, after) == are_all_lifted(trial.after)
+  claim is_insured_from(trial.payment.received, trial.after)
+    == are_all_lifted(trial.after.cancellations)
 
   lifted_by_the_last_payment(trial)
-  if trial.after.first_where(canceled => canceled.reinstatement is none) is some(canceled) {
+  if trial.after.cancellations.first_where(canceled => canceled.reinstatement is none)
+      is some(canceled) {
     spec at = max(canceled.at, trial.payment.received)
     prove trial.paid.term.contains(at) and canceled.uncovers(at)
-    prove not after.timeline.covers(at)
+    prove not trial.after.timeline.covers(at)
+  }
+}
+
+// A cancellation that already stood still does, up to the new payment.
+proof fn cancellation_stands(trial: Trial, was: Cancellation) {
+  require trial.is_sound(), trial.before.cancellations.has(was)
+  require was.reinstatement is none, was.at < trial.now
+
+  claim any canceled in trial.after.cancellations {
+    canceled.at <= was.at
+      and if canceled.reinstatement is some(lifted) {
+        lifted.paid == trial.payment.received
+          and can_reinstate(lifted.paid, was.at, trial.paid, trial.rules)
+      }
+  }
+
+  prove was.is_justified(trial.policy, trial.rules, trial.orders)
+
+  payment_counts_for_notice(trial, was.notice, was.at)
+  prove any canceled in trial.after.cancellations { canceled.stands_at(was.at) }
+  if trial.after.cancellations.first_where(canceled => canceled.stands_at(was.at)) is some(canceled)
+      and canceled.reinstatement is some(lifted) {
+    prove canceled.is_justified(trial.paid, trial.rules, trial.orders)
+    lifted_by_the_last_payment(trial)
+    payment_counts_for_reinstating(trial, lifted.paid)
+    prove can_reinstate(lifted.paid, was.at, trial.paid, trial.rules)
+    prove not can_reinstate(lifted.paid, was.at, trial.policy, trial.rules)
+  }
+}
+
+// While an offer holds, a payment catches the household up exactly if it's at least the amount.
+proof fn offer_catches_up(trial: Trial, offer: Offer, was: Cancellation) {
+  require trial.is_sound(), trial.has_offer(offer, was)
+
+  claim can_reinstate(trial.payment.received, was.at, trial.paid, trial.rules)
+    == (trial.payment.amount >= offer.amount)
+
+  spec at = trial.payment.received
+  payment_counts_for_reinstating(trial, at)
+  prove fallen_due(trial.policy.installments, at)
+    == fallen_due(trial.policy.installments, trial.now)
+  prove honored(trial.policy.payments, trial.rules.returned_checks, at)
+    == in_hand(trial.policy.payments, trial.now)
+}
+
+// Whether the payment is in time for an offer to lift this cancellation.
+spec fn Trial.has_offer(self, offer: Offer, was: Cancellation) -> Bool {
+  @before.cancellations.has(was)
+    and was.reinstatement is none
+    and offer.has_right_dates(was.at, @now, @policy, @rules)
+    and offer.amount == fallen_due(@policy.installments, @now) - in_hand(@policy.payments, @now)
+    and @payment.received <= offer.pay_by
+}
+
+// Once an offer is met, every cancellation is lifted: either as it was before, or by that payment.
+proof fn offer_lifts(trial: Trial, offer: Offer, was: Cancellation, canceled: Cancellation) {
+  require trial.is_sound(), trial.has_offer(offer, was), trial.payment.amount >= offer.amount
+  require trial.after.cancellations.has(canceled)
+
+  claim canceled.reinstatement is some(lifted) and (lifted.paid <= was.at or was.at <= canceled.at)
+
+  spec received = trial.payment.received
+  offer_catches_up(trial, offer, was)
+  payment_does_no_harm(trial, canceled)
+  prove canceled.is_justified(trial.paid, trial.rules, trial.orders)
+  prove every other in trial.before.cancellations {
+    other == was or (other.reinstatement is some(first) and first.paid <= was.at)
+  }
+
+  catching_up_settles(
+    trial.paid.installments,
+    trial.paid.payments,
+    trial.rules.returned_checks,
+    Minute.start_of(canceled.notice.mailed),
+    received,
+    canceled.at,
+  )
+  prove canceled.at < received
+  prove if was.at <= canceled.at {
+    can_reinstate(received, canceled.at, trial.paid, trial.rules)
+  }
+}
+
+proof fn offer_is_just_enough(trial: Trial, offer: Offer, was: Cancellation) {
+  require trial.is_sound(), trial.has_offer(offer, was)
+
+  claim are_all_lifted(trial.after.cancellations) == (trial.payment.amount >= offer.amount)
+  claim if trial.payment.amount >= offer.amount {
+    every at: Minute {
+      if was.at <= at < trial.payment.received {
+        trial.after.timeline.covers(at) == not offer.leaves_gap
+      }
+    }
+  }
+
+  offer_catches_up(trial, offer, was)
+  cancellation_stands(trial, was)
+  lifted_by_the_last_payment(trial)
+  if trial.payment.amount >= offer.amount {
+    prove every canceled in trial.after.cancellations {
+      canceled.reinstatement is some(lifted) and (lifted.paid <= was.at or was.at <= canceled.at)
+    } by {
+      offer_lifts(trial, offer, was, canceled)
+    }
+  }
+}
+
+proof fn try_quote(trial: Trial) {
+  require trial.is_sound()
+
+  spec quote = trial.before.payment_needed
+  spec received = trial.payment.received
+  spec is_insured = is_insured_from(received, trial.after)
+
+  claim if quote is :stop_cancellation(demand) and received <= demand.pay_by {
+    is_insured == (trial.payment.amount >= demand.amount)
+  } by {
+    if quote is :stop_cancellation(demand) and received <= demand.pay_by {
+      demand_is_just_enough(trial, demand)
+      insured_if_all_lifted(trial)
+    }
+  }
+
+  claim if quote is :reinstate(offer) and received <= offer.pay_by {
+    is_insured == (trial.payment.amount >= offer.amount)
+      and if is_insured {
+        closes_gap(not offer.leaves_gap, trial.before, trial.after, received)
+      }
+  } by {
+    if quote is :reinstate(offer) and received <= offer.pay_by {
+      prove any was in trial.before.cancellations { trial.has_offer(offer, was) }
+      if trial.before.cancellations.first_where(was => trial.has_offer(offer, was)) is some(was) {
+        offer_is_just_enough(trial, offer, was)
+        insured_if_all_lifted(trial)
+        prove every other in trial.before.cancellations {
+          other == was or other.reinstatement is not none
+        }
+      }
+    }
+  }
+
+  claim if quote is :too_late_to_reinstate and received < trial.policy.term.until {
+    not is_insured
+  } by {
+    if quote is :too_late_to_reinstate and received < trial.policy.term.until {
+      if trial.before.cancellations.first_where(was => was.reinstatement is none) is some(was) {
+        prove every other in trial.before.cancellations {
+          other == was or other.reinstatement is not none
+        }
+
+        cancellation_stands(trial, was)
+        insured_if_all_lifted(trial)
+      }
+    }
+  }
+
+  claim if quote is :paid_in_full | :next_installment(_) | :overdue(_) {
+    is_insured and is_insured_from(trial.now, trial.before)
+  } by {
+    if are_all_lifted(trial.before.cancellations) {
+      lifted_by_the_last_payment(trial)
+      prove every canceled in trial.after.cancellations { canceled.reinstatement is not none } by {
+        payment_does_no_harm(trial, canceled)
+      }
+    }
   }
 }
