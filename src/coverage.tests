@@ -1,6 +1,6 @@
 import ./account { Installment, Payment }
 import ./fixtures {
-  autumn_policy, bounced, home, minute, notice, order, paid, september_notice, usual_rules,
+  autumn_policy, bounced, day, home, minute, notice, order, paid, september_notice, usual_rules,
 }
 import ./losses { Reason }
 import ./policy { Loss, Notice }
@@ -91,6 +91,19 @@ test "an event that hasn't happened yet is refused" {
 test "amounts that can't be added up are refused" {
   huge = paid(Usd.units(Int.max_value()), "09-01T10:00")
   expect assess_in_september(autumn_policy([huge, huge], [])) fails :total_too_large
+}
+
+test "the largest amounts that can be added up are assessed" {
+  most = Usd.units(Int.max_value())
+  policy = Policy {
+    ..autumn_policy([paid(most - 0.01, "09-10T10:00")], [september_notice()]),
+    installments: [Installment { due: day("09-01"), amount: most }],
+  }
+
+  expect assess_in_september(policy).payment_needed is :reinstate(offer) and offer.amount == 0.01
+
+  settled = Policy { ..policy, payments: policy.payments + [paid(0.01, "09-11T10:00")] }
+  expect assess_in_september(settled).payment_needed == :paid_in_full
 }
 
 test "any dates and amounts at all are assessed or refused" (

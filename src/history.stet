@@ -143,6 +143,7 @@ pub fn replay(policy: Policy, rules: Rules, orders: [Order]) -> History {
         and history.rulings[i].is_right(policy, rules, orders)
     }
 
+    invariant history.is_ready_for_a_gap()
     invariant are_apart(history.cancellations)
     invariant every canceled in history.cancellations {
       canceled.is_justified(policy, rules, orders)
@@ -170,7 +171,18 @@ pub fn replay(policy: Policy, rules: Rules, orders: [Order]) -> History {
   history
 }
 
+// Unless the last cancellation is for good, the last period is covered from its end or before.
+spec fn History.is_ready_for_a_gap(self) -> Bool {
+  period = @timeline.last()
+  latest =
+    @cancellations.last() else return period.is_covered and period.span.from == @timeline.term.from
+  if latest.reinstatement is some(lifted) { period.is_covered and period.span.from <= lifted.paid }
+}
+
 fn History.apply(edit self, take ruling: Ruling, policy: Policy, rules: Rules) {
+  proved require @timeline.term == policy.term and @is_ready_for_a_gap()
+  proved require if ruling.outcome is :cancels(unpaid) { policy.term.contains(unpaid.takes_effect) }
+
   if ruling.outcome is :cancels(unpaid) {
     at = unpaid.takes_effect
     if @cancellations.last() is some(latest) and not latest.is_lifted_by(at) {

@@ -115,6 +115,12 @@ spec fn holds_until(pay_by: Minute, now: Minute, limit: Int, installments: [Inst
 
 // `history` is the policy's own, and nothing in the policy has happened after `now`.
 pub fn payment_needed(policy: Policy, rules: Rules, history: History, now: Minute) -> Quote {
+  proved require every canceled in history.cancellations {
+    any ruling in history.rulings {
+      ruling.outcome.unpaid() is some(unpaid) and unpaid.takes_effect == canceled.at
+    }
+  }
+
   claim every orders: List<Order> {
     if are_rulings_of(history.rulings, policy, rules, orders)
         and are_cancellations_of(history.cancellations, policy, rules, orders) {
@@ -143,6 +149,12 @@ pub fn payment_needed(policy: Policy, rules: Rules, history: History, now: Minut
 
 // A payment counts toward every notice that's pending, so the largest amount settles them all.
 fn largest_pending(history: History, now: Minute) -> Usd {
+  proved require any ruling in history.rulings {
+    ruling.outcome.unpaid() is some(unpaid) and unpaid.takes_effect >= now
+  }
+
+  claim never panics
+
   unpaid = history.rulings.filter_map(ruling => ruling.outcome.unpaid())
   unpaid.filter(notice => notice.takes_effect >= now).map(notice => notice.amount).max()
     else panic("a pending cancellation comes from an unpaid notice")
