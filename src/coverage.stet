@@ -2,7 +2,7 @@
 import json { Json }
 import ./account { Usd }
 import ./calendar { Minute }
-import ./history { Cancellation, are_cancellations_of, replay }
+import ./history { Cancellation, are_cancellations_of, are_marked, are_rulings_of, replay }
 import ./losses { Answer, answer }
 import ./moratorium { Order }
 import ./notices { Ruling, gave_enough_warning, is_first_chance }
@@ -46,6 +46,7 @@ pub fn assess(policy: Policy, rules: Rules, orders: [Order], as_of: Minute) -> A
   claim succeeds == (policy.has_happened_by(as_of) and policy.can_be_added_up())
 
   claim if succeeds { result.timeline.term == policy.term }
+  claim if succeeds { result.policy == policy.number and result.as_of == as_of }
 
   // Each loss gets one answer, which is what the timeline shows at that moment.
   claim if succeeds {
@@ -83,6 +84,12 @@ pub fn assess(policy: Policy, rules: Rules, orders: [Order], as_of: Minute) -> A
     are_cancellations_of(result.cancellations, policy, rules, orders)
   }
 
+  // The rulings that are shown are those on the policy's notices, and they match the cancellations.
+  claim if succeeds {
+    are_rulings_of(result.notices, policy, rules, orders)
+      and are_marked(result.notices, result.cancellations)
+  }
+
   // The gaps in the timeline are exactly those that the cancellations and reinstatements left.
   claim if succeeds {
     every at: Minute {
@@ -92,6 +99,7 @@ pub fn assess(policy: Policy, rules: Rules, orders: [Order], as_of: Minute) -> A
     }
   }
 
+  // The quote has the right amount and dates.
   claim if succeeds {
     result.payment_needed.is_right(as_of, result.cancellations, policy, rules, orders)
   }

@@ -79,6 +79,12 @@ pub spec fn are_rulings_of(
     }
 }
 
+// Whether the rulings that say `cancels`, and not `already_canceled`, match the cancellations.
+pub spec fn are_marked(rulings: [Ruling], cancellations: [Cancellation]) -> Bool {
+  rulings.filter(ruling => ruling.outcome is :cancels(_)).map(ruling => ruling.notice)
+    == cancellations.map(canceled => canceled.notice)
+}
+
 fn due(ruling: Ruling) -> Minute {
   if ruling.outcome is :cancels(unpaid) { unpaid.takes_effect } else { ruling.notice.cancels }
 }
@@ -100,6 +106,7 @@ pub fn replay(policy: Policy, rules: Rules, orders: [Order]) -> History {
   }
 
   claim are_rulings_of(result.rulings, policy, rules, orders)
+  claim are_marked(result.rulings, result.cancellations)
   claim are_cancellations_of(result.cancellations, policy, rules, orders)
 
   // The gaps are exactly those that the cancellations left.
@@ -144,6 +151,7 @@ pub fn replay(policy: Policy, rules: Rules, orders: [Order]) -> History {
     }
 
     invariant history.is_ready_for_a_gap()
+    invariant are_marked(history.rulings, history.cancellations)
     invariant are_apart(history.cancellations)
     invariant every canceled in history.cancellations {
       canceled.is_justified(policy, rules, orders)

@@ -34,6 +34,17 @@ pub fn Timeline.new(term: Span) -> Timeline {
 }
 
 pub fn Timeline.covers(self, at: Minute) -> Bool {
+  // Other claims speak of `covers`, but what a user sees is the periods.
+  claim result == any period in @periods {
+    period.is_covered and period.span.from <= at < period.span.until
+  }
+
+  prove every n in 1..=@periods.size {
+    if @term.from <= at < @periods[n - 1].span.until {
+      any i in 0..n { @periods[i].span.from <= at < @periods[i].span.until }
+    }
+  }
+
   @term.contains(at) and @periods.all(period => period.is_covered or not period.span.contains(at))
 }
 
