@@ -6,14 +6,12 @@ import ./calendar { Minute }
 import ./moratorium { Order }
 import ./policy { Policy, Rules }
 
-// The model only looks at these times of day, on the first days of 1970. Every event has to be at
-// one.
+// The model only looks at these times of day. Every event has to be at one.
 pub const times_of_day = [0, 1, 720, 1439]
-pub const days = 32
 
-pub fn ticks() -> List<Minute> {
+pub fn ticks_from(first_day: Int, days: Int) -> List<Minute> {
   var all = List<Minute>()
-  for day in 0..days {
+  for day in first_day..first_day + days {
     for time_of_day in times_of_day { all.push(Minute(day * 1440 + time_of_day)) }
   }
 
@@ -27,8 +25,10 @@ data Clerk {
   bad_checks: Usd = 0,  // The part of the payments in the balance that won't count.
   open: List<OpenNotice> = [],
   canceled: Minute? = none,
-  covered: List<Minute> = [],
+  covered: Set<Minute> = Set(),
 }
+
+fn day_number(at: Minute) -> Int { Int(at).floor_div(1440) }
 
 fn begins(date: Date, now: Minute) -> Bool { date.day_number() * 1440 == Int(now) }
 
@@ -38,12 +38,12 @@ fn is_worthless(payment: Payment, rules: Rules) -> Bool {
 
 fn Clerk.post(edit self, now: Minute, policy: Policy, rules: Rules) {
   for bill in policy.installments {
-    if begins(bill.due, now - 1440) { @balance += bill.amount }
+    if (bill.due.day_number() + 1) * 1440 == Int(now) { @balance += bill.amount }
   }
 
   for payment in policy.payments {
     if payment.returned is some(date) {
-      if date.day_number() == Int(payment.received) / 1440 { continue }
+      if date.day_number() == day_number(payment.received) { continue }
       if begins(date, now) {
         @balance += payment.amount
         if is_worthless(payment, rules) { @bad_checks -= payment.amount }
@@ -60,7 +60,7 @@ fn Clerk.post(edit self, now: Minute, policy: Policy, rules: Rules) {
   }
 
   for notice in policy.notices {
-    warning = Int(notice.cancels) / 1440 - notice.mailed.day_number() - rules.mailing_days
+    warning = day_number(notice.cancels) - notice.mailed.day_number() - rules.mailing_days
     if begins(notice.mailed, now) and warning >= rules.notice_days {
       @open.push(OpenNotice { cancels: notice.cancels, left_to_pay: @balance })
     }
@@ -77,21 +77,26 @@ fn is_sheltered(now: Minute, policy: Policy, orders: [Order]) -> Bool {
       or order.areas.has(:zip(home.zip))
     is_listed
       and order.state == home.state
-      and order.from.day_number() <= Int(now) / 1440 <= order.through.day_number()
+      and order.from.day_number() <= day_number(now) <= order.through.day_number()
   })
 }
 
-// Returns the ticks at which the policy was in force, in order.
-pub fn covered_ticks(policy: Policy, rules: Rules, orders: [Order]) -> List<Minute> {
+// Returns the ticks at which the policy was in force.
+pub fn covered_ticks(
+  ticks: [Minute],
+  policy: Policy,
+  rules: Rules,
+  orders: [Order],
+) -> Set<Minute> {
   var clerk = Clerk {}
-  for now in ticks() {
+  for now in ticks {
     clerk.post(now, policy, rules)
     if now < policy.term.from or now >= policy.term.until { continue }
 
     if clerk.canceled is some(since) and clerk.balance + clerk.bad_checks <= 0 {
       waited = Int(now) - Int(since)
       if waited <= rules.no_gap_days * 1440 {
-        clerk.covered += ticks().filter(at => since <= at < now)
+        clerk.covered.extend(ticks.filter(at => since <= at < now))
       }
 
       if waited <= rules.reinstatement_days * 1440 { clerk.canceled = none }
@@ -102,7 +107,7 @@ pub fn covered_ticks(policy: Policy, rules: Rules, orders: [Order]) -> List<Minu
       clerk.canceled = now
     }
 
-    if clerk.canceled is none { clerk.covered.push(now) }
+    if clerk.canceled is none { clerk.covered.add(now) }
   }
 
   clerk.covered

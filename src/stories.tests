@@ -1,10 +1,10 @@
-// Tests the whole library on made-up policies. They're crowded into a month, so ties are common.
+// Tests the whole library on made-up policies. Most are crowded into a month, so ties are common.
 import random { Rng }
 import time { Date }
 import ./account { Amount, Installment, Payment, ReturnedChecks, Usd }
 import ./calendar { Minute }
 import ./coverage { Assessment, assess }
-import ./fixtures { home }
+import ./fixtures { day, home }
 import ./losses { Reason }
 import ./model
 import ./moratorium { Area, Order }
@@ -12,79 +12,101 @@ import ./policy { Loss, Notice, Policy, Rules }
 import ./quote { Arrears }
 import ./timeline { Span }
 
-const stories = 3000
+const short_stories = 3000
+const stories = short_stories + 3000
 
-data Story { policy: Policy, rules: Rules, orders: List<Order>, now: Minute }
+// A story lasts 32 steps of `pace` days each.
+data Setting { first_day: Int, pace: Int }
 
-fn date(day: Int) -> Date { Date.from_day_number(day) }
+// A long story lasts over a year, and its insurer's windows are as much longer. It takes in the
+// calendar's first day, the start of 1970 or a leap day, or else it falls in the last years.
+fn Setting.of(seed: Int) -> Setting {
+  if seed < short_stories { return Setting { first_day: 0, pace: 1 } }
+  first_day = day(["0000-01-01", "1969-06-01", "2027-09-01", "9998-01-01"][seed % 4])
+  Setting { first_day: first_day.day_number(), pace: 15 }
+}
 
-fn some_time_on(day: Int, edit rng: Rng) -> Minute {
-  Minute(day * 1440 + model.times_of_day[rng.below(4)])
+fn Setting.days(self) -> Int { 32 * @pace }
+
+fn Setting.ticks(self) -> List<Minute> { model.ticks_from(@first_day, @days()) }
+
+fn Setting.date(self, day: Int) -> Date { Date.from_day_number(@first_day + day) }
+
+fn Setting.some_days(self, from: Int, until: Int, edit rng: Rng) -> Int {
+  from * @pace + rng.below((until - from) * @pace)
+}
+
+fn Setting.some_time_on(self, day: Int, edit rng: Rng) -> Minute {
+  Minute((@first_day + day) * 1440 + model.times_of_day[rng.below(4)])
 }
 
 fn some_amount(edit rng: Rng) -> Amount { Usd(50 * (1 + rng.below(3))) }
 
-fn some_payment(edit rng: Rng) -> Payment {
-  day = rng.below(model.days)
-  returned: Date? = if rng.below(4) == 0 { date(day + rng.below(6)) } else { none }
-  Payment { received: some_time_on(day, edit rng), amount: some_amount(edit rng), returned }
+fn Setting.some_payment(self, edit rng: Rng) -> Payment {
+  day = @some_days(0, 32, edit rng)
+  returned: Date? = if rng.below(4) == 0 { @date(day + @some_days(0, 6, edit rng)) } else { none }
+  Payment { received: @some_time_on(day, edit rng), amount: some_amount(edit rng), returned }
 }
 
-fn some_notice(edit rng: Rng) -> Notice {
-  day = 1 + rng.below(24)
-  Notice { mailed: date(day), cancels: some_time_on(day - 1 + rng.below(8), edit rng) }
+fn Setting.some_notice(self, edit rng: Rng) -> Notice {
+  day = @some_days(1, 25, edit rng)
+  Notice { mailed: @date(day), cancels: @some_time_on(day + @some_days(-1, 7, edit rng), edit rng) }
 }
 
-fn some_order(edit rng: Rng) -> Order {
+fn Setting.some_order(self, edit rng: Rng) -> Order {
   areas: List<Area> = [:statewide, :county("12071"), :county("12015"), :zip("33901"), :zip("33902")]
-  day = rng.below(model.days)
+  day = @some_days(0, 32, edit rng)
   Order {
     name: "EO {day}",
     state: if rng.below(6) == 0 { "GA" } else { "FL" },
     areas: List.filled_by(1 + rng.below(2), _ => areas[rng.below(areas.size)]),
-    from: date(day),
-    through: date(day + rng.below(8)),
+    from: @date(day),
+    through: @date(day + @some_days(0, 8, edit rng)),
   }
 }
+
+data Story { setting: Setting, policy: Policy, rules: Rules, orders: List<Order>, now: Minute }
 
 // A story has a loss at every tick so far.
 fn Story.new(seed: Int) -> Story {
   var rng = random.new(u64(seed))
-  now = some_time_on(8 + rng.below(model.days - 8), edit rng)
-  no_gap_days = rng.below(4)
+  setting = Setting.of(seed)
+  now = setting.some_time_on(setting.some_days(8, 32, edit rng), edit rng)
+  no_gap_days = setting.some_days(0, 4, edit rng)
   rules = Rules {
-    notice_days: rng.below(4),
-    mailing_days: rng.below(2),
-    reinstatement_days: no_gap_days + rng.below(10),
+    notice_days: setting.some_days(0, 4, edit rng),
+    mailing_days: setting.some_days(0, 2, edit rng),
+    reinstatement_days: no_gap_days + setting.some_days(0, 10, edit rng),
     no_gap_days,
     returned_checks: ReturnedChecks.all[rng.below(2)],
   }
 
-  var payments = List.filled_by(rng.below(9), _ => some_payment(edit rng))
+  var payments = List.filled_by(rng.below(9), _ => setting.some_payment(edit rng))
   payments.retain(payment => payment.received <= now)
   for edit payment in payments {
-    if payment.returned is some(day) and day > now.date() { payment.returned = none }
+    if payment.returned is some(date) and date > now.date() { payment.returned = none }
   }
 
   policy = Policy {
     number: "HO-{seed}",
     address: home(),
     term: Span {
-      from: some_time_on(rng.below(5), edit rng),
-      until: some_time_on(24 + rng.below(6), edit rng),
+      from: setting.some_time_on(setting.some_days(0, 5, edit rng), edit rng),
+      until: setting.some_time_on(setting.some_days(24, 30, edit rng), edit rng),
     },
     installments: List.filled_by(rng.below(7), _ => Installment {
-      due: date(rng.below(22)),
+      due: setting.date(setting.some_days(0, 22, edit rng)),
       amount: some_amount(edit rng),
     }),
     payments,
     notices: List
-      .filled_by(rng.below(7), _ => some_notice(edit rng))
+      .filled_by(rng.below(7), _ => setting.some_notice(edit rng))
       .filter(notice => notice.mailed <= now.date()),
-    losses: model.ticks().filter(at => at <= now).map(at => Loss { id: "", at }),
+    losses: setting.ticks().filter(at => at <= now).map(at => Loss { id: "", at }),
   }
 
-  Story { policy, rules, orders: List.filled_by(rng.below(4), _ => some_order(edit rng)), now }
+  orders = List.filled_by(rng.below(4), _ => setting.some_order(edit rng))
+  Story { setting, policy, rules, orders, now }
 }
 
 fn Story.assess(self) -> Assessment { assess(@policy, @rules, @orders, @now) }
@@ -94,8 +116,9 @@ test "the timeline and each loss agree with the model" {
   for seed in 0..stories {
     story = Story(seed)
     found = story.assess()
-    covered = model.covered_ticks(story.policy, story.rules, story.orders)
-    for at in model.ticks() {
+    ticks = story.setting.ticks()
+    covered = model.covered_ticks(ticks, story.policy, story.rules, story.orders)
+    for at in ticks {
       around = found.timeline.periods.filter(period => period.span.from <= at < period.span.until)
       expect (seed, around.size) == (seed, if story.policy.term.contains(at) { 1 } else { 0 })
       expect (seed, around.any(period => period.is_covered)) == (seed, covered.has(at))
@@ -109,6 +132,20 @@ test "the timeline and each loss agree with the model" {
   }
 
   expect reasons == Set.of(Reason.all)
+}
+
+test "the long stories have reinstatements that only a long window allows" {
+  var without_gap = 0, with_gap = 0
+  for seed in short_stories..stories {
+    for canceled in Story(seed).assess().cancellations {
+      lifted = canceled.reinstatement else continue
+      days = (Int(lifted.paid) - Int(canceled.at)) / 1440
+      if not lifted.left_gap and days > 5 { without_gap += 1 }
+      if lifted.left_gap and days > 30 { with_gap += 1 }
+    }
+  }
+
+  expect without_gap >= 10 and with_gap >= 10
 }
 
 test "the order of the records makes no difference" {
@@ -125,7 +162,7 @@ test "the order of the records makes no difference" {
 test "a household that pays each installment on its due date is never canceled" {
   for seed in 0..stories {
     var story = Story(seed)
-    story.now = Minute.end_of(date(model.days))
+    story.now = Minute.end_of(story.setting.date(story.setting.days()))
     story.policy.payments += story.policy.installments.map(bill => Payment {
       received: Minute.end_of(bill.due),
       amount: bill.amount,
