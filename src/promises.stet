@@ -4,8 +4,8 @@ part proofs/promises
 
 import time { Date }
 import ./account {
-  Installment, Payment, Usd, billed_through, catching_up_settles, fallen_due, has_receipt, honored,
-  in_hand,
+  Installment, Payment, Usd, billed_through, catching_up_settles, credited, fallen_due, has_receipt,
+  honored, in_hand,
 }
 import ./calendar { Minute, day_of }
 import ./coverage { Assessment, assess }
@@ -66,6 +66,14 @@ pub proof fn paying_a_notice_stops_it(
     every canceled in found.cancellations {
       cleared_since_mailing(canceled.notice, canceled.at, policy)
         < asked_for(canceled.notice, policy)
+    }
+  }
+
+  // A payment that cleared is credited under either rule for returned checks.
+  prove every notice in policy.notices {
+    every at: Minute {
+      cleared_since_mailing(notice, at, policy)
+        <= credited(policy.payments, rules.returned_checks, Minute.start_of(notice.mailed), at)
     }
   }
 }

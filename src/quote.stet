@@ -2,7 +2,7 @@
 import json { Json }
 import ./account { Account, Installment, Usd, fallen_due, in_hand, is_first_unpaid }
 import ./calendar { Minute, day_of }
-import ./history { Cancellation, History, are_cancellations_of, are_rulings_of }
+import ./history { Cancellation, History, are_apart, are_cancellations_of, are_rulings_of }
 import ./moratorium { Order }
 import ./notices { left_to_pay, runs_out }
 import ./policy { Policy, Rules }
@@ -130,6 +130,13 @@ pub fn payment_needed(policy: Policy, rules: Rules, history: History, now: Minut
 
   if now >= policy.term.until { return :term_over }
 
+  // Only the last cancellation can be for good.
+  prove if are_apart(history.cancellations) {
+    every canceled in history.cancellations {
+      canceled.reinstatement is not none or history.cancellations.last() == canceled
+    }
+  }
+
   account = policy.account(rules)
   if history.cancellations.last() is some(latest) and latest.reinstatement is none {
     if latest.at < now {
@@ -154,6 +161,17 @@ fn largest_pending(history: History, now: Minute) -> Usd {
   }
 
   claim never panics
+  claim any ruling in history.rulings {
+    ruling.outcome.unpaid() is some(unpaid)
+      and unpaid.takes_effect >= now
+      and unpaid.amount == result
+  }
+
+  claim every ruling in history.rulings {
+    if ruling.outcome.unpaid() is some(unpaid) and unpaid.takes_effect >= now {
+      unpaid.amount <= result
+    }
+  }
 
   unpaid = history.rulings.filter_map(ruling => ruling.outcome.unpaid())
   unpaid.filter(notice => notice.takes_effect >= now).map(notice => notice.amount).max()

@@ -39,12 +39,6 @@ pub fn Timeline.covers(self, at: Minute) -> Bool {
     period.is_covered and period.span.from <= at < period.span.until
   }
 
-  prove every n in 1..=@periods.size {
-    if @term.from <= at < @periods[n - 1].span.until {
-      any i in 0..n { @periods[i].span.from <= at < @periods[i].span.until }
-    }
-  }
-
   @term.contains(at) and @periods.all(period => period.is_covered or not period.span.contains(at))
 }
 

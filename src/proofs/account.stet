@@ -49,11 +49,7 @@ proof fn sorted_bills_fall_due_in_order(installments: [Installment], bills: [Ins
     <= bills[..i].sum(bill => bill.amount)
 
   spec midnight = Minute.start_of(bills[i].due)
-  prove fallen_due(installments, midnight) == fallen_due(bills, midnight)
   prove fallen_due(bills[i..], midnight) == 0
-  prove fallen_due(bills[..i], midnight) <= bills[..i].sum(bill => bill.amount)
-  prove fallen_due(bills, midnight)
-    == fallen_due(bills[..i], midnight) + fallen_due(bills[i..], midnight)
 }
 
 // A household that has caught up has paid whatever an earlier notice asked for.
@@ -73,7 +69,5 @@ pub proof fn catching_up_settles(
 
   if mailed <= caught_up <= later {
     prove fallen_due(installments, mailed) <= fallen_due(installments, caught_up)
-    prove honored(payments, rule, caught_up)
-      <= in_hand(payments, mailed) + credited(payments, rule, mailed, later)
   }
 }

@@ -123,8 +123,9 @@ proof fn payment_does_no_harm(trial: Trial, canceled: Cancellation) {
   prove any was in trial.before.cancellations { was.stands_at(canceled.at) }
   if trial.before.cancellations.first_where(was => was.stands_at(canceled.at)) is some(was)
       and was.reinstatement is some(first) {
-    prove was.is_justified(trial.policy, trial.rules, trial.orders)
     payment_counts_for_reinstating(trial, first.paid)
+
+    // The payment that lifted the earlier cancellation is in time for this one too.
     prove can_reinstate(first.paid, canceled.at, trial.paid, trial.rules)
   }
 }
@@ -137,9 +138,6 @@ proof fn demand_is_just_enough(trial: Trial, demand: Demand) {
   claim are_all_lifted(trial.after.cancellations) == (trial.payment.amount >= demand.amount)
 
   lifted_by_the_last_payment(trial)
-  prove every was in trial.before.cancellations {
-    if was.reinstatement is none { was.at == demand.pay_by }
-  }
 
   if trial.payment.amount >= demand.amount {
     prove every canceled in trial.after.cancellations { canceled.reinstatement is not none } by {
@@ -156,9 +154,7 @@ proof fn demand_is_just_enough(trial: Trial, demand: Demand) {
         }
       }
     } by {
-      prove demand.pay_by <= at
       payment_counts_for_notice(trial, notice, at)
-      prove any canceled in trial.after.cancellations { canceled.stands_at(at) }
     }
   }
 }
@@ -169,12 +165,10 @@ proof fn insured_if_all_lifted(trial: Trial) {
   claim is_insured_from(trial.payment.received, trial.after)
     == are_all_lifted(trial.after.cancellations)
 
-  lifted_by_the_last_payment(trial)
   if trial.after.cancellations.first_where(canceled => canceled.reinstatement is none)
       is some(canceled) {
     spec at = max(canceled.at, trial.payment.received)
     prove trial.paid.term.contains(at) and canceled.uncovers(at)
-    prove not trial.after.timeline.covers(at)
   }
 }
 
@@ -194,14 +188,9 @@ proof fn cancellation_stands(trial: Trial, was: Cancellation) {
   prove was.is_justified(trial.policy, trial.rules, trial.orders)
 
   payment_counts_for_notice(trial, was.notice, was.at)
-  prove any canceled in trial.after.cancellations { canceled.stands_at(was.at) }
   if trial.after.cancellations.first_where(canceled => canceled.stands_at(was.at)) is some(canceled)
       and canceled.reinstatement is some(lifted) {
-    prove canceled.is_justified(trial.paid, trial.rules, trial.orders)
-    lifted_by_the_last_payment(trial)
     payment_counts_for_reinstating(trial, lifted.paid)
-    prove can_reinstate(lifted.paid, was.at, trial.paid, trial.rules)
-    prove not can_reinstate(lifted.paid, was.at, trial.policy, trial.rules)
   }
 }
 
@@ -214,8 +203,6 @@ proof fn offer_catches_up(trial: Trial, offer: Offer, was: Cancellation) {
 
   spec at = trial.payment.received
   payment_counts_for_reinstating(trial, at)
-  prove fallen_due(trial.policy.installments, at)
-    == fallen_due(trial.policy.installments, trial.now)
   prove honored(trial.policy.payments, trial.rules.returned_checks, at)
     == in_hand(trial.policy.payments, trial.now)
 }
@@ -240,9 +227,6 @@ proof fn offer_lifts(trial: Trial, offer: Offer, was: Cancellation, canceled: Ca
   offer_catches_up(trial, offer, was)
   payment_does_no_harm(trial, canceled)
   prove canceled.is_justified(trial.paid, trial.rules, trial.orders)
-  prove every other in trial.before.cancellations {
-    other == was or (other.reinstatement is some(first) and first.paid <= was.at)
-  }
 
   catching_up_settles(
     trial.paid.installments,
@@ -252,10 +236,9 @@ proof fn offer_lifts(trial: Trial, offer: Offer, was: Cancellation, canceled: Ca
     received,
     canceled.at,
   )
+
+  // No notice runs out once the household has caught up.
   prove canceled.at < received
-  prove if was.at <= canceled.at {
-    can_reinstate(received, canceled.at, trial.paid, trial.rules)
-  }
 }
 
 proof fn offer_is_just_enough(trial: Trial, offer: Offer, was: Cancellation) {
@@ -272,7 +255,6 @@ proof fn offer_is_just_enough(trial: Trial, offer: Offer, was: Cancellation) {
 
   offer_catches_up(trial, offer, was)
   cancellation_stands(trial, was)
-  lifted_by_the_last_payment(trial)
   if trial.payment.amount >= offer.amount {
     prove every canceled in trial.after.cancellations {
       canceled.reinstatement is some(lifted) and (lifted.paid <= was.at or was.at <= canceled.at)
@@ -305,13 +287,8 @@ proof fn try_quote(trial: Trial) {
       }
   } by {
     if quote is :reinstate(offer) and received <= offer.pay_by {
-      prove any was in trial.before.cancellations { trial.has_offer(offer, was) }
       if trial.before.cancellations.first_where(was => trial.has_offer(offer, was)) is some(was) {
         offer_is_just_enough(trial, offer, was)
-        insured_if_all_lifted(trial)
-        prove every other in trial.before.cancellations {
-          other == was or other.reinstatement is not none
-        }
       }
     }
   }
@@ -321,12 +298,7 @@ proof fn try_quote(trial: Trial) {
   } by {
     if quote is :too_late_to_reinstate and received < trial.policy.term.until {
       if trial.before.cancellations.first_where(was => was.reinstatement is none) is some(was) {
-        prove every other in trial.before.cancellations {
-          other == was or other.reinstatement is not none
-        }
-
         cancellation_stands(trial, was)
-        insured_if_all_lifted(trial)
       }
     }
   }
