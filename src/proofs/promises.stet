@@ -120,7 +120,6 @@ proof fn payment_does_no_harm(trial: Trial, canceled: Cancellation) {
   prove canceled.is_justified(trial.paid, trial.rules, trial.orders)
 
   payment_counts_for_notice(trial, canceled.notice, canceled.at)
-  prove any was in trial.before.cancellations { was.stands_at(canceled.at) }
   if trial.before.cancellations.first_where(was => was.stands_at(canceled.at)) is some(was)
       and was.reinstatement is some(first) {
     payment_counts_for_reinstating(trial, first.paid)
@@ -307,7 +306,6 @@ proof fn try_quote(trial: Trial) {
     is_insured and is_insured_from(trial.now, trial.before)
   } by {
     if are_all_lifted(trial.before.cancellations) {
-      lifted_by_the_last_payment(trial)
       prove every canceled in trial.after.cancellations { canceled.reinstatement is not none } by {
         payment_does_no_harm(trial, canceled)
       }
