@@ -42,6 +42,7 @@ test "a mistake in the file is located, and nothing is answered" with scenarios 
     ("2026-11-22", "2026-09-22", "orders[0]"),
     ("2027-03-01T", "2026-03-01T", "policies[0].term"),
     (`"no_gap_days": 5`, `"no_gap_days": 31`, "no_gap_days"),
+    ("750}", "92233720368547758.07}", "policy HO-1003: the amounts are too large to add up"),
     ("2026-10-02", "2062-10-02", "policy HO-1003: a loss is dated 2062-10-02T06:00"),
   )
   with_tool(() => {
@@ -55,6 +56,13 @@ test "a file that's missing" with scenarios {
   with_tool(() => {
     expect run_command("x")
       == CommandResult { exit_code: 2, stderr: "inforce: \"x\": no such file or folder\n" }
+  })
+}
+
+test "a wrong option" with scenarios {
+  with_tool(() => {
+    ran = run_command("--all storm.json")
+    expect ran.exit_code == 2 and ran.stdout == "" and ran.stderr.contains("--all")
   })
 }
 

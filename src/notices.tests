@@ -67,6 +67,14 @@ test "the insurer's rule says whether a bad check stops a cancellation" {
     == :paid(Paid { at: minute("09-12T10:00") })
 }
 
+test "the same rule says whether a bad check for part of the amount still counts" {
+  payments = [bounced(70, "09-05T10:00", "09-08"), paid(30, "09-12T10:00")]
+  lenient = Rules { ..usual_rules, returned_checks: :need_new_notice }
+  expect outcome_of(september_notice(), payments) == cancels("09-15T00:01", 70)
+  expect outcome_of(september_notice(), payments, rules: lenient)
+    == :paid(Paid { at: minute("09-12T10:00") })
+}
+
 test "a moratorium gives the household until its end to pay" {
   orders = [order("09-15", "10-31")]
   expect outcome_of(september_notice(), [], orders) == cancels("11-01T00:00", 100)
