@@ -7,6 +7,7 @@ SPEC.md leaves these open. Each can change the answer for a loss, so the owner s
 2. **Does a paused cancellation need a new notice?** No. The spec says that orders "pause" cancellations, so one takes effect at the midnight when the protection ends. A notice may also be mailed during an order. Some real orders forbid both.
 3. **Does an order extend the time to reinstate a policy that was canceled before it began?** No.
 4. **Does a reinstatement with no gap cover a loss that happened before the payment?** Yes. An insurer that never wants this sets `no_gap_days` to 0.
+5. **With `need_new_notice`, does a returned check for part of a notice still count toward it?** Yes, which favors the household. If a notice asks for $100 and a $70 check comes back, $30 more stops the cancellation, and the $70 needs a new notice.
 
 ## Rules that must always hold
 1. A notice that gave too little warning never cancels my policy.
@@ -24,6 +25,7 @@ SPEC.md leaves these open. Each can change the answer for a loss, so the owner s
 - A returned check leaves the books at the start of the day that it's returned. One that's returned on the day it was received never counts.
 - An order covers the whole of its first and last days, only within its state. It doesn't undo an earlier cancellation or extend a term.
 - The days for reinstating run from the minute that the cancellation took effect, and stop when the term ends. A second notice doesn't restart them.
+- A loss's reason is `paused_by_order` only from an unpaid notice's own time on. It's `void_notice` only from a void notice's own time on, and while something is overdue. A cancellation that stands comes before both, and a pause before a void notice.
 - If several notices are pending, the quote is the amount that settles them all, by the earliest deadline.
 - An offer to reinstate ends when another installment becomes overdue or the time for no gap runs out. `last_chance` is the final deadline.
 - A payment, returned check, mailing or loss that's dated after `as_of` is refused, as is an unknown field.

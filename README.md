@@ -14,7 +14,7 @@ It reads a case file, or standard input, and prints a line of JSON for each poli
 
 **A cancellation or a gap that begins after `as_of` hasn't happened.** It's what will happen if nothing more is paid.
 
-[examples/storm.json](examples/storm.json) shows every field. Times are local to the home, to the minute. An order's areas are `"statewide"`, `{"county": FIPS code}` or `{"zip": ZIP code}`. An invalid file gets no answers, a message that says where it's wrong, and exit code 1.
+[examples/storm.json](examples/storm.json) shows every field. Times are local to the home, to the minute. An order's areas are `"statewide"`, `{"county": FIPS code}` or `{"zip": ZIP code}`. An invalid file gets no answers, a message that says where it's wrong, and exit code 1. A wrong option or a file that can't be read gets 2, and lost output gets 3.
 
 | Insurer's rule | Meaning |
 |-|-|
@@ -30,16 +30,34 @@ It reads a case file, or standard input, and prints a line of JSON for each poli
 Call `assess(policy, rules, orders, as_of)` in [src/coverage.stet](src/coverage.stet). It uses no clock or file. Its inputs are in src/policy.stet and src/moratorium.stet, and src/case_file.stet reads them from JSON.
 
 ## What's proved
-For every assessment that's returned:
+These hold for every assessment that `assess` returns, whatever the insurer's rules, the orders and the dates. The claims are on `assess` and in [src/promises.stet](src/promises.stet).
+
+**Coverage**
 - Nobody is without coverage during their term unless one of their notices gave enough warning and its time had come.
 - No cancellation takes effect while an order names the home's address and that date. A cancellation waits past its notice's time only for such dates, or for the term to begin.
-- Covered periods and gaps fill the term exactly, without overlapping.
-- Whether a loss is in force is what the timeline shows at that moment.
-- A reinstatement falls within the insurer's time for it, and leaves a gap exactly when it came after `no_gap_days`.
+- Covered periods and gaps fill the term exactly, without overlapping. The gaps are just those that the cancellations and reinstatements left.
+- Whether a loss is in force is what the timeline shows at that moment, and the reason given for it is true.
+
+**Money**
+- A household that pays each installment by its due date is never canceled, and a notice never cancels one that has paid what it asked for by then. Both count only payments that weren't returned.
+- A valid notice that runs out unpaid during the term does cancel the policy, unless it already stands canceled.
+- The first payment that catches a household up within `reinstatement_days` and the term reinstates it, and no other does. It leaves a gap exactly when it came after `no_gap_days`.
+- Paying a `stop_cancellation` or `reinstate` quote by its `pay_by` keeps the household insured for the rest of the term, and a cent less doesn't. A reinstatement then leaves a gap exactly if the offer said so. After `too_late_to_reinstate`, no amount helps. This is proved for one payment that isn't returned, with no new notice or order.
+- With `overdue`, `next_installment` or `paid_in_full`, no notice so far takes away coverage from `as_of` on. The amount and due date that are quoted match the books.
+
+**Refusals and the command**
+- A policy is refused only for an event after `as_of` or a total that's too large, and always then.
+- `CaseFile.assess` gives each policy its own assessment, in order, under the file's rules and all of its orders.
+- Unless it was asked for help, the command only exits with 0 if writing its answers reported no loss.
+
+**Where the proofs stop.** The claims define words such as "enough warning", "overdue" and "caught up" in spec functions, which follow NOTES.md. They can't show that its answers to the open questions are right. They rely on the standard library's dates, and say nothing about a call that panics or never ends.
 
 ## What's only tested
-Everything about money: whether anything was overdue, whether a payment stopped a cancellation or reinstated a policy, and the quote. So are the reason given for a loss, that an unpaid notice does cancel, and the JSON.
+- Reading the JSON and its times, that `main` prints the assessments that it was given, and the messages and other exit codes. The command's whole output for [examples/two-storms.json](examples/two-storms.json) is compared with answers that were worked out by hand.
+- The details in a ruling: the names of the orders in a pause, its end if the notice was paid or the term ended first, the days of warning, and when and whether a notice that cancels nothing is shown as `paid`. So is which of two notices is named when both run out in the same minute, and the order of the rulings.
+- Which event a refusal names.
 
-3,000 made-up policies are compared with an independent day-by-day model. Their quotes are tried in full, a cent short and a minute late. test/large.sh runs 100,000 policies through the built command.
+6,000 made-up policies are compared with an independent day-by-day model. Half are crowded into a month, and half last over a year, with long windows, at dates across the calendar. Their quotes are tried in full, a cent short and a minute late. test/large.sh runs 100,000 policies through the built command, and test/lost-output.sh gives it a full disk.
 
-That gaps are added to a timeline in order is checked at run time.
+## What's checked at run time
+Sums of money are guarded against overflow. `assess` first refuses totals that are too large, and that this leaves no guard to fail is only tested.
