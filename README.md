@@ -48,13 +48,13 @@ These hold for every assessment that `assess` returns, whatever the insurer's ru
 **Refusals and the command**
 - A policy is refused only for an event after `as_of` or a total that's too large, and always then.
 - `CaseFile.assess` gives each policy its own assessment, in order, under the file's rules and all of its orders.
-- Unless it was asked for help, the command only exits with 0 if writing its answers reported no loss.
+- Once it has accepted its options, the command only exits with 0 if writing its answers reported no loss.
 
 **Where the proofs stop.** The claims define words such as "enough warning", "overdue" and "caught up" in spec functions, which follow NOTES.md. They can't show that its answers to the open questions are right. They rely on the standard library's dates, and say nothing about a call that panics or never ends.
 
 ## What's only tested
 - Reading the JSON and its times, that `main` prints the assessments that it was given, and the messages and other exit codes. The command's whole output for [examples/two-storms.json](examples/two-storms.json) is compared with answers that were worked out by hand.
-- The details in a ruling: the names of the orders in a pause, its end if the notice was paid or the term ended first, the days of warning, and when and whether a notice that cancels nothing is shown as `paid`. So is which of two notices is named when both run out in the same minute, and the order of the rulings.
+- The details in a ruling: the names of the orders in a pause, its end if the notice was paid or the term ended first, the days of warning, which way a void notice is void, and when and whether a notice that cancels nothing is shown as `paid`. So is which of two notices is named when both run out in the same minute, and the order of the rulings.
 - Which event a refusal names.
 
 6,000 made-up policies are compared with an independent day-by-day model. Half are crowded into a month, and half last over a year, with long windows, at dates across the calendar. Their quotes are tried in full, a cent short and a minute late. test/large.sh runs 100,000 policies through the built command, and test/lost-output.sh gives it a full disk.

@@ -18,7 +18,7 @@ fn report_error(exit_code: u8, message: Str) -> u8 {
 }
 
 fn main() -> u8 {
-  // Unless it was asked for help, it only exits with 0 if its answers were written with none lost.
+  // Once it has accepted its options, it only exits with 0 if none of its output was lost.
   claim if result == 0 { cli.report called or io.with_stdout returned _ }
 
   options = cli.read<Options>("inforce") catch e { return cli.report(e) }
