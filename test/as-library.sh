@@ -1,0 +1,64 @@
+#!/bin/sh
+# Adds the library to a new project, as a user would, and assesses a policy from there.
+set -e
+
+library=$(cd "$(dirname "$0")/.." && pwd)
+work=$(mktemp -d)
+trap 'rm -rf "$work"' EXIT
+
+stet new "$work/caller" tool empty
+cd "$work/caller"
+stet add "$library" insurer/inforce
+
+cat > src/main.stet <<'END'
+import insurer/inforce { Address, Installment, Loss, Minute, Notice, Order, Policy, Rules, Span }
+import time { Date }
+
+fn day(text: Str) -> Date { Date.parse(text) else panic("not a date") }
+fn minute(text: Str) -> Minute { Minute.read(text) else panic("not a minute") }
+
+fn main() {
+  rules = Rules {
+    notice_days: 10,
+    mailing_days: 2,
+    reinstatement_days: 30,
+    no_gap_days: 5,
+    returned_checks: :never_paid,
+  }
+
+  order = Order {
+    name: "EO 1",
+    state: "FL",
+    areas: [:county("12071")],
+    from: day("2026-09-23"),
+    through: day("2026-11-22"),
+  }
+
+  policy = Policy {
+    number: "HO-1",
+    address: Address { state: "FL", county: "12071", zip: "33901" },
+    term: Span { from: minute("2026-03-01T00:01"), until: minute("2027-03-01T00:01") },
+    installments: [Installment { due: day("2026-09-01"), amount: 1200 }],
+    notices: [Notice { mailed: day("2026-09-12"), cancels: minute("2026-09-25T00:01") }],
+    losses: [Loss { id: "roof", at: minute("2026-09-28T15:10") }],
+  }
+
+  found = inforce.assess(policy, rules, [order], minute("2026-10-05T09:00"))
+  for answer in found.losses { Console.print("{answer.in_force} {answer.reason}") }
+  if found.payment_needed is :stop_cancellation(demand) {
+    Console.print("pay {demand.amount} by {demand.pay_by}")
+  }
+
+  _ = inforce.assess(policy, rules, [order], minute("2026-09-27T09:00")) catch refusal {
+    Console.print("{refusal}")
+    return
+  }
+}
+END
+
+stet run src/main.stet > answers
+diff - answers <<'END'
+true paused_by_order
+pay 1200.00 by 2026-11-23T00:00
+a loss is dated 2026-09-28T15:10, which is after as_of
+END
