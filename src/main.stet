@@ -1,10 +1,10 @@
 // The command that drives the library. It exits with 1 for a case file that's invalid, with 2 for
 // a wrong option or a file that can't be read, and with 3 if output was lost.
 import cli
+import inforce { CaseFile }
 import io
 import json
 import system
-import ./case_file { CaseFile }
 
 // Says whether each policy in a JSON case file was in force at the moment of each loss.
 data Options {
