@@ -27,10 +27,12 @@ It reads a case file, or standard input, and prints a line of JSON for each poli
 [NOTES.md](NOTES.md) has the finer rules and the open questions.
 
 ## The library
-Call `assess(policy, rules, orders, as_of)` in [src/coverage.stet](src/coverage.stet). It uses no clock or file. Its inputs are in src/policy.stet and src/moratorium.stet, and src/case_file.stet reads them from JSON.
+In your own project, run `stet add THIS_FOLDER insurer/inforce`, with any scope in place of `insurer`. Then `import insurer/inforce`, and call `inforce.assess(policy, rules, orders, as_of)`. It uses no clock or file. `CaseFile.parse` reads the same inputs from JSON.
+
+[inforce.stet](inforce.stet) lists all that a caller can use, and [test/as-library.sh](test/as-library.sh) has a whole program that calls it.
 
 ## What's proved
-These hold for every assessment that `assess` returns, whatever the insurer's rules, the orders and the dates. The claims are on `assess` and in [src/promises.stet](src/promises.stet).
+These hold for every assessment that `assess` returns, whatever the insurer's rules, the orders and the dates. The claims are in [src/coverage.stet](src/coverage.stet) and [src/promises.stet](src/promises.stet).
 
 **Coverage**
 - Nobody is without coverage during their term unless one of their notices gave enough warning and its time had come.

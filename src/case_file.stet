@@ -16,9 +16,11 @@ pub RefusedPolicy is Shown {
 }
 
 // An unknown field is refused, since a misspelled "payments" would cancel a policy that was paid.
-pub fn CaseFile.parse(source: [u8]) -> CaseFile { json.decode_strict<CaseFile>(source) }
+pub fn CaseFile.parse(source: [u8]) -> CaseFile fails json.Error {
+  json.decode_strict<CaseFile>(source)
+}
 
-pub fn CaseFile.assess(self) -> List<Assessment> {
+pub fn CaseFile.assess(self) -> List<Assessment> fails RefusedPolicy {
   // Each policy gets its own assessment, in order, under the file's rules and all of its orders.
   claim if succeeds {
     result.size == @policies.size and every i, policy in @policies {

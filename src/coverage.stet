@@ -1,4 +1,4 @@
-// The library's entry point: `assess` replays one policy and answers every question about it.
+// The heart of the library: `assess` replays one policy and answers every question about it.
 import json { Json }
 import ./account { Usd }
 import ./calendar { Minute }

@@ -15,7 +15,7 @@ pub fn Cancellation.is_lifted_by(self, at: Minute) -> Bool {
   @reinstatement is some(reinstatement) and reinstatement.paid <= at
 }
 
-pub fn Cancellation.gap(self, term: Span) -> Span? {
+internal fn Cancellation.gap(self, term: Span) -> Span? {
   reinstatement = @reinstatement else return Span { from: @at, until: term.until }
   if reinstatement.left_gap { Span { from: @at, until: reinstatement.paid } } else { none }
 }

@@ -30,7 +30,7 @@ pub data Policy {
   losses: List<Loss> = [],
 }
 
-pub fn Policy.account(self, rules: Rules) -> Account {
+internal fn Policy.account(self, rules: Rules) -> Account {
   Account {
     installments: @installments,
     payments: @payments,

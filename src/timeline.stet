@@ -27,7 +27,7 @@ pub type Timeline { pub readonly term: Span, pub readonly periods: List<Period> 
     every earlier in 0..later { @periods[earlier].span.until <= @periods[later].span.from }
   }
 
-pub fn Timeline.new(term: Span) -> Timeline {
+internal fn Timeline.new(term: Span) -> Timeline {
   claim every at: Minute { result.covers(at) == term.contains(at) }
 
   Timeline { term, periods: [Period { span: term, is_covered: true }] }
@@ -42,10 +42,10 @@ pub fn Timeline.covers(self, at: Minute) -> Bool {
   @term.contains(at) and @periods.all(period => period.is_covered or not period.span.contains(at))
 }
 
-pub fn Timeline.last(self) -> Period { @periods[@periods.size - 1] }
+internal fn Timeline.last(self) -> Period { @periods[@periods.size - 1] }
 
 // Gaps are added in order, so each one is cut out of the last period.
-pub fn Timeline.add_gap(edit self, gap: Span) {
+internal fn Timeline.add_gap(edit self, gap: Span) {
   require @last().is_covered and @last().span.from <= gap.from and gap.until <= @term.until
   proved require @last().is_covered and @last().span.from <= gap.from and gap.until <= @term.until
 
