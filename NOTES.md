@@ -26,6 +26,8 @@ SPEC.md leaves these open. Each can change the answer for a loss, so the owner s
 - An order covers the whole of its first and last days, only within its state. It doesn't undo an earlier cancellation or extend a term.
 - The days for reinstating run from the minute that the cancellation took effect, and stop when the term ends. A second notice doesn't restart them.
 - A loss's reason is `paused_by_order` only from an unpaid notice's own time on. It's `void_notice` only from a void notice's own time on, and while something is overdue. A cancellation that stands comes before both, and a pause before a void notice.
+- Of notices that run out in the same minute, the one mailed first cancels. Rulings are listed by when each takes effect, or else by the notice's own time.
+- A ruling's `pause` is the protection that runs from the notice's own time. It's shown whole, even if the notice was paid or the term ended first, so it doesn't mean that a cancellation was held up.
 - If several notices are pending, the quote is the amount that settles them all, by the earliest deadline.
 - An offer to reinstate ends when another installment becomes overdue or the time for no gap runs out. `last_chance` is the final deadline.
 - A payment, returned check, mailing or loss that's dated after `as_of` is refused, as is an unknown field.

@@ -92,3 +92,18 @@ test "an order doesn't revive a policy that was canceled before it began" {
   history = history_of([], [september_notice()], orders: [order("09-16", "10-31")])
   expect not history.timeline.covers(minute("09-28T12:00"))
 }
+
+test "of two notices that run out in the same minute, the one that was mailed first cancels" {
+  first = notice("09-03", "10-20T00:01")
+  history =
+    history_of([], [notice("09-10", "09-25T00:01"), first], orders: [order("09-10", "10-31")])
+  expect history.cancellations.map(canceled => canceled.notice) == [first]
+}
+
+test "rulings are in order of when each notice takes effect, or else of its own time" {
+  short = notice("10-01", "10-05T00:01")
+  outlasting = notice("09-02", "2027-01-15T00:01")
+  history =
+    history_of([], [outlasting, september_notice(), short], orders: [order("09-10", "10-31")])
+  expect history.rulings.map(ruling => ruling.notice) == [short, september_notice(), outlasting]
+}

@@ -97,3 +97,20 @@ test "a notice for a time before the term cancels it from its start" {
   policy = Policy { ..autumn_policy([], []), term: span("09-20T00:01", "12-31T00:01") }
   expect judge(september_notice(), policy, usual_rules, []).outcome == cancels("09-20T00:01", 100)
 }
+
+test "a pause is shown whole, even if the notice was paid or the term ended first" {
+  (payments, through) = each(
+    ([paid(100, "09-05T10:00")], "10-31"),
+    ([paid(100, "10-05T10:00")], "10-31"),
+    ([paid(1, "10-05T10:00")], "2027-02-28"),
+  )
+  policy = autumn_policy(payments, [september_notice()])
+  expect judge(september_notice(), policy, usual_rules, [order("09-10", through)]).pause
+    == Pause { orders: ["EO 1"], through: minute("{through}T23:59") }
+}
+
+test "a notice that outlasts the term is shown as paid only if it was paid by the term's end" {
+  late = notice("12-01", "2027-01-15T00:01")
+  expect outcome_of(late, [paid(300, "12-31T00:01")]) == :paid(Paid { at: minute("12-31T00:01") })
+  expect outcome_of(late, [paid(300, "12-31T00:02")]) == :term_ends_first
+}
