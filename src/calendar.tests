@@ -17,6 +17,6 @@ test "a day runs from 00:00 to 23:59" {
 }
 
 test "a time that would need a guess is refused" {
-  rest = each("", "T14:30Z", "T14:30-04:00", "T14:30:15", "T24:00")
+  rest = each("", "T14:30Z", "T14:30-04:00", "T14:30:15", "T14:30:00.5", "T24:00")
   expect Minute.read("2026-09-28{rest}") is none
 }

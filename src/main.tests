@@ -35,6 +35,10 @@ test "a mistake in the file is located, and nothing is answered" with scenarios 
   (right, wrong, place) = each(
     (`"payments"`, `"paymnets"`, "paymnets"),
     (`"12071"`, `"Lee"`, "orders[0].areas[0]"),
+    (`"FL"`, `"fl"`, "orders[0].state"),
+    (`"33950"`, `"3395"`, "orders[0].areas[1].zip"),
+    (`"33901"`, `"339O1"`, "policies[0].address.zip"),
+    (`[{"county": "12071"}, {"zip": "33950"}]`, "[]", "must list at least one area"),
     ("15:10", "15:10Z", "policies[0].losses[0].at"),
     ("980.50", "980.505", "policies[1].installments[0].amount"),
     ("980.50", "0", "policies[1].installments[0].amount"),
