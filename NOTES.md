@@ -7,19 +7,22 @@ SPEC.md leaves these open. Each can change the answer for a loss, so the owner s
 2. **Does a paused cancellation need a new notice?** No. The spec says that orders "pause" cancellations, so one takes effect at the midnight when the protection ends. A notice may also be mailed during an order. Some real orders forbid both.
 3. **Does an order extend the time to reinstate a policy that was canceled before it began?** No.
 4. **Does a reinstatement with no gap cover a loss that happened before the payment?** Yes. An insurer that never wants this sets `no_gap_days` to 0.
-5. **With `need_new_notice`, does a returned check for part of a notice still count toward it?** Yes, which favors the household. If a notice asks for $100 and a $70 check comes back, $30 more stops the cancellation, and the $70 needs a new notice.
+5. **With `need_new_notice`, does a returned check for part of a notice still count toward it?** Yes, which favors the household. If a notice asks for $100 and a $70 check comes back, $30 more stops the cancellation, and the $70 needs a new notice. So a $50 check that's presented twice, and returned twice, settles that notice too.
+6. **With `never_paid`, can a returned check cancel a policy from a date that has passed?** Yes, from the notice's own time, even if the check comes back during a moratorium that began later, or after the time to reinstate. The alternative is to wait for the order's end, or to count that time from the check's return.
+7. **Does a later notice replace an earlier one?** No. If one says September 15 and the next says September 25, the policy is canceled on the 15th, even if the household pays on the 24th. The alternative is that the last date mailed governs.
+8. **Should a place that can't exist be refused?** Only its form is checked. An order for the state `LF`, or for a Georgia county under `FL`, is accepted and protects no Florida home. Refusing those needs a list of the states and their FIPS codes.
 
 ## Rules that must always hold
 1. A notice that gave too little warning never cancels my policy.
 2. A moratorium protects only the addresses and dates that it names, and my policy is never canceled while one protects it.
 3. Covered periods and gaps fill my policy's term exactly, without overlapping.
-4. If I pay each installment on time, or pay what a notice asks before it takes effect, I don't lose coverage.
+4. If I pay each installment on time, I don't lose coverage. If I pay what a notice asks before it takes effect, that notice doesn't cancel my policy.
 5. The answer for my loss is what the timeline shows at that moment.
-6. If I pay the amount that I'm quoted by its deadline, I stay insured, and a cent less wouldn't do.
+6. If I pay the amount that I'm quoted by its deadline, and none of my checks comes back afterward, I stay insured. A cent less wouldn't do.
 
 ## Other rules
 - An installment is overdue from the day after it's due. Payments go to the oldest first. There are no fees, and a gap earns no credit.
-- A notice asks for what the books showed as overdue at the start of its mailing day. If that was nothing, it's void.
+- A notice asks for what the books showed as overdue at the start of its mailing day, counting a payment at 00:00. If that was nothing, it's void, even if a check comes back later.
 - A short notice is void. It isn't moved to a later date, and a moratorium doesn't mend it.
 - A payment in the very minute of a deadline is in time. A loss in the minute of a cancellation isn't covered, and one in the minute of a reinstatement is.
 - A returned check leaves the books at the start of the day that it's returned. One that's returned on the day it was received never counts.

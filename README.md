@@ -14,7 +14,9 @@ It reads a case file, or standard input, and prints a line of JSON for each poli
 
 **A cancellation or a gap that begins after `as_of` hasn't happened.** It's what will happen if nothing more is paid.
 
-[examples/storm.json](examples/storm.json) shows every field. Times are local to the home, to the minute. An order's areas are `"statewide"`, `{"county": FIPS code}` or `{"zip": ZIP code}`. An invalid file gets no answers, a message that says where it's wrong, and exit code 1. A wrong option or a file that can't be read gets 2, and lost output gets 3.
+**An answer or a quote counts on every check that hasn't come back yet.** With `never_paid`, one that's returned later can take away coverage for a loss that has already happened.
+
+[examples/storm.json](examples/storm.json) shows every field. Times are local to the home, to the minute. An order's areas are `"statewide"`, `{"county": FIPS code}` or `{"zip": ZIP code}`. An invalid file gets no answers, a message that says where it's wrong, and exit code 1. A wrong option or a file that can't be read gets 2, and answers that couldn't be written get 3.
 
 | Insurer's rule | Meaning |
 |-|-|
@@ -44,8 +46,10 @@ These hold for every assessment that `assess` returns, whatever the insurer's ru
 - A household that pays each installment by its due date is never canceled, and a notice never cancels one that has paid what it asked for by then. Both count only payments that weren't returned.
 - A valid notice that runs out unpaid during the term does cancel the policy, unless it already stands canceled.
 - The first payment that catches a household up within `reinstatement_days` and the term reinstates it, and no other does. It leaves a gap exactly when it came after `no_gap_days`.
-- Paying a `stop_cancellation` or `reinstate` quote by its `pay_by` keeps the household insured for the rest of the term, and a cent less doesn't. A reinstatement then leaves a gap exactly if the offer said so. After `too_late_to_reinstate`, no amount helps. This is proved for one payment that isn't returned, with no new notice or order.
+- Paying a `stop_cancellation` or `reinstate` quote by its `pay_by` keeps the household insured for the rest of the term, and a cent less doesn't. A reinstatement then leaves a gap exactly if the offer said so. After `too_late_to_reinstate`, no amount helps.
 - With `overdue`, `next_installment` or `paid_in_full`, no notice so far takes away coverage from `as_of` on. The amount and due date that are quoted match the books.
+
+The proofs about quotes assume one payment, and no new notice or order. They also assume that no check comes back afterward, even one that was received before the quote.
 
 **Refusals and the command**
 - A policy is refused only for an event after `as_of` or a total that's too large, and always then.

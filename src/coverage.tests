@@ -120,3 +120,29 @@ test "any dates and amounts at all are assessed or refused" (
   found = assess(policy, rules, orders, as_of else minute("9999-12-31T23:59")) catch _ { return }
   expect found.losses.all(answered => answered.in_force == answered.reason.is_in_force)
 }
+
+test "paying the quote isn't enough if a check that it counted on comes back" {
+  notices = [september_notice()]
+  quoted = assess(
+    autumn_policy([paid(70, "09-08T10:00")], notices),
+    usual_rules,
+    [],
+    minute("09-10T12:00"),
+  )
+  expect quoted.payment_needed is :stop_cancellation(demand) and demand.amount == 30
+
+  payments = [bounced(70, "09-08T10:00", "09-18"), paid(30, "09-10T12:00")]
+  expect loss_at("09-28T15:00", payments, notices) == (false, :canceled)
+}
+
+test "a check that comes back during an order can cancel the policy from before it" {
+  payments = [bounced(100, "09-14T10:00", "09-20")]
+  expect loss_at("09-28T15:00", payments, [september_notice()], [order("09-16", "11-16")])
+    == (false, :canceled)
+}
+
+test "a later notice doesn't put off an earlier one" {
+  notices = [september_notice(), notice("09-10", "09-25T00:01")]
+  expect loss_at("09-22T15:00", [paid(100, "09-24T10:00")], notices)
+    == (false, :reinstated_after_loss)
+}

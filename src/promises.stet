@@ -107,7 +107,7 @@ spec fn closes_gap(is_closed: Bool, before: Assessment, after: Assessment, paid:
 }
 
 // If I pay what I'm quoted by its deadline, I stay insured for the rest of the term unless I'm sent
-// another notice. A cent less wouldn't do.
+// another notice or a check comes back. A cent less wouldn't do.
 pub proof fn paying_the_quote_is_just_enough(
   policy: Policy,
   rules: Rules,
