@@ -75,6 +75,21 @@ test "the same rule says whether a bad check for part of the amount still counts
     == :paid(Paid { at: minute("09-12T10:00") })
 }
 
+test "one check that bounces twice doesn't pay a notice for twice its amount" {
+  payments = [bounced(50, "09-04T10:00", "09-07"), bounced(50, "09-08T10:00", "09-11")]
+  lenient = Rules { ..usual_rules, returned_checks: :need_new_notice }
+  expect outcome_of(september_notice(), payments, rules: lenient) == cancels("09-15T00:01", 100)
+}
+
+test "a check helps to pay a notice only until the day that it's returned" {
+  first = bounced(70, "09-05T10:00", "09-09")
+  lenient = Rules { ..usual_rules, returned_checks: :need_new_notice }
+  expect outcome_of(september_notice(), [first, paid(30, "09-08T23:59")], rules: lenient)
+    == :paid(Paid { at: minute("09-08T23:59") })
+  expect outcome_of(september_notice(), [first, paid(30, "09-09T00:00")], rules: lenient)
+    == cancels("09-15T00:01", 70)
+}
+
 test "a moratorium gives the household until its end to pay" {
   orders = [order("09-15", "10-31")]
   expect outcome_of(september_notice(), [], orders) == cancels("11-01T00:00", 100)

@@ -1,4 +1,4 @@
-import ./account { Payment }
+import ./account { Payment, ReturnedChecks }
 import ./fixtures {
   autumn_policy, bounced, day, minute, notice, order, paid, september_notice, usual_rules,
 }
@@ -6,9 +6,15 @@ import ./history { replay }
 import ./moratorium { Order }
 import ./policy { Notice }
 
-fn quote_at(now: Str, payments: [Payment], notices: [Notice], orders: [Order] = []) -> Quote {
+fn quote_at(
+  now: Str,
+  payments: [Payment],
+  notices: [Notice],
+  orders: [Order] = [],
+  rules: Rules = usual_rules,
+) -> Quote {
   policy = autumn_policy(payments, notices)
-  payment_needed(policy, usual_rules, replay(policy, usual_rules, orders), minute(now))
+  payment_needed(policy, rules, replay(policy, rules, orders), minute(now))
 }
 
 fn stop(amount: Usd, pay_by: Str) -> Quote {
@@ -39,6 +45,13 @@ test "a pending notice needs what's left of its amount" {
   payments = [paid(30, "09-05T10:00"), bounced(70, "09-06T10:00", "09-09")]
   expect quote_at(each("09-10T12:00", "09-15T00:01"), payments, [september_notice()])
     == stop(70, "09-15T00:01")
+}
+
+test "a check that has come back takes nothing off the quote" {
+  rules = Rules { ..usual_rules, returned_checks: each(ReturnedChecks.all) }
+  payments = [bounced(70, "09-05T10:00", "09-07")]
+  expect quote_at("09-10T09:00", payments, [september_notice()], rules: rules)
+    == stop(100, "09-15T00:01")
 }
 
 test "one payment settles all the notices that a moratorium paused" {
