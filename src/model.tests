@@ -1,10 +1,10 @@
 // A slow model of the rules, which shares only the input types with the library. It's a clerk who
-// goes through the calendar in order, with a running balance and a pile of open notices.
+// goes through the calendar in order, with a running balance and a pile of valid notices.
 import time { Date }
 import ./account { Payment, Usd }
 import ./calendar { Minute }
 import ./moratorium { Order }
-import ./policy { Policy, Rules }
+import ./policy { Notice, Policy, Rules }
 
 // The model only looks at these times of day. Every event has to be at one.
 pub const times_of_day = [0, 1, 720, 1439]
@@ -18,14 +18,26 @@ pub fn ticks_from(first_day: Int, days: Int) -> List<Minute> {
   all
 }
 
-data OpenNotice { cancels: Minute, left_to_pay: Usd }
+pub data FiledNotice {
+  notice: Notice,
+  left_to_pay: Usd,
+  paid: Minute? = none,
+  ran_out: Minute? = none,
+}
 
-data Clerk {
+fn FiledNotice.is_open(self) -> Bool { @paid is none }
+
+pub fn FiledNotice.paid_in_time(self) -> Minute? {
+  paid = try @paid
+  if @ran_out is some(deadline) and deadline < paid { none } else { paid }
+}
+
+pub data Clerk {
   balance: Usd = 0,
   bad_checks: Usd = 0,  // The part of the payments in the balance that won't count.
-  open: List<OpenNotice> = [],
+  pile: List<FiledNotice> = [],
   canceled: Minute? = none,
-  covered: Set<Minute> = Set(),
+  covered: Set<Minute> = Set(),  // The ticks at which the policy was in force.
 }
 
 fn day_number(at: Minute) -> Int { Int(at).floor_div(1440) }
@@ -46,7 +58,14 @@ fn Clerk.post(edit self, now: Minute, policy: Policy, rules: Rules) {
       if date.day_number() == day_number(payment.received) { continue }
       if begins(date, now) {
         @balance += payment.amount
-        if is_worthless(payment, rules) { @bad_checks -= payment.amount }
+        if is_worthless(payment, rules) {
+          @bad_checks -= payment.amount
+        } else {
+          for edit filed in @pile {
+            was_credited = filed.notice.mailed.day_number() * 1440 < Int(payment.received)
+            if was_credited { filed.left_to_pay += payment.amount }
+          }
+        }
       }
     }
 
@@ -55,18 +74,27 @@ fn Clerk.post(edit self, now: Minute, policy: Policy, rules: Rules) {
     if is_worthless(payment, rules) {
       @bad_checks += payment.amount
     } else {
-      for edit notice in @open { notice.left_to_pay -= payment.amount }
+      for edit filed in @pile { filed.left_to_pay -= payment.amount }
     }
   }
 
   for notice in policy.notices {
     warning = day_number(notice.cancels) - notice.mailed.day_number() - rules.mailing_days
-    if begins(notice.mailed, now) and warning >= rules.notice_days {
-      @open.push(OpenNotice { cancels: notice.cancels, left_to_pay: @balance })
+    if begins(notice.mailed, now) and warning >= rules.notice_days and @balance > 0 {
+      @pile.push(FiledNotice { notice, left_to_pay: @balance })
     }
   }
+}
 
-  @open.retain(notice => notice.left_to_pay > 0)
+fn Clerk.go_through_pile(edit self, now: Minute, policy: Policy, orders: [Order]) {
+  for edit filed in @pile {
+    if filed.is_open() and filed.left_to_pay <= 0 { filed.paid = now }
+
+    is_due = filed.notice.cancels <= now
+      and policy.term.from <= now
+      and not is_sheltered(now, policy, orders)
+    if filed.ran_out is none and (is_due or now == policy.term.until) { filed.ran_out = now }
+  }
 }
 
 fn is_sheltered(now: Minute, policy: Policy, orders: [Order]) -> Bool {
@@ -81,16 +109,11 @@ fn is_sheltered(now: Minute, policy: Policy, orders: [Order]) -> Bool {
   })
 }
 
-// Returns the ticks at which the policy was in force.
-pub fn covered_ticks(
-  ticks: [Minute],
-  policy: Policy,
-  rules: Rules,
-  orders: [Order],
-) -> Set<Minute> {
+pub fn work_through(ticks: [Minute], policy: Policy, rules: Rules, orders: [Order]) -> Clerk {
   var clerk = Clerk {}
   for now in ticks {
     clerk.post(now, policy, rules)
+    clerk.go_through_pile(now, policy, orders)
     if now < policy.term.from or now >= policy.term.until { continue }
 
     if clerk.canceled is some(since) and clerk.balance + clerk.bad_checks <= 0 {
@@ -102,7 +125,7 @@ pub fn covered_ticks(
       if waited <= rules.reinstatement_days * 1440 { clerk.canceled = none }
     }
 
-    is_due = clerk.open.any(notice => notice.cancels <= now)
+    is_due = clerk.pile.any(filed => filed.is_open() and filed.notice.cancels <= now)
     if clerk.canceled is none and is_due and not is_sheltered(now, policy, orders) {
       clerk.canceled = now
     }
@@ -110,5 +133,5 @@ pub fn covered_ticks(
     if clerk.canceled is none { clerk.covered.add(now) }
   }
 
-  clerk.covered
+  clerk
 }

@@ -78,6 +78,31 @@ pub proof fn paying_a_notice_stops_it(
   }
 }
 
+// The payments since a notice was mailed that the bank hadn't sent back by this minute.
+spec fn held_since_mailing(notice: Notice, at: Minute, policy: Policy) -> Usd {
+  policy.payments.sum(payment => {
+    has_come_back = payment.returned is some(date) and date.day_number() <= day_of(at)
+    counts = Minute.start_of(notice.mailed) < payment.received <= at and not has_come_back
+    if counts { payment.amount } else { Usd(0) }
+  })
+}
+
+// A notice never becomes paid through a check that has already come back.
+pub proof fn a_paid_notice_was_paid_with_money_in_hand(
+  policy: Policy,
+  rules: Rules,
+  orders: [Order],
+  as_of: Minute,
+) {
+  claim if assess(policy, rules, orders, as_of) returns found {
+    every ruling in found.notices {
+      if ruling.outcome is :paid(paid) {
+        asked_for(ruling.notice, policy) <= held_since_mailing(ruling.notice, paid.at, policy)
+      }
+    }
+  }
+}
+
 // Whether `paid` is the same policy with one more payment, which is made after `now` and clears.
 spec fn adds_payment(policy: Policy, payment: Payment, paid: Policy, now: Minute) -> Bool {
   now <= payment.received

@@ -13,15 +13,18 @@ import ./quote { Arrears }
 import ./timeline { Span }
 
 const short_stories = 3000
-const stories = short_stories + 3000
+const usual_stories = short_stories + 3000
+const stories = usual_stories + 3000
 
-// A story lasts 32 steps of `pace` days each.
-data Setting { first_day: Int, pace: Int }
+// A story lasts 32 steps of `pace` days each. A household that's hard up sends more checks, each
+// for the least amount, and most of them come back.
+data Setting { first_day: Int, pace: Int, is_hard_up: Bool = false }
 
 // A long story lasts over a year, and its insurer's windows are as much longer. It takes in the
 // calendar's first day, the start of 1970 or a leap day, or else it falls in the last years.
 fn Setting.of(seed: Int) -> Setting {
   if seed < short_stories { return Setting { first_day: 0, pace: 1 } }
+  if seed >= usual_stories { return Setting { first_day: 0, pace: 1, is_hard_up: true } }
   first_day = day(["0000-01-01", "1969-06-01", "2027-09-01", "9998-01-01"][seed % 4])
   Setting { first_day: first_day.day_number(), pace: 15 }
 }
@@ -44,8 +47,10 @@ fn some_amount(edit rng: Rng) -> Amount { Usd(50 * (1 + rng.below(3))) }
 
 fn Setting.some_payment(self, edit rng: Rng) -> Payment {
   day = @some_days(0, 32, edit rng)
-  returned: Date? = if rng.below(4) == 0 { @date(day + @some_days(0, 6, edit rng)) } else { none }
-  Payment { received: @some_time_on(day, edit rng), amount: some_amount(edit rng), returned }
+  bounces = rng.below(4) < if @is_hard_up { 3 } else { 1 }
+  returned: Date? = if bounces { @date(day + @some_days(0, 6, edit rng)) } else { none }
+  received = @some_time_on(day, edit rng)
+  Payment { received, amount: if @is_hard_up { 50 } else { some_amount(edit rng) }, returned }
 }
 
 fn Setting.some_notice(self, edit rng: Rng) -> Notice {
@@ -81,7 +86,8 @@ fn Story.new(seed: Int) -> Story {
     returned_checks: ReturnedChecks.all[rng.below(2)],
   }
 
-  var payments = List.filled_by(rng.below(9), _ => setting.some_payment(edit rng))
+  checks = rng.below(if setting.is_hard_up { 30 } else { 9 })
+  var payments = List.filled_by(checks, _ => setting.some_payment(edit rng))
   payments.retain(payment => payment.received <= now)
   for edit payment in payments {
     if payment.returned is some(date) and date > now.date() { payment.returned = none }
@@ -117,7 +123,7 @@ test "the timeline and each loss agree with the model" {
     story = Story(seed)
     found = story.assess()
     ticks = story.setting.ticks()
-    covered = model.covered_ticks(ticks, story.policy, story.rules, story.orders)
+    covered = model.work_through(ticks, story.policy, story.rules, story.orders).covered
     for at in ticks {
       around = found.timeline.periods.filter(period => period.span.from <= at < period.span.until)
       expect (seed, around.size) == (seed, if story.policy.term.contains(at) { 1 } else { 0 })
@@ -134,9 +140,21 @@ test "the timeline and each loss agree with the model" {
   expect reasons == Set.of(Reason.all)
 }
 
+test "each notice is paid just when the model says" {
+  for seed in 0..stories {
+    story = Story(seed)
+    pile = model.work_through(story.setting.ticks(), story.policy, story.rules, story.orders).pile
+    for ruling in story.assess().notices {
+      filed = pile.first_where(filed => filed.notice == ruling.notice)
+      paid: Minute? = if ruling.outcome is :paid(paid) { paid.at } else { none }
+      expect (seed, paid) == (seed, filed?.paid_in_time())
+    }
+  }
+}
+
 test "the long stories have reinstatements that only a long window allows" {
   var without_gap = 0, with_gap = 0
-  for seed in short_stories..stories {
+  for seed in short_stories..usual_stories {
     for canceled in Story(seed).assess().cancellations {
       lifted = canceled.reinstatement else continue
       days = (Int(lifted.paid) - Int(canceled.at)) / 1440
