@@ -7,7 +7,6 @@ SPEC.md leaves these open. Each can change the answer for a loss, so the owner s
 2. **Does a paused cancellation need a new notice?** No. The spec says that orders "pause" cancellations, so one takes effect at the midnight when the protection ends. A notice may also be mailed during an order. Some real orders forbid both.
 3. **Does an order extend the time to reinstate a policy that was canceled before it began?** No.
 4. **Does a reinstatement with no gap cover a loss that happened before the payment?** Yes. An insurer that never wants this sets `no_gap_days` to 0.
-5. **With `need_new_notice`, does a returned check for part of a notice still count toward it?** Yes, which favors the household. If a notice asks for $100 and a $70 check comes back, $30 more stops the cancellation, and the $70 needs a new notice. So a $50 check that's presented twice, and returned twice, settles that notice too.
 6. **With `never_paid`, can a returned check cancel a policy from a date that has passed?** Yes, from the notice's own time, even if the check comes back during a moratorium that began later, or after the time to reinstate. The alternative is to wait for the order's end, or to count that time from the check's return.
 7. **Does a later notice replace an earlier one?** No. If one says September 15 and the next says September 25, the policy is canceled on the 15th, even if the household pays on the 24th. The alternative is that the last date mailed governs.
 8. **Should a place that can't exist be refused?** Only its form is checked. An order for the state `LF`, or for a Georgia county under `FL`, is accepted and protects no Florida home. Refusing those needs a list of the states and their FIPS codes.
@@ -19,6 +18,7 @@ SPEC.md leaves these open. Each can change the answer for a loss, so the owner s
 4. If I pay each installment on time, I don't lose coverage. If I pay what a notice asks before it takes effect, that notice doesn't cancel my policy.
 5. The answer for my loss is what the timeline shows at that moment.
 6. If I pay the amount that I'm quoted by its deadline, and none of my checks comes back afterward, I stay insured. A cent less wouldn't do.
+7. A notice never becomes paid through a check that has already come back.
 
 ## Other rules
 - An installment is overdue from the day after it's due. Payments go to the oldest first. There are no fees, and a gap earns no credit.
@@ -26,6 +26,7 @@ SPEC.md leaves these open. Each can change the answer for a loss, so the owner s
 - A short notice is void. It isn't moved to a later date, and a moratorium doesn't mend it.
 - A payment in the very minute of a deadline is in time. A loss in the minute of a cancellation isn't covered, and one in the minute of a reinstatement is.
 - A returned check leaves the books at the start of the day that it's returned. One that's returned on the day it was received never counts.
+- With `need_new_notice`, a notice is paid at the first minute when the payments that were received since its mailing, and are still on the books in that minute, reach what it asks. From then on it stays paid, whatever comes back.
 - An order covers the whole of its first and last days, only within its state. It doesn't undo an earlier cancellation or extend a term.
 - The days for reinstating run from the minute that the cancellation took effect, and stop when the term ends. A second notice doesn't restart them.
 - A loss's reason is `paused_by_order` only from an unpaid notice's own time on. It's `void_notice` only from a void notice's own time on, and while something is overdue. A cancellation that stands comes before both, and a pause before a void notice.

@@ -24,7 +24,7 @@ It reads a case file, or standard input, and prints a line of JSON for each poli
 | `mailing_days` | Days in the mail, which are needed on top of that |
 | `reinstatement_days` | How long after a cancellation paying all that's overdue reinstates the policy |
 | `no_gap_days` | The first part of that time, in which the reinstatement leaves no gap |
-| `returned_checks` | With `never_paid`, a bad check neither stops a cancellation nor reinstates. With `need_new_notice`, what it did stands |
+| `returned_checks` | With `never_paid`, a bad check neither stops a cancellation nor reinstates. With `need_new_notice`, what it did before it came back stands |
 
 [NOTES.md](NOTES.md) has the finer rules and the open questions.
 
@@ -44,6 +44,7 @@ These hold for every assessment that `assess` returns, whatever the insurer's ru
 
 **Money**
 - A household that pays each installment by its due date is never canceled, and a notice never cancels one that has paid what it asked for by then. Both count only payments that weren't returned.
+- A notice is shown as `paid` only from the first minute when the payments that count toward it reach what it asks, and never through a check that had already come back.
 - A valid notice that runs out unpaid during the term does cancel the policy, unless it already stands canceled.
 - The first payment that catches a household up within `reinstatement_days` and the term reinstates it, and no other does. It leaves a gap exactly when it came after `no_gap_days`.
 - Paying a `stop_cancellation` or `reinstate` quote by its `pay_by` keeps the household insured for the rest of the term, and a cent less doesn't. A reinstatement then leaves a gap exactly if the offer said so. After `too_late_to_reinstate`, no amount helps.
@@ -60,10 +61,10 @@ The proofs about quotes assume one payment, and no new notice or order. They als
 
 ## What's only tested
 - Reading the JSON and its times, that `main` prints the assessments that it was given, and the messages and other exit codes. The command's whole output for [examples/two-storms.json](examples/two-storms.json) is compared with answers that were worked out by hand.
-- The details in a ruling: the names of the orders in a pause, its end if the notice was paid or the term ended first, the days of warning, which way a void notice is void, and when and whether a notice that cancels nothing is shown as `paid`. So is which of two notices is named when both run out in the same minute, and the order of the rulings.
+- The details in a ruling: the names of the orders in a pause, its end if the notice was paid or the term ended first, the days of warning, which way a void notice is void, and whether a notice that cancels nothing is shown as `paid`. So is which of two notices is named when both run out in the same minute, and the order of the rulings.
 - Which event a refusal names.
 
-6,000 made-up policies are compared with an independent day-by-day model. Half are crowded into a month, and half last over a year, with long windows, at dates across the calendar. Their quotes are tried in full, a cent short and a minute late. test/large.sh runs 100,000 policies through the built command, and test/lost-output.sh gives it a full disk.
+9,000 made-up policies are compared with an independent day-by-day model. A third last over a year, with long windows, at dates across the calendar. The rest are crowded into a month, and in half of those most checks come back. Their quotes are tried in full, a cent short and a minute late. test/large.sh runs 100,000 policies through the built command, and test/lost-output.sh gives it a full disk.
 
 ## What's checked at run time
 Sums of money are guarded against overflow. `assess` first refuses totals that are too large, and that this leaves no guard to fail is only tested.

@@ -26,8 +26,10 @@ test "the insurer's rule says whether a returned check ever counted" {
   counted = rule is :need_new_notice
   expect account.is_caught_up(minute("09-05T10:00")) == counted
   expect not account.is_caught_up(minute("09-08T00:00"))
-  expect account.paid_between(minute("09-03T00:00"), minute("09-13T00:00"))
+  expect account.paid_between(minute("09-03T00:00"), minute("09-07T23:59"))
     == if counted { 100 } else { 0 }
+  expect account.paid_between(minute("09-03T00:00"), minute(each("09-08T00:00", "09-13T00:00")))
+    == 0
 }
 
 test "the first payment that's enough is found in an unsorted list" {

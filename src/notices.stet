@@ -1,7 +1,7 @@
 // Decides whether a notice cancels the policy, and when.
 import json { Json }
 import time
-import ./account { Usd, credit_comes_with_a_receipt, credit_grows, credited, fallen_due, in_hand }
+import ./account { Usd, credit_comes_with_a_receipt, credited, fallen_due, in_hand }
 import ./calendar { Minute }
 import ./moratorium { Order, Pause, find_pause, is_protected }
 import ./policy { Notice, Policy, Rules }
@@ -56,6 +56,11 @@ pub spec fn left_to_pay(notice: Notice, at: Minute, policy: Policy, rules: Rules
     - credited(policy.payments, rules.returned_checks, Minute.start_of(notice.mailed), at)
 }
 
+// Once a notice is paid it stays paid, whatever comes back.
+pub spec fn is_paid_by(notice: Notice, at: Minute, policy: Policy, rules: Rules) -> Bool {
+  any paid: Minute { paid <= at and left_to_pay(notice, paid, policy, rules) <= 0 }
+}
+
 // Whether this is the minute at which the notice cancels the policy, unless another already has.
 pub spec fn runs_out(
   notice: Notice,
@@ -66,7 +71,7 @@ pub spec fn runs_out(
 ) -> Bool {
   gave_enough_warning(notice, rules)
     and is_first_chance(at, notice, policy, orders)
-    and left_to_pay(notice, at, policy, rules) > 0
+    and not is_paid_by(notice, at, policy, rules)
 }
 
 pub spec fn is_void_notice(notice: Notice, policy: Policy, rules: Rules) -> Bool {
@@ -83,7 +88,7 @@ pub spec fn is_held_up(
 ) -> Bool {
   gave_enough_warning(notice, rules)
     and notice.cancels <= at
-    and left_to_pay(notice, at, policy, rules) > 0
+    and not is_paid_by(notice, at, policy, rules)
     and every since: Minute {
       if notice.cancels <= since <= at and policy.term.from <= since {
         is_protected(orders, policy.address, since)
@@ -91,11 +96,19 @@ pub spec fn is_held_up(
     }
 }
 
-// Whether a ruling says just when its notice is void, is held up and runs out.
+// Whether a ruling says just when its notice is void, is held up, is paid and runs out.
 pub spec fn Ruling.is_right(self, policy: Policy, rules: Rules, orders: [Order]) -> Bool {
   (@outcome is :too_little_warning(_) | :nothing_overdue) == is_void_notice(@notice, policy, rules)
     and @has_right_pause(policy, rules, orders)
+    and @has_right_payment(policy, rules)
     and @has_right_demand(policy, rules, orders)
+}
+
+spec fn Ruling.has_right_payment(self, policy: Policy, rules: Rules) -> Bool {
+  :paid(paid) = @outcome else return true
+  left_to_pay(@notice, paid.at, policy, rules) <= 0 and every at: Minute {
+    if at < paid.at { left_to_pay(@notice, at, policy, rules) > 0 }
+  }
 }
 
 spec fn Ruling.has_right_pause(self, policy: Policy, rules: Rules, orders: [Order]) -> Bool {
@@ -161,8 +174,12 @@ pub fn judge(notice: Notice, policy: Policy, rules: Rules, orders: [Order]) -> R
   account = policy.account(rules)
   mailed = Minute.start_of(notice.mailed)
   demanded = account.overdue(mailed)
-  prove every at: Minute { left_to_pay(notice, at, policy, rules) <= demanded } by {
-    credit_grows(policy.payments, rules.returned_checks, mailed, at, at)
+  prove if demanded <= 0 {
+    every at: Minute { left_to_pay(notice, at, policy, rules) <= 0 }
+  } by {
+    prove every at: Minute { left_to_pay(notice, at, policy, rules) <= demanded } by {
+      credit_comes_with_a_receipt(policy.payments, rules.returned_checks, mailed, at)
+    }
   }
 
   if demanded <= 0 { return Ruling { notice, outcome: :nothing_overdue } }
@@ -178,12 +195,17 @@ pub fn judge(notice: Notice, policy: Policy, rules: Rules, orders: [Order]) -> R
   }
 
   prove every at: Minute {
-    if at <= deadline {
-      (left_to_pay(notice, at, policy, rules) <= 0) == (paid is some(first) and first <= at)
+    if at <= deadline and left_to_pay(notice, at, policy, rules) <= 0 {
+      paid is some(first) and first <= at
     }
   } by {
     credit_comes_with_a_receipt(policy.payments, rules.returned_checks, mailed, at)
-    credit_grows(policy.payments, rules.returned_checks, mailed, paid else at, at)
+  }
+
+  prove every at: Minute {
+    if at <= deadline {
+      is_paid_by(notice, at, policy, rules) == (paid is some(first) and first <= at)
+    }
   }
 
   prove every at: Minute {

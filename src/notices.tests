@@ -1,4 +1,4 @@
-import ./account { Payment }
+import ./account { Payment, ReturnedChecks }
 import ./fixtures {
   autumn_policy, bounced, minute, notice, order, paid, september_notice, span, usual_rules,
 }
@@ -67,12 +67,10 @@ test "the insurer's rule says whether a bad check stops a cancellation" {
     == :paid(Paid { at: minute("09-12T10:00") })
 }
 
-test "the same rule says whether a bad check for part of the amount still counts" {
+test "under either rule, a bad check for part of the amount doesn't count once it's back" {
   payments = [bounced(70, "09-05T10:00", "09-08"), paid(30, "09-12T10:00")]
-  lenient = Rules { ..usual_rules, returned_checks: :need_new_notice }
-  expect outcome_of(september_notice(), payments) == cancels("09-15T00:01", 70)
-  expect outcome_of(september_notice(), payments, rules: lenient)
-    == :paid(Paid { at: minute("09-12T10:00") })
+  rules = Rules { ..usual_rules, returned_checks: each(ReturnedChecks.all) }
+  expect outcome_of(september_notice(), payments, rules: rules) == cancels("09-15T00:01", 70)
 }
 
 test "one check that bounces twice doesn't pay a notice for twice its amount" {

@@ -11,7 +11,7 @@ import ./calendar { Minute, day_of }
 import ./coverage { Assessment, assess }
 import ./history { Cancellation, are_cancellations_of }
 import ./moratorium { Order }
-import ./notices { asked_for, left_to_pay, runs_out }
+import ./notices { asked_for, is_paid_by, left_to_pay, runs_out }
 import ./policy { Notice, Policy, Rules }
 import ./quote { Demand, Offer, is_canceled_for_good, is_largest_pending }
 import ./reinstatement { can_reinstate }
@@ -99,6 +99,14 @@ pub proof fn a_paid_notice_was_paid_with_money_in_hand(
       if ruling.outcome is :paid(paid) {
         asked_for(ruling.notice, policy) <= held_since_mailing(ruling.notice, paid.at, policy)
       }
+    }
+  }
+
+  // Neither rule for returned checks credits one that has come back.
+  prove every notice in policy.notices {
+    every at: Minute {
+      credited(policy.payments, rules.returned_checks, Minute.start_of(notice.mailed), at)
+        <= held_since_mailing(notice, at, policy)
     }
   }
 }

@@ -11,20 +11,7 @@ pub spec fn last_receipt(payments: [Payment], after: Minute, through: Minute) ->
   if earlier < last.received <= through { last.received } else { earlier }
 }
 
-pub proof fn credit_grows(
-  payments: [Payment],
-  rule: ReturnedChecks,
-  after: Minute,
-  early: Minute,
-  late: Minute,
-) {
-  claim 0 <= credited(payments, rule, after, early)
-  claim if early <= late {
-    credited(payments, rule, after, early) <= credited(payments, rule, after, late)
-  }
-}
-
-// Credit only changes when a payment arrives, so the code needn't look at any other minute.
+// Credit only grows when a payment arrives, so the code needn't look at any other minute.
 pub proof fn credit_comes_with_a_receipt(
   payments: [Payment],
   rule: ReturnedChecks,
@@ -33,7 +20,7 @@ pub proof fn credit_comes_with_a_receipt(
 ) {
   spec last = last_receipt(payments, after, through)
 
-  claim credited(payments, rule, after, through) == credited(payments, rule, after, last)
+  claim 0 <= credited(payments, rule, after, through) <= credited(payments, rule, after, last)
   claim if last == after { credited(payments, rule, after, through) == 0 }
 }
 
@@ -52,22 +39,21 @@ proof fn sorted_bills_fall_due_in_order(installments: [Installment], bills: [Ins
   prove fallen_due(bills[i..], midnight) == 0
 }
 
-// A household that has caught up has paid whatever an earlier notice asked for.
+// A household that catches up has paid whatever an earlier notice asked for.
 pub proof fn catching_up_settles(
   installments: [Installment],
   payments: [Payment],
   rule: ReturnedChecks,
   mailed: Minute,
   caught_up: Minute,
-  later: Minute,
 ) {
-  claim if mailed <= caught_up <= later
+  claim if mailed <= caught_up
       and fallen_due(installments, caught_up) <= honored(payments, rule, caught_up) {
     fallen_due(installments, mailed) - in_hand(payments, mailed)
-      <= credited(payments, rule, mailed, later)
+      <= credited(payments, rule, mailed, caught_up)
   }
 
-  if mailed <= caught_up <= later {
+  if mailed <= caught_up {
     prove fallen_due(installments, mailed) <= fallen_due(installments, caught_up)
   }
 }

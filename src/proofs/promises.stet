@@ -69,18 +69,71 @@ spec fn are_all_lifted(cancellations: [Cancellation]) -> Bool {
 }
 
 // The payment comes off every notice, from the minute that it's received.
-proof fn payment_counts_for_notice(trial: Trial, notice: Notice, at: Minute) {
+proof fn payment_comes_off(trial: Trial, notice: Notice, at: Minute) {
   require adds_payment(trial.policy, trial.payment, trial.paid, trial.now)
+  require Minute.start_of(notice.mailed) <= at
 
+  claim left_to_pay(notice, at, trial.paid, trial.rules)
+    == left_to_pay(notice, at, trial.policy, trial.rules)
+      - if trial.payment.received <= at { trial.payment.amount } else { Usd(0) }
+}
+
+// Nothing counts toward a notice before it's mailed.
+proof fn paid_since_mailing(notice: Notice, at: Minute, policy: Policy, rules: Rules) {
+  spec mailed = Minute.start_of(notice.mailed)
+
+  claim if at <= mailed {
+    left_to_pay(notice, at, policy, rules) == left_to_pay(notice, mailed, policy, rules)
+  }
+}
+
+// No check comes back after `now`, so the payment settles a notice just if it covers what's left.
+proof fn payment_settles(trial: Trial, notice: Notice, at: Minute) {
+  require trial.policy.has_happened_by(trial.now)
+  require adds_payment(trial.policy, trial.payment, trial.paid, trial.now)
+  require Minute.start_of(notice.mailed) <= at
+
+  spec mailed = Minute.start_of(notice.mailed)
   spec left = left_to_pay(notice, at, trial.policy, trial.rules)
-    - if trial.payment.received <= at { trial.payment.amount } else { Usd(0) }
+  spec is_enough = trial.payment.received <= at and left <= trial.payment.amount
+  spec was_paid = is_paid_by(notice, at, trial.policy, trial.rules)
 
-  claim if Minute.start_of(notice.mailed) <= at {
-    left_to_pay(notice, at, trial.paid, trial.rules) == left
+  claim is_paid_by(notice, at, trial.paid, trial.rules) == (was_paid or is_enough)
+
+  payment_comes_off(trial, notice, at)
+  prove every then: Minute {
+    if then <= at and left_to_pay(notice, then, trial.policy, trial.rules) <= 0 {
+      is_paid_by(notice, at, trial.paid, trial.rules)
+    }
+  } by {
+    paid_since_mailing(notice, then, trial.policy, trial.rules)
+    payment_comes_off(trial, notice, max(then, mailed))
   }
 
+  prove every then: Minute {
+    if then <= at and left_to_pay(notice, then, trial.paid, trial.rules) <= 0 {
+      was_paid or is_enough
+    }
+  } by {
+    paid_since_mailing(notice, then, trial.paid, trial.rules)
+    payment_comes_off(trial, notice, max(then, mailed))
+    if trial.now <= max(then, mailed) {
+      prove left_to_pay(notice, max(then, mailed), trial.policy, trial.rules) == left
+    }
+  }
+}
+
+proof fn payment_counts_for_notice(trial: Trial, notice: Notice, at: Minute) {
+  require trial.policy.has_happened_by(trial.now)
+  require adds_payment(trial.policy, trial.payment, trial.paid, trial.now)
+
+  spec is_enough = trial.payment.received <= at
+    and left_to_pay(notice, at, trial.policy, trial.rules) <= trial.payment.amount
+
   claim runs_out(notice, at, trial.paid, trial.rules, trial.orders)
-    == (runs_out(notice, at, trial.policy, trial.rules, trial.orders) and left > 0)
+    == (runs_out(notice, at, trial.policy, trial.rules, trial.orders) and not is_enough)
+
+  if Minute.start_of(notice.mailed) <= at { payment_settles(trial, notice, at) }
 }
 
 proof fn payment_counts_for_reinstating(trial: Trial, at: Minute) {
@@ -233,7 +286,6 @@ proof fn offer_lifts(trial: Trial, offer: Offer, was: Cancellation, canceled: Ca
     trial.rules.returned_checks,
     Minute.start_of(canceled.notice.mailed),
     received,
-    canceled.at,
   )
 
   // No notice runs out once the household has caught up.
