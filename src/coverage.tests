@@ -141,8 +141,13 @@ test "a check that comes back during an order can cancel the policy from before 
     == (false, :canceled)
 }
 
-test "a later notice doesn't put off an earlier one" {
+test "a household that pays by the date on its latest notice is covered" {
   notices = [september_notice(), notice("09-10", "09-25T00:01")]
-  expect loss_at("09-22T15:00", [paid(100, "09-24T10:00")], notices)
-    == (false, :reinstated_after_loss)
+  expect loss_at("09-22T15:00", [paid(100, "09-24T10:00")], notices) == (true, :not_canceled)
+}
+
+test "a household that doesn't pay is covered until the time on its latest notice" {
+  notices = [notice("09-10", "09-25T00:01"), september_notice()]
+  expect loss_at("09-25T00:00", [], notices) == (true, :not_canceled)
+  expect loss_at("09-25T00:01", [], notices) == (false, :canceled)
 }
