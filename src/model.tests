@@ -23,11 +23,13 @@ pub data FiledNotice {
   left_to_pay: Usd,
   paid: Minute? = none,
   ran_out: Minute? = none,
+  replaced: Date? = none,
 }
 
-fn FiledNotice.is_open(self) -> Bool { @paid is none }
+fn FiledNotice.is_open(self) -> Bool { @paid is none and @replaced is none }
 
 pub fn FiledNotice.paid_in_time(self) -> Minute? {
+  if @replaced is not none { return none }
   paid = try @paid
   if @ran_out is some(deadline) and deadline < paid { none } else { paid }
 }
@@ -97,6 +99,19 @@ fn Clerk.go_through_pile(edit self, now: Minute, policy: Policy, orders: [Order]
   }
 }
 
+// This waits for the end of the day, when the clerk knows which notices ran out during it.
+fn Clerk.set_aside_replaced(edit self, today: Date) {
+  sent_today = @pile.map(filed => filed.notice).filter(notice => notice.mailed == today)
+  for edit filed in @pile {
+    was_paid = filed.paid is some(at) and Int(at) <= today.day_number() * 1440
+    is_followed =
+      sent_today.any(sent => filed.notice.mailed != today or sent.cancels > filed.notice.cancels)
+    if is_followed and not was_paid and filed.ran_out is none and filed.replaced is none {
+      filed.replaced = today
+    }
+  }
+}
+
 fn is_sheltered(now: Minute, policy: Policy, orders: [Order]) -> Bool {
   home = policy.address
   orders.any(order => {
@@ -114,6 +129,7 @@ pub fn work_through(ticks: [Minute], policy: Policy, rules: Rules, orders: [Orde
   for now in ticks {
     clerk.post(now, policy, rules)
     clerk.go_through_pile(now, policy, orders)
+    if Int(now).floor_mod(1440) == 1439 { clerk.set_aside_replaced(now.date()) }
     if now < policy.term.from or now >= policy.term.until { continue }
 
     if clerk.canceled is some(since) and clerk.balance + clerk.bad_checks <= 0 {

@@ -11,7 +11,7 @@ import ./calendar { Minute, day_of }
 import ./coverage { Assessment, assess }
 import ./history { Cancellation, are_cancellations_of }
 import ./moratorium { Order }
-import ./notices { asked_for, is_paid_by, left_to_pay, runs_out }
+import ./notices { asked_for, is_first_chance, is_paid_by, is_void_notice, left_to_pay, runs_out }
 import ./policy { Notice, Policy, Rules }
 import ./quote { Demand, Offer, is_canceled_for_good, is_largest_pending }
 import ./reinstatement { can_reinstate }
@@ -75,6 +75,38 @@ pub proof fn paying_a_notice_stops_it(
       cleared_since_mailing(notice, at, policy)
         <= credited(policy.payments, rules.returned_checks, Minute.start_of(notice.mailed), at)
     }
+  }
+}
+
+spec fn is_latest_valid(latest: Notice, policy: Policy, rules: Rules) -> Bool {
+  policy.notices.has(latest)
+    and not is_void_notice(latest, policy, rules)
+    and every notice in policy.notices {
+      is_void_notice(notice, policy, rules)
+        or notice.mailed.day_number() < latest.mailed.day_number()
+        or (notice.mailed.day_number() == latest.mailed.day_number()
+          and notice.cancels <= latest.cancels)
+    }
+}
+
+// If I pay what my latest valid notice asks before it takes effect, with checks that don't come
+// back, nothing cancels my policy after that notice's mailing day.
+pub proof fn paying_the_latest_notice_is_enough(
+  policy: Policy,
+  rules: Rules,
+  orders: [Order],
+  as_of: Minute,
+  latest: Notice,
+) {
+  require is_latest_valid(latest, policy, rules)
+  require every at: Minute {
+    if is_first_chance(at, latest, policy, orders) {
+      asked_for(latest, policy) <= cleared_since_mailing(latest, at, policy)
+    }
+  }
+
+  claim if assess(policy, rules, orders, as_of) returns found {
+    every canceled in found.cancellations { day_of(canceled.at) <= latest.mailed.day_number() }
   }
 }
 
