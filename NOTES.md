@@ -8,14 +8,13 @@ SPEC.md leaves these open. Each can change the answer for a loss, so the owner s
 3. **Does an order extend the time to reinstate a policy that was canceled before it began?** No.
 4. **Does a reinstatement with no gap cover a loss that happened before the payment?** Yes. An insurer that never wants this sets `no_gap_days` to 0.
 6. **With `never_paid`, can a returned check cancel a policy from a date that has passed?** Yes, from the notice's own time, even if the check comes back during a moratorium that began later, or after the time to reinstate. The alternative is to wait for the order's end, or to count that time from the check's return.
-7. **Does a later notice replace an earlier one?** No. If one says September 15 and the next says September 25, the policy is canceled on the 15th, even if the household pays on the 24th. The alternative is that the last date mailed governs.
 8. **Should a place that can't exist be refused?** Only its form is checked. An order for the state `LF`, or for a Georgia county under `FL`, is accepted and protects no Florida home. Refusing those needs a list of the states and their FIPS codes.
 
 ## Rules that must always hold
 1. A notice that gave too little warning never cancels my policy.
 2. A moratorium protects only the addresses and dates that it names, and my policy is never canceled while one protects it.
 3. Covered periods and gaps fill my policy's term exactly, without overlapping.
-4. If I pay each installment on time, I don't lose coverage. If I pay what a notice asks before it takes effect, that notice doesn't cancel my policy.
+4. If I pay each installment on time, I don't lose coverage. If I pay what a notice asks before it takes effect, that notice doesn't cancel my policy. If I pay what my latest valid notice asks before it takes effect, and none of my checks comes back, nothing cancels my policy after that notice's mailing day.
 5. The answer for my loss is what the timeline shows at that moment.
 6. If I pay the amount that I'm quoted by its deadline, and none of my checks comes back afterward, I stay insured. A cent less wouldn't do.
 7. A notice never becomes paid through a check that has already come back.
@@ -24,6 +23,9 @@ SPEC.md leaves these open. Each can change the answer for a loss, so the owner s
 - An installment is overdue from the day after it's due. Payments go to the oldest first. There are no fees, and a gap earns no credit.
 - A notice asks for what the books showed as overdue at the start of its mailing day, counting a payment at 00:00. If that was nothing, it's void, even if a check comes back later.
 - A short notice is void. It isn't moved to a later date, and a moratorium doesn't mend it.
+- A notice is valid if it isn't void. It runs out at its own time, or after its pause, or at the term's end if that comes first. One whose time is before the term begins runs out no sooner than the term's start.
+- A valid notice is replaced by a later valid one that's mailed on an earlier day than the first runs out, unless the first was paid by 00:00 on that mailing day. "Later" goes by mailing date, and then by the time printed, so identical notices don't replace each other. A later notice replaces even if it names an earlier time.
+- A replaced notice never cancels, and has no part in the quote. Its outcome is `replaced`, on the first mailing date that replaces it, whatever is paid afterward. It keeps its `pause`. It gives a loss the reason `paused_by_order` only before that date, and never gives `void_notice`.
 - A payment in the very minute of a deadline is in time. A loss in the minute of a cancellation isn't covered, and one in the minute of a reinstatement is.
 - A returned check leaves the books at the start of the day that it's returned. One that's returned on the day it was received never counts.
 - With `need_new_notice`, a notice is paid at the first minute when the payments that were received since its mailing, and are still on the books in that minute, reach what it asks. From then on it stays paid, whatever comes back.

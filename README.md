@@ -16,6 +16,8 @@ It reads a case file, or standard input, and prints a line of JSON for each poli
 
 **An answer or a quote counts on every check that hasn't come back yet.** With `never_paid`, one that's returned later can take away coverage for a loss that has already happened.
 
+**A later valid notice replaces one that's still unpaid,** if it's mailed before the day on which that one runs out. The earlier one's outcome is then `{"type":"replaced","on":"2026-09-10"}`.
+
 [examples/storm.json](examples/storm.json) shows every field. Times are local to the home, to the minute. An order's areas are `"statewide"`, `{"county": FIPS code}` or `{"zip": ZIP code}`. An invalid file gets no answers, a message that says where it's wrong, and exit code 1. A wrong option or a file that can't be read gets 2, and answers that couldn't be written get 3.
 
 | Insurer's rule | Meaning |
@@ -45,7 +47,9 @@ These hold for every assessment that `assess` returns, whatever the insurer's ru
 **Money**
 - A household that pays each installment by its due date is never canceled, and a notice never cancels one that has paid what it asked for by then. Both count only payments that weren't returned.
 - A notice is shown as `paid` only from the first minute when the payments that count toward it reach what it asks, and never through a check that had already come back.
-- A valid notice that runs out unpaid during the term does cancel the policy, unless it already stands canceled.
+- If a household pays what its latest valid notice asks before it takes effect, with payments that aren't returned, nothing cancels its policy after that notice's mailing day.
+- A notice is shown as `replaced` exactly when a later valid one replaces it under the rule in NOTES.md, with the first such mailing date. It then cancels nothing and has no part in the quote.
+- A valid notice that runs out unpaid during the term does cancel the policy, unless the notice was replaced or the policy already stands canceled.
 - The first payment that catches a household up within `reinstatement_days` and the term reinstates it, and no other does. It leaves a gap exactly when it came after `no_gap_days`.
 - Paying a `stop_cancellation` or `reinstate` quote by its `pay_by` keeps the household insured for the rest of the term, and a cent less doesn't. A reinstatement then leaves a gap exactly if the offer said so. After `too_late_to_reinstate`, no amount helps.
 - With `overdue`, `next_installment` or `paid_in_full`, no notice so far takes away coverage from `as_of` on. The amount and due date that are quoted match the books.
@@ -61,7 +65,7 @@ The proofs about quotes assume one payment, and no new notice or order. They als
 
 ## What's only tested
 - Reading the JSON and its times, that `main` prints the assessments that it was given, and the messages and other exit codes. The command's whole output for [examples/two-storms.json](examples/two-storms.json) is compared with answers that were worked out by hand.
-- The details in a ruling: the names of the orders in a pause, its end if the notice was paid or the term ended first, the days of warning, which way a void notice is void, and whether a notice that cancels nothing is shown as `paid`. So is which of two notices is named when both run out in the same minute, and the order of the rulings.
+- The details in a ruling: the names of the orders in a pause, its end if the notice was paid or replaced or the term ended first, the days of warning, which way a void notice is void, and whether a notice that cancels nothing is shown as `paid`. So is which of two notices is named when both run out in the same minute, and the order of the rulings.
 - Which event a refusal names.
 
 9,000 made-up policies are compared with an independent day-by-day model. A third last over a year, with long windows, at dates across the calendar. The rest are crowded into a month, and in half of those most checks come back. Their quotes are tried in full, a cent short and a minute late. test/large.sh runs 100,000 policies through the built command, and test/lost-output.sh gives it a full disk.

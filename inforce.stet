@@ -66,6 +66,7 @@ pub type Ruling = notices.Ruling
 pub type Outcome = notices.Outcome
 pub type Warning = notices.Warning
 pub type Paid = notices.Paid
+pub type Replaced = notices.Replaced
 pub type Unpaid = notices.Unpaid
 pub type Pause = moratorium.Pause
 

@@ -151,3 +151,10 @@ test "a household that doesn't pay is covered until the time on its latest notic
   expect loss_at("09-25T00:00", [], notices) == (true, :not_canceled)
   expect loss_at("09-25T00:01", [], notices) == (false, :canceled)
 }
+
+test "a replaced notice explains a loss during its pause only until it's replaced" {
+  notices = [september_notice(), notice("10-20", "11-10T00:01")]
+  orders = [order("09-12", "10-31")]
+  expect loss_at("10-19T23:59", [], notices, orders) == (true, :paused_by_order)
+  expect loss_at(each("10-20T00:00", "11-05T12:00"), [], notices, orders) == (true, :not_canceled)
+}

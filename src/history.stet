@@ -1,7 +1,7 @@
 // Replays a policy's notices in order, to find its cancellations and its timeline.
 import ./calendar { Minute }
 import ./moratorium { Order }
-import ./notices { Ruling, gave_enough_warning, is_first_chance, judge, runs_out }
+import ./notices { Ruling, gave_enough_warning, is_first_chance, judge_all, runs_out }
 import ./policy { Notice, Policy, Rules }
 import ./reinstatement { Reinstatement, find_reinstatement, is_due_reinstatement }
 import ./timeline { Span, Timeline }
@@ -89,7 +89,7 @@ fn due(ruling: Ruling) -> Minute {
   if ruling.outcome is :cancels(unpaid) { unpaid.takes_effect } else { ruling.notice.cancels }
 }
 
-// A moratorium can hold several notices until the same minute. The one mailed first then cancels.
+// Of notices that run out in the same minute, the one mailed first cancels.
 fn replay_order(ruling: Ruling) -> (Minute, Minute, Minute) {
   (due(ruling), Minute.start_of(ruling.notice.mailed), ruling.notice.cancels)
 }
@@ -116,7 +116,7 @@ pub fn replay(policy: Policy, rules: Rules, orders: [Order]) -> History {
         and not any cancellation in result.cancellations { cancellation.uncovers(at) })
   }
 
-  var rulings = policy.notices.map(notice => judge(notice, policy, rules, orders))
+  var rulings = judge_all(policy, rules, orders)
   rulings.sort_by(replay_order)
   prove every notice in policy.notices {
     any ruling in rulings { ruling.notice == notice }

@@ -1,6 +1,7 @@
 import ./account { Payment }
 import ./fixtures {
-  autumn_policy, bounced, covered, gap, minute, notice, order, paid, september_notice, usual_rules,
+  autumn_policy, bounced, covered, gap, minute, notice, order, paid, september_notice, span,
+  usual_rules,
 }
 
 fn history_of(
@@ -81,11 +82,10 @@ test "a second notice doesn't restart the time to reinstate" {
 }
 
 test "two notices that one order paused cancel the policy once" {
-  history = history_of([], [notice("10-03", "10-15T00:01"), september_notice()], orders: [
-    order("09-10", "10-31"),
-  ])
+  october = notice("10-03", "10-15T00:01")
+  history = history_of([], [october, september_notice()], orders: [order("09-10", "10-31")])
   expect history.cancellations
-    == [Cancellation { notice: september_notice(), at: minute("11-01T00:00"), reinstatement: none }]
+    == [Cancellation { notice: october, at: minute("11-01T00:00"), reinstatement: none }]
 }
 
 test "an order doesn't revive a policy that was canceled before it began" {
@@ -94,9 +94,15 @@ test "an order doesn't revive a policy that was canceled before it began" {
 }
 
 test "of two notices that run out in the same minute, the one that was mailed first cancels" {
-  first = notice("09-03", "10-20T00:01")
-  history =
-    history_of([], [notice("09-10", "09-25T00:01"), first], orders: [order("09-10", "10-31")])
+  first = notice("09-03", "09-20T00:01")
+  policy = Policy {
+    ..autumn_policy([], [notice("09-20", "09-20T00:00"), first]),
+    term: span("09-20T00:01", "12-31T00:01"),
+  }
+
+  history = replay(policy, Rules { ..usual_rules, notice_days: 0, mailing_days: 0 }, [])
+  expect history.rulings[1].outcome is :already_canceled(unpaid)
+    and unpaid.takes_effect == first.cancels
   expect history.cancellations.map(canceled => canceled.notice) == [first]
 }
 
@@ -106,4 +112,12 @@ test "rulings are in order of when each notice takes effect, or else of its own 
   history =
     history_of([], [outlasting, september_notice(), short], orders: [order("09-10", "10-31")])
   expect history.rulings.map(ruling => ruling.notice) == [short, september_notice(), outlasting]
+}
+
+test "a replaced notice is listed by its own time" {
+  far = notice("09-03", "10-05T00:01")
+  near = notice("09-10", "09-25T00:01")
+  short = notice("10-01", "10-08T00:01")
+  history = history_of([], [short, far, near], orders: [order("10-01", "10-31")])
+  expect history.rulings.map(ruling => ruling.notice) == [near, far, short]
 }

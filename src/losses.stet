@@ -82,7 +82,8 @@ fn reason_at(at: Minute, history: History, account: Account) -> Reason {
 fn is_paused_at(ruling: Ruling, at: Minute) -> Bool {
   pause = ruling.pause else return false
   is_settled = ruling.outcome is :paid(paid) and paid.at <= at
-  ruling.notice.cancels <= at <= pause.through and not is_settled
+  is_replaced = ruling.outcome is :replaced(replaced) and Minute.start_of(replaced.on) <= at
+  ruling.notice.cancels <= at <= pause.through and not is_settled and not is_replaced
 }
 
 fn is_void(ruling: Ruling) -> Bool { ruling.outcome is :too_little_warning(_) | :nothing_overdue }

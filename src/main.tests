@@ -31,6 +31,17 @@ test "the whole answer, for several orders and an insurer with long windows" wit
   })
 }
 
+test "a replaced notice is shown with its pause, and the date that it was replaced" with scenarios {
+  first = `{"mailed": "2026-09-12", "cancels": "2026-09-25T00:01"}`
+  second = `{"mailed": "2026-10-01", "cancels": "2026-12-01T00:01"}`
+  with_tool(() => {
+    printed = run_command("", input: storm.replace(first, "{first}, {second}")).stdout
+    expect printed.contains(
+      `"through":"2026-11-22T23:59"},"outcome":{"type":"replaced","on":"2026-10-01"}}`
+    )
+  })
+}
+
 test "a mistake in the file is located, and nothing is answered" with scenarios {
   (right, wrong, place) = each(
     (`"payments"`, `"paymnets"`, "paymnets"),

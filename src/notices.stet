@@ -1,19 +1,21 @@
 // Decides whether a notice cancels the policy, and when.
 import json { Json }
-import time
+import time { Date }
 import ./account { Usd, credit_comes_with_a_receipt, credited, fallen_due, in_hand }
-import ./calendar { Minute }
+import ./calendar { Minute, day_of }
 import ./moratorium { Order, Pause, find_pause, is_protected }
 import ./policy { Notice, Policy, Rules }
 
 pub data Warning { days_given: Int, days_needed: Int }
 pub data Paid { at: Minute }
+pub data Replaced { on: Date }
 pub data Unpaid { takes_effect: Minute, amount: Usd }
 
 pub type Outcome =
   | too_little_warning(Warning)
-  | nothing_overdue  // No installment was overdue on the day that it was mailed.
-  | paid(Paid)       // What it asked for was paid in time.
+  | nothing_overdue     // No installment was overdue on the day that it was mailed.
+  | paid(Paid)          // What it asked for was paid in time.
+  | replaced(Replaced)  // A later notice was mailed while this one was still open.
   | term_ends_first
   | cancels(Unpaid)
   | already_canceled(Unpaid)  // It would cancel, but the replay found that another got there first.
@@ -21,7 +23,7 @@ pub type Outcome =
 pub fn Outcome.unpaid(self) -> Unpaid? {
   match self {
     :cancels(unpaid) | :already_canceled(unpaid) => unpaid
-    :too_little_warning(_) | :nothing_overdue | :paid(_) | :term_ends_first => none
+    :too_little_warning(_) | :nothing_overdue | :paid(_) | :replaced(_) | :term_ends_first => none
   }
 }
 
@@ -61,6 +63,53 @@ pub spec fn is_paid_by(notice: Notice, at: Minute, policy: Policy, rules: Rules)
   any paid: Minute { paid <= at and left_to_pay(notice, paid, policy, rules) <= 0 }
 }
 
+pub spec fn is_void_notice(notice: Notice, policy: Policy, rules: Rules) -> Bool {
+  not gave_enough_warning(notice, rules) or asked_for(notice, policy) <= 0
+}
+
+// Whether `later` is valid, and was mailed after the notice, or with it and for a later time.
+pub spec fn follows(later: Notice, notice: Notice, policy: Policy, rules: Rules) -> Bool {
+  not is_void_notice(later, policy, rules)
+    and (notice.mailed.day_number() < later.mailed.day_number()
+      or (notice.mailed.day_number() == later.mailed.day_number()
+        and notice.cancels < later.cancels))
+}
+
+// Whether the notice doesn't run out, and the term doesn't end, until some day after this one.
+pub spec fn outlasts(notice: Notice, date: Date, policy: Policy, orders: [Order]) -> Bool {
+  date.day_number() < day_of(policy.term.until) and every at: Minute {
+    if is_first_chance(at, notice, policy, orders) { date.day_number() < day_of(at) }
+  }
+}
+
+pub spec fn replaces(
+  later: Notice,
+  notice: Notice,
+  policy: Policy,
+  rules: Rules,
+  orders: [Order],
+) -> Bool {
+  not is_void_notice(notice, policy, rules)
+    and follows(later, notice, policy, rules)
+    and outlasts(notice, later.mailed, policy, orders)
+    and not is_paid_by(notice, Minute.start_of(later.mailed), policy, rules)
+}
+
+// Whether the notice is valid, and hasn't been paid or replaced by this minute.
+pub spec fn is_open(
+  notice: Notice,
+  at: Minute,
+  policy: Policy,
+  rules: Rules,
+  orders: [Order],
+) -> Bool {
+  gave_enough_warning(notice, rules)
+    and not is_paid_by(notice, at, policy, rules)
+    and not any later in policy.notices {
+      replaces(later, notice, policy, rules, orders) and Minute.start_of(later.mailed) <= at
+    }
+}
+
 // Whether this is the minute at which the notice cancels the policy, unless another already has.
 pub spec fn runs_out(
   notice: Notice,
@@ -69,13 +118,7 @@ pub spec fn runs_out(
   rules: Rules,
   orders: [Order],
 ) -> Bool {
-  gave_enough_warning(notice, rules)
-    and is_first_chance(at, notice, policy, orders)
-    and not is_paid_by(notice, at, policy, rules)
-}
-
-pub spec fn is_void_notice(notice: Notice, policy: Policy, rules: Rules) -> Bool {
-  not gave_enough_warning(notice, rules) or asked_for(notice, policy) <= 0
+  is_first_chance(at, notice, policy, orders) and is_open(notice, at, policy, rules, orders)
 }
 
 // Whether the notice would have run out by this minute, if orders hadn't protected the home since.
@@ -86,21 +129,20 @@ pub spec fn is_held_up(
   rules: Rules,
   orders: [Order],
 ) -> Bool {
-  gave_enough_warning(notice, rules)
-    and notice.cancels <= at
-    and not is_paid_by(notice, at, policy, rules)
-    and every since: Minute {
-      if notice.cancels <= since <= at and policy.term.from <= since {
-        is_protected(orders, policy.address, since)
-      }
+  is_open(notice, at, policy, rules, orders) and notice.cancels <= at and every since: Minute {
+    if notice.cancels <= since <= at and policy.term.from <= since {
+      is_protected(orders, policy.address, since)
     }
+  }
 }
 
-// Whether a ruling says just when its notice is void, is held up, is paid and runs out.
+// Whether a ruling says just when its notice is void, is held up, is paid, is replaced and runs
+// out.
 pub spec fn Ruling.is_right(self, policy: Policy, rules: Rules, orders: [Order]) -> Bool {
   (@outcome is :too_little_warning(_) | :nothing_overdue) == is_void_notice(@notice, policy, rules)
     and @has_right_pause(policy, rules, orders)
     and @has_right_payment(policy, rules)
+    and @has_right_replacement(policy, rules, orders)
     and @has_right_demand(policy, rules, orders)
 }
 
@@ -111,13 +153,30 @@ spec fn Ruling.has_right_payment(self, policy: Policy, rules: Rules) -> Bool {
   }
 }
 
+spec fn Ruling.has_right_replacement(self, policy: Policy, rules: Rules, orders: [Order]) -> Bool {
+  :replaced(replaced) = @outcome else return every later in policy.notices {
+    not replaces(later, @notice, policy, rules, orders)
+  }
+
+  is_first = every later in policy.notices {
+    if replaces(later, @notice, policy, rules, orders) {
+      replaced.on.day_number() <= later.mailed.day_number()
+    }
+  }
+
+  is_first and any later in policy.notices {
+    replaces(later, @notice, policy, rules, orders) and later.mailed == replaced.on
+  }
+}
+
 spec fn Ruling.has_right_pause(self, policy: Policy, rules: Rules, orders: [Order]) -> Bool {
   every at: Minute {
     if policy.term.contains(at) {
       is_held_up(@notice, at, policy, rules, orders)
         == (@pause is some(pause)
           and @notice.cancels <= at <= pause.through
-          and (@outcome is not :paid(paid) or at < paid.at))
+          and (@outcome is not :paid(paid) or at < paid.at)
+          and (@outcome is not :replaced(replaced) or day_of(at) < replaced.on.day_number()))
     }
   }
 }
@@ -133,15 +192,64 @@ spec fn Ruling.has_right_demand(self, policy: Policy, rules: Rules, orders: [Ord
     }
 }
 
-// Judges a notice as if it were the only one.
-pub fn judge(notice: Notice, policy: Policy, rules: Rules, orders: [Order]) -> Ruling {
+fn Warning.of(notice: Notice, rules: Rules) -> Warning {
+  Warning {
+    days_given: time.days_between(notice.mailed, notice.cancels.date()),
+    days_needed: rules.notice_days + rules.mailing_days,
+  }
+}
+
+fn Warning.is_short(self) -> Bool { @days_given < @days_needed }
+
+fn is_valid(notice: Notice, policy: Policy, rules: Rules) -> Bool {
+  claim result == not is_void_notice(notice, policy, rules)
+
+  not Warning.of(notice, rules).is_short()
+    and policy.account(rules).overdue(Minute.start_of(notice.mailed)) > 0
+}
+
+fn mailing_order(notice: Notice) -> (Int, Minute) { (notice.mailed.day_number(), notice.cancels) }
+
+// Whether `next` is the first to be mailed of the valid notices that follow this one.
+spec fn is_next(next: Notice?, notice: Notice, policy: Policy, rules: Rules) -> Bool {
+  is_first = every later in policy.notices {
+    if follows(later, notice, policy, rules) {
+      next is some(first) and first.mailed.day_number() <= later.mailed.day_number()
+    }
+  }
+
+  is_first
+    and if next is some(first) {
+      policy.notices.has(first) and follows(first, notice, policy, rules)
+    }
+}
+
+// Judges each of a policy's notices. It's for the replay to say which find it already canceled.
+pub fn judge_all(policy: Policy, rules: Rules, orders: [Order]) -> List<Ruling> {
+  claim result.size == policy.notices.size and every i, ruling in result {
+    ruling.notice == policy.notices[i]
+      and ruling.is_right(policy, rules, orders)
+      and ruling.outcome is not :already_canceled(_)
+  }
+
+  valid = policy.notices.filter(notice => is_valid(notice, policy, rules)).sorted_by(mailing_order)
+  policy.notices.map(notice => {
+    next = valid.get(valid.partition_point(other => mailing_order(other) <= mailing_order(notice)))
+    judge(notice, next, policy, rules, orders)
+  })
+}
+
+// If any notice replaces this one, `next` does, since the others were mailed no sooner.
+fn judge(notice: Notice, next: Notice?, policy: Policy, rules: Rules, orders: [Order]) -> Ruling {
+  proved require is_next(next, notice, policy, rules)
+
   claim result.notice == notice
   claim result.is_right(policy, rules, orders)
   claim (result.outcome is :too_little_warning(_)) == not gave_enough_warning(notice, rules)
   claim (result.outcome is :nothing_overdue)
     == (gave_enough_warning(notice, rules) and asked_for(notice, policy) <= 0)
 
-  // A notice cancels exactly if it's valid and runs out unpaid.
+  // A notice cancels exactly if it's valid and runs out, neither paid nor replaced.
   claim if result.outcome is :cancels(unpaid) {
     runs_out(notice, unpaid.takes_effect, policy, rules, orders)
       and unpaid.amount == left_to_pay(notice, unpaid.takes_effect, policy, rules)
@@ -162,12 +270,8 @@ pub fn judge(notice: Notice, policy: Policy, rules: Rules, orders: [Order]) -> R
     }
   }
 
-  warning = Warning {
-    days_given: time.days_between(notice.mailed, notice.cancels.date()),
-    days_needed: rules.notice_days + rules.mailing_days,
-  }
-
-  if warning.days_given < warning.days_needed {
+  warning = Warning.of(notice, rules)
+  if warning.is_short() {
     return Ruling { notice, outcome: :too_little_warning(warning) }
   }
 
@@ -212,7 +316,14 @@ pub fn judge(notice: Notice, policy: Policy, rules: Rules, orders: [Order]) -> R
     if is_first_chance(at, notice, policy, orders) { at == deadline }
   }
 
-  outcome: Outcome = if paid is some(at) {
+  prove if deadline < policy.term.until { is_first_chance(deadline, notice, policy, orders) }
+  prove every later in policy.notices {
+    outlasts(notice, later.mailed, policy, orders) == (Minute.end_of(later.mailed) < deadline)
+  }
+
+  outcome: Outcome = if next is some(later) and is_open_on(later.mailed, deadline, paid) {
+    :replaced(Replaced { on: later.mailed })
+  } else if paid is some(at) {
     :paid(Paid { at })
   } else if deadline == policy.term.until {
     :term_ends_first
@@ -224,6 +335,11 @@ pub fn judge(notice: Notice, policy: Policy, rules: Rules, orders: [Order]) -> R
   }
 
   Ruling { notice, pause, outcome }
+}
+
+// Whether a notice was unpaid when this day began, and runs out on a later day.
+fn is_open_on(date: Date, deadline: Minute, paid: Minute?) -> Bool {
+  Minute.end_of(date) < deadline and (paid is not some(at) or Minute.start_of(date) < at)
 }
 
 pub Outcome is Json { tag = :member("type") }

@@ -1,6 +1,6 @@
 import ./account { Payment, ReturnedChecks }
 import ./fixtures {
-  autumn_policy, bounced, minute, notice, order, paid, september_notice, span, usual_rules,
+  autumn_policy, bounced, day, minute, notice, order, paid, september_notice, span, usual_rules,
 }
 
 fn outcome_of(
@@ -9,7 +9,7 @@ fn outcome_of(
   orders: [Order] = [],
   rules: Rules = usual_rules,
 ) -> Outcome {
-  judge(mailed, autumn_policy(payments, [mailed]), rules, orders).outcome
+  judge_all(autumn_policy(payments, [mailed]), rules, orders)[0].outcome
 }
 
 fn cancels(at: Str, amount: Usd) -> Outcome {
@@ -107,8 +107,12 @@ test "the term may end before a notice can take effect" {
 }
 
 test "a notice for a time before the term cancels it from its start" {
-  policy = Policy { ..autumn_policy([], []), term: span("09-20T00:01", "12-31T00:01") }
-  expect judge(september_notice(), policy, usual_rules, []).outcome == cancels("09-20T00:01", 100)
+  policy = Policy {
+    ..autumn_policy([], [september_notice()]),
+    term: span("09-20T00:01", "12-31T00:01"),
+  }
+
+  expect judge_all(policy, usual_rules, [])[0].outcome == cancels("09-20T00:01", 100)
 }
 
 test "a pause is shown whole, even if the notice was paid or the term ended first" {
@@ -118,7 +122,7 @@ test "a pause is shown whole, even if the notice was paid or the term ended firs
     ([paid(1, "10-05T10:00")], "2027-02-28"),
   )
   policy = autumn_policy(payments, [september_notice()])
-  expect judge(september_notice(), policy, usual_rules, [order("09-10", through)]).pause
+  expect judge_all(policy, usual_rules, [order("09-10", through)])[0].pause
     == Pause { orders: ["EO 1"], through: minute("{through}T23:59") }
 }
 
@@ -126,4 +130,74 @@ test "a notice that outlasts the term is shown as paid only if it was paid by th
   late = notice("12-01", "2027-01-15T00:01")
   expect outcome_of(late, [paid(300, "12-31T00:01")]) == :paid(Paid { at: minute("12-31T00:01") })
   expect outcome_of(late, [paid(300, "12-31T00:02")]) == :term_ends_first
+}
+
+// The outcomes are in the order of the notices.
+fn outcomes_of(notices: [Notice], payments: [Payment] = [], orders: [Order] = []) -> List<Outcome> {
+  judge_all(autumn_policy(payments, notices), usual_rules, orders).map(ruling => ruling.outcome)
+}
+
+fn replaced(on: Str) -> Outcome { :replaced(Replaced { on: day(on) }) }
+
+test "a later notice replaces an earlier one, even if it names an earlier time" {
+  first = each(september_notice(), notice("09-03", "10-05T00:01"))
+  expect outcomes_of([first, notice("09-10", "09-25T00:01")])
+    == [replaced("09-10"), cancels("09-25T00:01", 100)]
+}
+
+test "a notice is replaced on the first mailing date of a valid one" {
+  notices = [
+    notice("09-12", "09-27T00:01"),
+    september_notice(),
+    notice("09-05", "09-06T00:01"),
+    notice("09-10", "09-25T00:01"),
+  ]
+  outcomes = outcomes_of(notices)
+  expect outcomes[1] == replaced("09-10") and outcomes[3] == replaced("09-12")
+}
+
+test "a void notice replaces nothing, and isn't replaced" {
+  short = notice("09-10", "09-21T00:01")
+  void: Outcome = :too_little_warning(Warning { days_given: 11, days_needed: 12 })
+  expect outcomes_of([september_notice(), short]) == [cancels("09-15T00:01", 100), void]
+  expect outcomes_of([short, notice("09-11", "09-25T00:01")])[0] == void
+
+  payments = [bounced(100, "09-05T10:00", "09-12")]
+  expect outcomes_of([september_notice(), notice("09-10", "09-25T00:01")], payments)
+    == [cancels("09-15T00:01", 100), :nothing_overdue]
+}
+
+test "of notices that were mailed on one day, the one with the last time replaces the others" {
+  expect outcomes_of([notice("09-03", "09-25T00:01"), september_notice()])
+    == [cancels("09-25T00:01", 100), replaced("09-03")]
+  expect outcomes_of([september_notice(), september_notice()])
+    == [cancels("09-15T00:01", 100), cancels("09-15T00:01", 100)]
+}
+
+test "a notice is replaced only before the day that it runs out" {
+  (first, orders, eve, last_day) = each<(Notice, List<Order>, Str, Str)>(
+    (september_notice(), [], "09-14", "09-15"),
+    (september_notice(), [order("09-12", "10-31")], "10-31", "11-01"),
+    (notice("09-03", "2027-02-01T00:01"), [], "12-30", "12-31"),
+  )
+  expect outcomes_of([first, notice(eve, "2027-03-01T00:01")], [], orders)[0] == replaced(eve)
+  expect outcomes_of([first, notice(last_day, "2027-03-01T00:01")], [], orders)[0]
+    == outcome_of(first, [], orders)
+}
+
+test "a notice for a time before the term can be replaced until the term begins" {
+  policy = Policy {
+    ..autumn_policy([], [september_notice(), notice("09-19", "10-05T00:01")]),
+    term: span("09-20T00:01", "12-31T00:01"),
+  }
+
+  expect judge_all(policy, usual_rules, [])[0].outcome == replaced("09-19")
+}
+
+test "a notice isn't replaced if it was paid by the start of the next one's mailing day" {
+  notices = [notice("09-25", "10-07T00:01"), notice("10-03", "10-15T00:01")]
+  expect outcomes_of(notices, [paid(100, "10-03T00:00")])
+    == [:paid(Paid { at: minute("10-03T00:00") }), cancels("10-15T00:01", 100)]
+  expect outcomes_of(notices, [paid(100, "10-03T00:01")])
+    == [replaced("10-03"), cancels("10-15T00:01", 100)]
 }

@@ -59,6 +59,17 @@ test "one payment settles all the notices that a moratorium paused" {
   expect quote_at("10-20T12:00", [], notices, [order("09-10", "10-31")]) == stop(200, "11-01T00:00")
 }
 
+test "a replaced notice has no part in the quote" {
+  notices = [september_notice(), notice("09-10", "09-25T00:01")]
+  expect quote_at("09-13T12:00", [bounced(70, "09-05T10:00", "09-12")], notices)
+    == stop(30, "09-25T00:01")
+}
+
+test "a notice that runs out on the next one's mailing day still sets the deadline" {
+  notices = [notice("09-03", "10-03T12:00"), notice("10-03", "10-15T00:01")]
+  expect quote_at("10-03T09:00", [], notices) == stop(200, "10-03T12:00")
+}
+
 test "an offer to reinstate lasts only as long as its terms hold" {
   notices = [september_notice()]
   expect quote_at("09-15T00:02", [], notices) == reinstate(100, "09-20T00:01", false)

@@ -140,14 +140,15 @@ test "the timeline and each loss agree with the model" {
   expect reasons == Set.of(Reason.all)
 }
 
-test "each notice is paid just when the model says" {
+test "each notice is paid or replaced just when the model says" {
   for seed in 0..stories {
     story = Story(seed)
     pile = model.work_through(story.setting.ticks(), story.policy, story.rules, story.orders).pile
     for ruling in story.assess().notices {
       filed = pile.first_where(filed => filed.notice == ruling.notice)
       paid: Minute? = if ruling.outcome is :paid(paid) { paid.at } else { none }
-      expect (seed, paid) == (seed, filed?.paid_in_time())
+      replaced: Date? = if ruling.outcome is :replaced(replaced) { replaced.on } else { none }
+      expect (seed, paid, replaced) == (seed, filed?.paid_in_time(), filed?.replaced)
     }
   }
 }

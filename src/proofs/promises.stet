@@ -34,6 +34,36 @@ proof fn nothing_is_overdue(policy: Policy, at: Minute) {
   }
 }
 
+// A payment that cleared is credited under either rule for returned checks.
+proof fn cleared_is_credited(policy: Policy, rules: Rules, notice: Notice, at: Minute) {
+  claim cleared_since_mailing(notice, at, policy)
+    <= credited(policy.payments, rules.returned_checks, Minute.start_of(notice.mailed), at)
+}
+
+// Any other notice that was to run out after the latest one's mailing day is paid or replaced.
+proof fn latest_notice_governs(
+  policy: Policy,
+  rules: Rules,
+  orders: [Order],
+  latest: Notice,
+  notice: Notice,
+  at: Minute,
+) {
+  require is_latest_valid(latest, policy, rules), policy.notices.has(notice)
+  require runs_out(notice, at, policy, rules, orders)
+
+  claim notice == latest or day_of(at) <= latest.mailed.day_number()
+
+  spec mailed = Minute.start_of(notice.mailed)
+  prove left_to_pay(notice, mailed, policy, rules) == asked_for(notice, policy)
+  prove not is_void_notice(notice, policy, rules)
+  if notice != latest and latest.mailed.day_number() < day_of(at) {
+    prove outlasts(notice, latest.mailed, policy, orders)
+    prove not is_paid_by(notice, Minute.start_of(latest.mailed), policy, rules)
+    prove replaces(latest, notice, policy, rules, orders)
+  }
+}
+
 // A policy's assessments, before and after one more payment.
 spec data Trial {
   policy: Policy,
@@ -123,6 +153,38 @@ proof fn payment_settles(trial: Trial, notice: Notice, at: Minute) {
   }
 }
 
+// A payment at 00:00 on a notice's mailing day can make it void, so that it replaces nothing. But
+// that payment catches the household up, which settles the earlier notices.
+proof fn payment_revives_nothing(trial: Trial, notice: Notice, later: Notice) {
+  require trial.policy.has_happened_by(trial.now), trial.policy.notices.has(later)
+  require adds_payment(trial.policy, trial.payment, trial.paid, trial.now)
+
+  spec first = Minute.start_of(notice.mailed)
+  spec mailed = Minute.start_of(later.mailed)
+
+  claim replaces(later, notice, trial.paid, trial.rules, trial.orders)
+    == (replaces(later, notice, trial.policy, trial.rules, trial.orders)
+      and not is_paid_by(notice, mailed, trial.paid, trial.rules))
+
+  prove outlasts(notice, later.mailed, trial.paid, trial.orders)
+    == outlasts(notice, later.mailed, trial.policy, trial.orders)
+  if first <= mailed {
+    payment_settles(trial, notice, mailed)
+    prove asked_for(notice, trial.paid) <= asked_for(notice, trial.policy)
+    prove asked_for(later, trial.paid) <= asked_for(later, trial.policy)
+    prove left_to_pay(notice, first, trial.paid, trial.rules) == asked_for(notice, trial.paid)
+    if asked_for(later, trial.paid) <= 0 < asked_for(later, trial.policy) {
+      prove trial.payment.received == mailed
+      prove honored(trial.paid.payments, trial.rules.returned_checks, mailed)
+        == in_hand(trial.paid.payments, mailed)
+      catching_up_settles(
+        trial.paid.installments, trial.paid.payments, trial.rules.returned_checks, first, mailed,
+      )
+      prove left_to_pay(notice, mailed, trial.paid, trial.rules) <= 0
+    }
+  }
+}
+
 proof fn payment_counts_for_notice(trial: Trial, notice: Notice, at: Minute) {
   require trial.policy.has_happened_by(trial.now)
   require adds_payment(trial.policy, trial.payment, trial.paid, trial.now)
@@ -134,6 +196,16 @@ proof fn payment_counts_for_notice(trial: Trial, notice: Notice, at: Minute) {
     == (runs_out(notice, at, trial.policy, trial.rules, trial.orders) and not is_enough)
 
   if Minute.start_of(notice.mailed) <= at { payment_settles(trial, notice, at) }
+  prove is_first_chance(at, notice, trial.paid, trial.orders)
+    == is_first_chance(at, notice, trial.policy, trial.orders)
+  prove every later in trial.policy.notices {
+    if Minute.start_of(later.mailed) <= at and not is_paid_by(notice, at, trial.paid, trial.rules) {
+      replaces(later, notice, trial.paid, trial.rules, trial.orders)
+        == replaces(later, notice, trial.policy, trial.rules, trial.orders)
+    }
+  } by {
+    payment_revives_nothing(trial, notice, later)
+  }
 }
 
 proof fn payment_counts_for_reinstating(trial: Trial, at: Minute) {
