@@ -67,6 +67,20 @@ test "a mistake in the file is located, and nothing is answered" with scenarios 
   })
 }
 
+test "an unknown state, or another state's county, is refused and located" with scenarios {
+  (right, wrong, place) = each(
+    (`"FL"`, `"LF"`, "orders[0].state"),
+    (`{"zip": "33950"}`, `{"county": "13071"}`, "orders[0]"),
+    (`"FL", "county": "12071"`, `"LF", "county": "12071"`, "policies[0].address.state"),
+    (`"county": "12071", "zip"`, `"county": "21071", "zip"`, "policies[0].address"),
+  )
+  with_tool(() => {
+    ran = run_command("", input: storm.replace(right, wrong))
+    expect ran.exit_code == 1 and ran.stdout == ""
+    expect ran.stderr.contains(place)
+  })
+}
+
 test "a file that's missing" with scenarios {
   with_tool(() => {
     expect run_command("x")
