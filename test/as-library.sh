@@ -11,7 +11,9 @@ cd "$work/caller"
 stet add "$library" insurer/inforce
 
 cat > src/main.stet <<'END'
-import insurer/inforce { Address, Installment, Loss, Minute, Notice, Order, Policy, Rules, Span }
+import insurer/inforce {
+  Address, County, Installment, Loss, Minute, Notice, Order, Policy, Rules, Span, State,
+}
 import time { Date }
 
 fn day(text: Str) -> Date { Date.parse(text) else panic("not a date") }
@@ -26,7 +28,7 @@ fn main() {
     returned_checks: :never_paid,
   }
 
-  order = Order {
+  var order = Order {
     name: "EO 1",
     state: "FL",
     areas: [:county("12071")],
@@ -34,13 +36,22 @@ fn main() {
     through: day("2026-11-22"),
   }
 
-  policy = Policy {
+  var policy = Policy {
     number: "HO-1",
     address: Address { state: "FL", county: "12071", zip: "33901" },
     term: Span { from: minute("2026-03-01T00:01"), until: minute("2027-03-01T00:01") },
     installments: [Installment { due: day("2026-09-01"), amount: 1200 }],
     notices: [Notice { mailed: day("2026-09-12"), cancels: minute("2026-09-25T00:01") }],
     losses: [Loss { id: "roof", at: minute("2026-09-28T15:10") }],
+  }
+
+  if Env.args() is [field, code] {
+    match "{field}" {
+      "home-state" => policy.address.state = State("{code}")
+      "home-county" => policy.address.county = County("{code}")
+      "order-state" => order.state = State("{code}")
+      else => order.areas.push(:county(County("{code}")))
+    }
   }
 
   found = inforce.assess(policy, rules, [order], minute("2026-10-05T09:00"))
@@ -56,9 +67,22 @@ fn main() {
 }
 END
 
-stet run src/main.stet > answers
+stet build -o caller
+./caller > answers
 diff - answers <<'END'
 true paused_by_order
 pay 1200.00 by 2026-11-23T00:00
 a loss is dated 2026-09-28T15:10, which is after as_of
 END
+
+# A caller gets no answer for a place that doesn't exist, even by changing one that does.
+./caller home-county 12015 | grep "false canceled"
+./caller order-county 12015 | grep "true paused_by_order"
+for change in "home-state LF" "home-state GA" "home-county 21071" \
+    "order-state LF" "order-state GA" "order-county 13071"; do
+  status=0
+  ./caller $change > answers || status=$?
+  echo "$change exits with $status"
+  test $status = 101
+  test ! -s answers
+done
