@@ -8,7 +8,6 @@ SPEC.md leaves these open. Each can change the answer for a loss, so the owner s
 3. **Does an order extend the time to reinstate a policy that was canceled before it began?** No.
 4. **Does a reinstatement with no gap cover a loss that happened before the payment?** Yes. An insurer that never wants this sets `no_gap_days` to 0.
 6. **With `never_paid`, can a returned check cancel a policy from a date that has passed?** Yes, from the notice's own time, even if the check comes back during a moratorium that began later, or after the time to reinstate. The alternative is to wait for the order's end, or to count that time from the check's return.
-8. **Should a place that can't exist be refused?** Only its form is checked. An order for the state `LF`, or for a Georgia county under `FL`, is accepted and protects no Florida home. Refusing those needs a list of the states and their FIPS codes.
 
 ## Rules that must always hold
 1. A notice that gave too little warning never cancels my policy.
@@ -18,6 +17,7 @@ SPEC.md leaves these open. Each can change the answer for a loss, so the owner s
 5. The answer for my loss is what the timeline shows at that moment.
 6. If I pay the amount that I'm quoted by its deadline, and none of my checks comes back afterward, I stay insured. A cent less wouldn't do.
 7. A notice never becomes paid through a check that has already come back.
+8. An unknown state, or another state's county, is always refused.
 
 ## Other rules
 - An installment is overdue from the day after it's due. Payments go to the oldest first. There are no fees, and a gap earns no credit.

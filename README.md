@@ -20,6 +20,8 @@ It reads a case file, or standard input, and prints a line of JSON for each poli
 
 [examples/storm.json](examples/storm.json) shows every field. Times are local to the home, to the minute. An order's areas are `"statewide"`, `{"county": FIPS code}` or `{"zip": ZIP code}`. An invalid file gets no answers, a message that says where it's wrong, and exit code 1. A wrong option or a file that can't be read gets 2, and answers that couldn't be written get 3.
 
+In an order or an address, the state must be one of the 50 states, DC, AS, GU, MP, PR or VI, and a county must begin with that state's two-digit FIPS code. **A county's last three digits, and ZIP codes, are checked for form alone,** so a slip in those can still take away protection.
+
 | Insurer's rule | Meaning |
 |-|-|
 | `notice_days` | The warning that a notice has to give |
@@ -32,6 +34,8 @@ It reads a case file, or standard input, and prints a line of JSON for each poli
 
 ## The library
 In your own project, run `stet add THIS_FOLDER insurer/inforce`, with any scope in place of `insurer`. Then `import insurer/inforce`, and call `inforce.assess(policy, rules, orders, as_of)`. It uses no clock or file. `CaseFile.parse` reads the same inputs from JSON.
+
+An `Address` or an `Order` can't hold an unknown state or another state's county, and code that tries to build one panics. Check data from outside first, with `State.of(code)` and `county.is_in(state)`. `CaseFile.parse` fails with an error that says where.
 
 [inforce.stet](inforce.stet) lists all that a caller can use, and [test/as-library.sh](test/as-library.sh) has a whole program that calls it.
 
@@ -67,8 +71,11 @@ The proofs about quotes assume one payment, and no new notice or order. They als
 - Reading the JSON and its times, that `main` prints the assessments that it was given, and the messages and other exit codes. The command's whole output for [examples/two-storms.json](examples/two-storms.json) is compared with answers that were worked out by hand.
 - The details in a ruling: the names of the orders in a pause, its end if the notice was paid or replaced or the term ended first, the days of warning, which way a void notice is void, and whether a notice that cancels nothing is shown as `paid`. So is which of two notices is named when both run out in the same minute, and the order of the rulings.
 - Which event a refusal names.
+- The table of states and their FIPS codes. Every pair of letters is tried with every county prefix, against a second list.
 
 9,000 made-up policies are compared with an independent day-by-day model. A third last over a year, with long windows, at dates across the calendar. The rest are crowded into a month, and in half of those most checks come back. Their quotes are tried in full, a cent short and a minute late. test/large.sh runs 100,000 policies through the built command, and test/lost-output.sh gives it a full disk.
 
 ## What's checked at run time
+A state and its counties are checked whenever an address or an order is read, built or changed.
+
 Sums of money are guarded against overflow. `assess` first refuses totals that are too large, and that this leaves no guard to fail is only tested.

@@ -1,26 +1,35 @@
 // Emergency orders that pause cancellations in the areas that they list.
 import time { Date }
 import ./calendar { Minute }
+import ./states { fips_code }
 
 // Places are named by codes, which have one spelling. With names, a home in "Saint Lucie" would
-// silently miss an order for "St. Lucie County".
-pub type State = distinct Text where is_state_code(it), "must be two capital letters, such as FL"
+// silently miss an order for "St. Lucie County". A place that doesn't exist would miss one too, so
+// these types can't hold an unknown state, or another state's county.
+pub type State = distinct Text
+  where fips_code(it) is not none, "must be the code of a state, DC or a territory, such as FL"
 
 pub type County = distinct Text
   where is_five_digits(it), "must be a county's five-digit FIPS code, such as 12071"
 
 pub type Zip = distinct Text where is_five_digits(it), "must be a five-digit ZIP code"
 
-fn is_state_code(code: Str) -> Bool { code.size == 2 and code.bytes.all(c => c is 'A'..='Z') }
 fn is_five_digits(code: Str) -> Bool { code.size == 5 and code.bytes.all(c => c.is_digit()) }
 
+pub fn County.is_in(self, state: State) -> Bool {
+  fips_code(Str(state)) is some(prefix) and Str(self).starts_with(prefix)
+}
+
 pub data Address { state: State, county: County, zip: Zip }
+  where county.is_in(state), "its county must begin with its state's FIPS code"
 
 pub type Area = statewide | county(County) | zip(Zip)
 
 // An order runs from the start of `from` to the end of `through`. Its areas lie within its state.
 pub data Order { name: Text, state: State, areas: List<Area>, from: Date, through: Date }
   where not areas.is_empty(), "must list at least one area",
+    areas.all(area => area is not :county(county) or county.is_in(state)),
+    "each of its counties must begin with its state's FIPS code",
     from <= through, "can't end before it begins"
 
 fn Area.contains(self, address: Address) -> Bool {

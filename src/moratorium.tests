@@ -3,9 +3,14 @@ import ./fixtures { home, minute, order }
 test "an order protects the areas that it lists, and no others" {
   at = minute("10-01T12:00")
   listed: Area = each(:statewide, :county("12071"), :zip("33901"))
-  unlisted: Area = each(:county("12015"), :zip("33902"), :county("33901"), :zip("12071"))
+  unlisted: Area = each(:county("12015"), :zip("33902"), :zip("12071"))
   expect order("09-28", "11-28", listed).protects(home(), at)
   expect not order("09-28", "11-28", unlisted).protects(home(), at)
+}
+
+test "a county's code isn't taken for a ZIP code" {
+  address = Address { ..home(), zip: "12015" }
+  expect not order("09-28", "11-28", :county("12015")).protects(address, minute("10-01T12:00"))
 }
 
 test "an order stops at the state line, even if a ZIP code crosses it" {

@@ -59,11 +59,17 @@ fn Setting.some_notice(self, edit rng: Rng) -> Notice {
 }
 
 fn Setting.some_order(self, edit rng: Rng) -> Order {
-  areas: List<Area> = [:statewide, :county("12071"), :county("12015"), :zip("33901"), :zip("33902")]
   day = @some_days(0, 32, edit rng)
+  is_elsewhere = rng.below(6) == 0
+  areas: List<Area> = if is_elsewhere {
+    [:statewide, :county("13071"), :county("13015"), :zip("33901"), :zip("33902")]
+  } else {
+    [:statewide, :county("12071"), :county("12015"), :zip("33901"), :zip("33902")]
+  }
+
   Order {
     name: "EO {day}",
-    state: if rng.below(6) == 0 { "GA" } else { "FL" },
+    state: if is_elsewhere { "GA" } else { "FL" },
     areas: List.filled_by(1 + rng.below(2), _ => areas[rng.below(areas.size)]),
     from: @date(day),
     through: @date(day + @some_days(0, 8, edit rng)),

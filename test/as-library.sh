@@ -54,6 +54,10 @@ fn main() {
     }
   }
 
+  if State.of("LF") is none and not policy.address.county.is_in("GA") {
+    Console.print("a place can be checked first")
+  }
+
   found = inforce.assess(policy, rules, [order], minute("2026-10-05T09:00"))
   for answer in found.losses { Console.print("{answer.in_force} {answer.reason}") }
   if found.payment_needed is :stop_cancellation(demand) {
@@ -70,6 +74,7 @@ END
 stet build -o caller
 ./caller > answers
 diff - answers <<'END'
+a place can be checked first
 true paused_by_order
 pay 1200.00 by 2026-11-23T00:00
 a loss is dated 2026-09-28T15:10, which is after as_of
