@@ -1,14 +1,5 @@
 # Notes
 
-## Open questions
-SPEC.md leaves these open. Each can change the answer for a loss, so the owner should confirm them.
-
-1. **How is warning counted?** In calendar days: the mailing day doesn't count, and the cancellation day does. Weekends and holidays are ordinary days. Where the law wants whole clear days, add one to `notice_days`.
-2. **Does a paused cancellation need a new notice?** No. The spec says that orders "pause" cancellations, so one takes effect at the midnight when the protection ends. A notice may also be mailed during an order. Some real orders forbid both.
-3. **Does an order extend the time to reinstate a policy that was canceled before it began?** No.
-4. **Does a reinstatement with no gap cover a loss that happened before the payment?** Yes. An insurer that never wants this sets `no_gap_days` to 0.
-6. **With `never_paid`, can a returned check cancel a policy from a date that has passed?** Yes, from the notice's own time, even if the check comes back during a moratorium that began later, or after the time to reinstate. The alternative is to wait for the order's end, or to count that time from the check's return.
-
 ## Rules that must always hold
 1. A notice that gave too little warning never cancels my policy.
 2. A moratorium protects only the addresses and dates that it names, and my policy is never canceled while one protects it.
@@ -22,18 +13,23 @@ SPEC.md leaves these open. Each can change the answer for a loss, so the owner s
 ## Other rules
 - An installment is overdue from the day after it's due. Payments go to the oldest first. There are no fees, and a gap earns no credit.
 - A notice asks for what the books showed as overdue at the start of its mailing day, counting a payment at 00:00. If that was nothing, it's void, even if a check comes back later.
+- Warning is counted in calendar days: the mailing day doesn't count, and the cancellation day does. Weekends and holidays are ordinary days. Where the law wants whole clear days, add one to `notice_days`.
 - A short notice is void. It isn't moved to a later date, and a moratorium doesn't mend it.
 - A notice is valid if it isn't void. It runs out at its own time, or after its pause, or at the term's end if that comes first. One whose time is before the term begins runs out no sooner than the term's start.
 - A valid notice is replaced by a later valid one that's mailed on an earlier day than the first runs out, unless the first was paid by 00:00 on that mailing day. "Later" goes by mailing date, and then by the time printed, so identical notices don't replace each other. A later notice replaces even if it names an earlier time.
-- A replaced notice never cancels, and has no part in the quote. Its outcome is `replaced`, on the first mailing date that replaces it, whatever is paid afterward. It keeps its `pause`. It gives a loss the reason `paused_by_order` only before that date, and never gives `void_notice`.
+- A replaced notice never cancels, and has no part in the quote. Its outcome is `replaced`, on the first mailing date that replaces it, whatever is paid afterward. It keeps its `pause`, and is listed by its own time. It gives a loss the reason `paused_by_order` only before that date, and never gives `void_notice`.
 - A payment in the very minute of a deadline is in time. A loss in the minute of a cancellation isn't covered, and one in the minute of a reinstatement is.
 - A returned check leaves the books at the start of the day that it's returned. One that's returned on the day it was received never counts.
 - With `need_new_notice`, a notice is paid at the first minute when the payments that were received since its mailing, and are still on the books in that minute, reach what it asks. From then on it stays paid, whatever comes back.
+- With `never_paid`, a returned check can cancel a policy from a date that has passed. It does so from the notice's own time, even if the check comes back during a moratorium that began later, or after the time to reinstate. An insurer that doesn't want this chooses `need_new_notice`.
 - An order covers the whole of its first and last days, only within its state. It doesn't undo an earlier cancellation or extend a term.
+- A paused cancellation needs no new notice, and takes effect at the midnight when the protection ends. A notice may be mailed during an order.
+- An order doesn't extend the time to reinstate a policy that was canceled before it began.
+- A reinstatement with no gap covers a loss that happened before the payment. An insurer that never wants this sets `no_gap_days` to 0.
 - The days for reinstating run from the minute that the cancellation took effect, and stop when the term ends. A second notice doesn't restart them.
 - A loss's reason is `paused_by_order` only from an unpaid notice's own time on. It's `void_notice` only from a void notice's own time on, and while something is overdue. A cancellation that stands comes before both, and a pause before a void notice.
 - Of notices that run out in the same minute, the one mailed first cancels. Rulings are listed by when each takes effect, or else by the notice's own time.
-- A ruling's `pause` is the protection that runs from the notice's own time. It's shown whole, even if the notice was paid or the term ended first, so it doesn't mean that a cancellation was held up.
+- A ruling's `pause` is the protection that runs from the notice's own time. It's shown whole, even if the notice was paid before the order began, or was replaced, or the term ended first, so it doesn't mean that a cancellation was held up.
 - If several notices are pending, the quote is the amount that settles them all, by the earliest deadline.
 - An offer to reinstate ends when another installment becomes overdue or the time for no gap runs out. `last_chance` is the final deadline.
 - A payment, returned check, mailing or loss that's dated after `as_of` is refused, as is an unknown field.

@@ -30,7 +30,7 @@ In an order or an address, the state must be one of the 50 states, DC, AS, GU, M
 | `no_gap_days` | The first part of that time, in which the reinstatement leaves no gap |
 | `returned_checks` | With `never_paid`, a bad check neither stops a cancellation nor reinstates. With `need_new_notice`, what it did before it came back stands |
 
-[NOTES.md](NOTES.md) has the finer rules and the open questions.
+[NOTES.md](NOTES.md) has the finer rules.
 
 ## The library
 In your own project, run `stet add THIS_FOLDER insurer/inforce`, with any scope in place of `insurer`. Then `import insurer/inforce`, and call `inforce.assess(policy, rules, orders, as_of)`. It uses no clock or file. `CaseFile.parse` reads the same inputs from JSON.
@@ -61,11 +61,11 @@ These hold for every assessment that `assess` returns, whatever the insurer's ru
 The proofs about quotes assume one payment, and no new notice or order. They also assume that no check comes back afterward, even one that was received before the quote.
 
 **Refusals and the command**
-- A policy is refused only for an event after `as_of` or a total that's too large, and always then.
+- `assess` refuses a policy only for an event after `as_of` or a total that's too large, and always then.
 - `CaseFile.assess` gives each policy its own assessment, in order, under the file's rules and all of its orders.
 - Once it has accepted its options, the command only exits with 0 if writing its answers reported no loss.
 
-**Where the proofs stop.** The claims define words such as "enough warning", "overdue" and "caught up" in spec functions, which follow NOTES.md. They can't show that its answers to the open questions are right. They rely on the standard library's dates, and say nothing about a call that panics or never ends.
+**Where the proofs stop.** The claims define words such as "enough warning", "overdue" and "caught up" in spec functions, which follow NOTES.md. They can't show that those rules are the ones that the law asks for. They rely on the standard library's dates, and say nothing about a call that panics or never ends.
 
 ## What's only tested
 - Reading the JSON and its times, that `main` prints the assessments that it was given, and the messages and other exit codes. The command's whole output for [examples/two-storms.json](examples/two-storms.json) is compared with answers that were worked out by hand.
