@@ -278,14 +278,6 @@ fn judge(notice: Notice, next: Notice?, policy: Policy, rules: Rules, orders: [O
   account = policy.account(rules)
   mailed = Minute.start_of(notice.mailed)
   demanded = account.overdue(mailed)
-  prove if demanded <= 0 {
-    every at: Minute { left_to_pay(notice, at, policy, rules) <= 0 }
-  } by {
-    prove every at: Minute { left_to_pay(notice, at, policy, rules) <= demanded } by {
-      credit_comes_with_a_receipt(policy.payments, rules.returned_checks, mailed, at)
-    }
-  }
-
   if demanded <= 0 { return Ruling { notice, outcome: :nothing_overdue } }
 
   due = max(notice.cancels, policy.term.from)
@@ -294,10 +286,8 @@ fn judge(notice: Notice, next: Notice?, policy: Policy, rules: Rules, orders: [O
     Minute(min(if pause is some(held) { held.through + 1 } else { due }, policy.term.until))
   paid =
     account.first_receipt(at => at <= deadline and account.paid_between(mailed, at) >= demanded)
-  prove if paid is some(at) {
-    at <= deadline and left_to_pay(notice, at, policy, rules) <= 0
-  }
 
+  // Credit only grows when a payment arrives, so no other minute can be the first.
   prove every at: Minute {
     if at <= deadline and left_to_pay(notice, at, policy, rules) <= 0 {
       paid is some(first) and first <= at

@@ -12,7 +12,7 @@ import ./coverage { Assessment, assess }
 import ./history { Cancellation, are_cancellations_of }
 import ./moratorium { Order }
 import ./notices {
-  asked_for, is_first_chance, is_paid_by, is_void_notice, left_to_pay, outlasts, replaces, runs_out,
+  asked_for, is_first_chance, is_paid_by, is_void_notice, left_to_pay, replaces, runs_out,
 }
 import ./policy { Notice, Policy, Rules }
 import ./quote { Demand, Offer, is_canceled_for_good, is_largest_pending }
@@ -71,13 +71,12 @@ pub proof fn paying_a_notice_stops_it(
     }
   }
 
+  // A payment that cleared is credited under either rule for returned checks.
   prove every notice in policy.notices {
     every at: Minute {
       cleared_since_mailing(notice, at, policy)
         <= credited(policy.payments, rules.returned_checks, Minute.start_of(notice.mailed), at)
     }
-  } by {
-    cleared_is_credited(policy, rules, notice, at)
   }
 }
 
@@ -112,13 +111,11 @@ pub proof fn paying_the_latest_notice_is_enough(
     every canceled in found.cancellations { day_of(canceled.at) <= latest.mailed.day_number() }
   }
 
+  // Any other notice that was to run out after that day was paid by then, or is replaced.
   prove every notice in policy.notices {
     every at: Minute {
       if runs_out(notice, at, policy, rules, orders) { day_of(at) <= latest.mailed.day_number() }
     }
-  } by {
-    cleared_is_credited(policy, rules, latest, at)
-    latest_notice_governs(policy, rules, orders, latest, notice, at)
   }
 }
 

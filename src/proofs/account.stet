@@ -52,8 +52,4 @@ pub proof fn catching_up_settles(
     fallen_due(installments, mailed) - in_hand(payments, mailed)
       <= credited(payments, rule, mailed, caught_up)
   }
-
-  if mailed <= caught_up {
-    prove fallen_due(installments, mailed) <= fallen_due(installments, caught_up)
-  }
 }

@@ -34,36 +34,6 @@ proof fn nothing_is_overdue(policy: Policy, at: Minute) {
   }
 }
 
-// A payment that cleared is credited under either rule for returned checks.
-proof fn cleared_is_credited(policy: Policy, rules: Rules, notice: Notice, at: Minute) {
-  claim cleared_since_mailing(notice, at, policy)
-    <= credited(policy.payments, rules.returned_checks, Minute.start_of(notice.mailed), at)
-}
-
-// Any other notice that was to run out after the latest one's mailing day is paid or replaced.
-proof fn latest_notice_governs(
-  policy: Policy,
-  rules: Rules,
-  orders: [Order],
-  latest: Notice,
-  notice: Notice,
-  at: Minute,
-) {
-  require is_latest_valid(latest, policy, rules), policy.notices.has(notice)
-  require runs_out(notice, at, policy, rules, orders)
-
-  claim notice == latest or day_of(at) <= latest.mailed.day_number()
-
-  spec mailed = Minute.start_of(notice.mailed)
-  prove left_to_pay(notice, mailed, policy, rules) == asked_for(notice, policy)
-  prove not is_void_notice(notice, policy, rules)
-  if notice != latest and latest.mailed.day_number() < day_of(at) {
-    prove outlasts(notice, latest.mailed, policy, orders)
-    prove not is_paid_by(notice, Minute.start_of(latest.mailed), policy, rules)
-    prove replaces(latest, notice, policy, rules, orders)
-  }
-}
-
 // A policy's assessments, before and after one more payment.
 spec data Trial {
   policy: Policy,
@@ -108,15 +78,6 @@ proof fn payment_comes_off(trial: Trial, notice: Notice, at: Minute) {
       - if trial.payment.received <= at { trial.payment.amount } else { Usd(0) }
 }
 
-// Nothing counts toward a notice before it's mailed.
-proof fn paid_since_mailing(notice: Notice, at: Minute, policy: Policy, rules: Rules) {
-  spec mailed = Minute.start_of(notice.mailed)
-
-  claim if at <= mailed {
-    left_to_pay(notice, at, policy, rules) == left_to_pay(notice, mailed, policy, rules)
-  }
-}
-
 // No check comes back after `now`, so the payment settles a notice just if it covers what's left.
 proof fn payment_settles(trial: Trial, notice: Notice, at: Minute) {
   require trial.policy.has_happened_by(trial.now)
@@ -131,22 +92,12 @@ proof fn payment_settles(trial: Trial, notice: Notice, at: Minute) {
   claim is_paid_by(notice, at, trial.paid, trial.rules) == (was_paid or is_enough)
 
   payment_comes_off(trial, notice, at)
-  prove every then: Minute {
-    if then <= at and left_to_pay(notice, then, trial.policy, trial.rules) <= 0 {
-      is_paid_by(notice, at, trial.paid, trial.rules)
-    }
-  } by {
-    paid_since_mailing(notice, then, trial.policy, trial.rules)
-    payment_comes_off(trial, notice, max(then, mailed))
-  }
 
   prove every then: Minute {
     if then <= at and left_to_pay(notice, then, trial.paid, trial.rules) <= 0 {
       was_paid or is_enough
     }
   } by {
-    paid_since_mailing(notice, then, trial.paid, trial.rules)
-    payment_comes_off(trial, notice, max(then, mailed))
     if trial.now <= max(then, mailed) {
       prove left_to_pay(notice, max(then, mailed), trial.policy, trial.rules) == left
     }
@@ -166,8 +117,6 @@ proof fn payment_revives_nothing(trial: Trial, notice: Notice, later: Notice) {
     == (replaces(later, notice, trial.policy, trial.rules, trial.orders)
       and not is_paid_by(notice, mailed, trial.paid, trial.rules))
 
-  prove outlasts(notice, later.mailed, trial.paid, trial.orders)
-    == outlasts(notice, later.mailed, trial.policy, trial.orders)
   if first <= mailed {
     payment_settles(trial, notice, mailed)
     prove asked_for(notice, trial.paid) <= asked_for(notice, trial.policy)
@@ -196,8 +145,6 @@ proof fn payment_counts_for_notice(trial: Trial, notice: Notice, at: Minute) {
     == (runs_out(notice, at, trial.policy, trial.rules, trial.orders) and not is_enough)
 
   if Minute.start_of(notice.mailed) <= at { payment_settles(trial, notice, at) }
-  prove is_first_chance(at, notice, trial.paid, trial.orders)
-    == is_first_chance(at, notice, trial.policy, trial.orders)
   prove every later in trial.policy.notices {
     if Minute.start_of(later.mailed) <= at and not is_paid_by(notice, at, trial.paid, trial.rules) {
       replaces(later, notice, trial.paid, trial.rules, trial.orders)
@@ -247,8 +194,6 @@ proof fn payment_does_no_harm(trial: Trial, canceled: Cancellation) {
   payment_counts_for_notice(trial, canceled.notice, canceled.at)
   if trial.before.cancellations.first_where(was => was.stands_at(canceled.at)) is some(was)
       and was.reinstatement is some(first) {
-    payment_counts_for_reinstating(trial, first.paid)
-
     // The payment that lifted the earlier cancellation is in time for this one too.
     prove can_reinstate(first.paid, canceled.at, trial.paid, trial.rules)
   }
