@@ -67,6 +67,7 @@ pub type Outcome = notices.Outcome
 pub type Warning = notices.Warning
 pub type Paid = notices.Paid
 pub type Replaced = notices.Replaced
+pub type Withdrawn = notices.Withdrawn
 pub type Unpaid = notices.Unpaid
 pub type Pause = moratorium.Pause
 

@@ -22,6 +22,10 @@ pub fn order(from: Str, through: Str, area: Area = :statewide, name: Str = "EO 1
   Order { name, state: "FL", areas: [area], from: day(from), through: day(through) }
 }
 
+pub fn withdrawing(from: Str, through: Str, name: Str = "EO 1") -> Order {
+  Order { ..order(from, through, name: name), withdraws_notices: true }
+}
+
 pub fn paid(amount: Amount, received: Str) -> Payment {
   Payment { received: minute(received), amount }
 }

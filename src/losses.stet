@@ -3,12 +3,13 @@ import ./account { Account, fallen_due, in_hand }
 import ./calendar { Minute }
 import ./history { Cancellation, History, are_cancellations_of, are_rulings_of }
 import ./moratorium { Order }
-import ./notices { Ruling, is_held_up, is_void_notice }
+import ./notices { Ruling, is_held_up, is_void_notice, withdrawal_time, withdraws }
 import ./policy { Loss, Policy, Rules }
 
 pub table Reason         | is_in_force: Bool {
   not_canceled           | true
   void_notice            | true
+  notice_withdrawn       | true
   paused_by_order        | true
   reinstated_without_gap | true
   reinstated_after_loss  | false
@@ -31,10 +32,16 @@ pub spec fn Reason.is_true_at(
 
   is_canceled = any canceled in cancellations { canceled.stands_at(at) }
   is_paused = any notice in policy.notices { is_held_up(notice, at, policy, rules, orders) }
-  seemed_canceled = fallen_due(policy.installments, at) > in_hand(policy.payments, at)
-    and any notice in policy.notices {
-      is_void_notice(notice, policy, rules) and notice.cancels <= at
+  is_behind = fallen_due(policy.installments, at) > in_hand(policy.payments, at)
+  is_withdrawn = is_behind and any notice in policy.notices {
+    notice.cancels <= at and any order in orders {
+      withdraws(order, notice, policy, rules, orders) and withdrawal_time(order, notice) <= at
     }
+  }
+
+  seemed_canceled = is_behind and any notice in policy.notices {
+    is_void_notice(notice, policy, rules) and notice.cancels <= at
+  }
 
   match self {
     :outside_term => false
@@ -48,8 +55,9 @@ pub spec fn Reason.is_true_at(
       canceled.stands_at(at) and canceled.reinstatement is some(lifted) and not lifted.left_gap
     }
     :paused_by_order => not is_canceled and is_paused
-    :void_notice => not is_canceled and not is_paused and seemed_canceled
-    :not_canceled => not is_canceled and not is_paused and not seemed_canceled
+    :notice_withdrawn => not is_canceled and not is_paused and is_withdrawn
+    :void_notice => not is_canceled and not is_paused and not is_withdrawn and seemed_canceled
+    :not_canceled => not is_canceled and not is_paused and not is_withdrawn and not seemed_canceled
   }
 }
 
@@ -74,7 +82,11 @@ fn reason_at(at: Minute, history: History, account: Account) -> Reason {
 
   if history.rulings.any(ruling => is_paused_at(ruling, at)) { return :paused_by_order }
 
-  // A void notice only explains anything while the household is behind.
+  // A withdrawn or void notice only explains anything while the household is behind.
+  is_withdrawn =
+    history.rulings.any(ruling => is_withdrawn_by(ruling, at) and ruling.notice.cancels <= at)
+  if is_withdrawn and account.overdue(at) > 0 { return :notice_withdrawn }
+
   seemed_canceled = history.rulings.any(ruling => is_void(ruling) and ruling.notice.cancels <= at)
   if seemed_canceled and account.overdue(at) > 0 { :void_notice } else { :not_canceled }
 }
@@ -83,7 +95,14 @@ fn is_paused_at(ruling: Ruling, at: Minute) -> Bool {
   pause = ruling.pause else return false
   is_settled = ruling.outcome is :paid(paid) and paid.at <= at
   is_replaced = ruling.outcome is :replaced(replaced) and Minute.start_of(replaced.on) <= at
-  ruling.notice.cancels <= at <= pause.through and not is_settled and not is_replaced
+  ruling.notice.cancels <= at <= pause.through
+    and not is_settled
+    and not is_replaced
+    and not is_withdrawn_by(ruling, at)
+}
+
+fn is_withdrawn_by(ruling: Ruling, at: Minute) -> Bool {
+  ruling.outcome is :withdrawn(withdrawn) and Minute.start_of(withdrawn.on) <= at
 }
 
 fn is_void(ruling: Ruling) -> Bool { ruling.outcome is :too_little_warning(_) | :nothing_overdue }

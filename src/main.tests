@@ -31,6 +31,22 @@ test "the whole answer, for several orders and an insurer with long windows" wit
   })
 }
 
+// The owner gave these case files, and the answers that each must get.
+const cases = embed "../test/cases/"
+
+fn case_text(name: Str) -> Text {
+  (_, bytes) = cases.first_where(((file, _)) => file == name) else panic("no such case")
+  bytes.utf8_lossy()
+}
+
+test "the owner's cases for orders with terms" with scenarios {
+  name = each("withdrawn", "withdrawn-or-left-alone", "withdrawn-by-several")
+  with_tool(() => {
+    expect run_command("", input: case_text("{name}.json"))
+      == CommandResult { stdout: case_text("{name}.answers") }
+  })
+}
+
 test "a replaced notice is shown with its pause, and the date that it was replaced" with scenarios {
   first = `{"mailed": "2026-09-12", "cancels": "2026-09-25T00:01"}`
   second = `{"mailed": "2026-10-01", "cancels": "2026-12-01T00:01"}`

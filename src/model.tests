@@ -24,9 +24,10 @@ pub data FiledNotice {
   paid: Minute? = none,
   ran_out: Minute? = none,
   replaced: Date? = none,
+  withdrawn: (Date, Text)? = none,  // The date, and the order's name.
 }
 
-fn FiledNotice.is_open(self) -> Bool { @paid is none and @replaced is none }
+fn FiledNotice.is_open(self) -> Bool { @paid is none and @replaced is none and @withdrawn is none }
 
 pub fn FiledNotice.paid_in_time(self) -> Minute? {
   if @replaced is not none { return none }
@@ -96,6 +97,12 @@ fn Clerk.go_through_pile(edit self, now: Minute, policy: Policy, orders: [Order]
       and policy.term.from <= now
       and not is_sheltered(now, policy, orders)
     if filed.ran_out is none and (is_due or now == policy.term.until) { filed.ran_out = now }
+
+    if filed.is_open() and filed.ran_out is none {
+      order = orders.first_where(order => order.withdraws_notices and shelters(order, now, policy))
+        else continue
+      filed.withdrawn = (now.date(), order.name)
+    }
   }
 }
 
@@ -104,24 +111,30 @@ fn Clerk.set_aside_replaced(edit self, today: Date) {
   sent_today = @pile.map(filed => filed.notice).filter(notice => notice.mailed == today)
   for edit filed in @pile {
     was_paid = filed.paid is some(at) and Int(at) <= today.day_number() * 1440
+    was_set_aside = filed.replaced is not none or filed.withdrawn is not none
     is_followed =
       sent_today.any(sent => filed.notice.mailed != today or sent.cancels > filed.notice.cancels)
-    if is_followed and not was_paid and filed.ran_out is none and filed.replaced is none {
+    if is_followed and not was_paid and filed.ran_out is none and not was_set_aside {
       filed.replaced = today
     }
   }
 }
 
-fn is_sheltered(now: Minute, policy: Policy, orders: [Order]) -> Bool {
+pub fn is_for_home(order: Order, policy: Policy) -> Bool {
   home = policy.address
-  orders.any(order => {
-    is_listed = order.areas.has(:statewide)
-      or order.areas.has(:county(home.county))
-      or order.areas.has(:zip(home.zip))
-    is_listed
-      and order.state == home.state
-      and order.from.day_number() <= day_number(now) <= order.through.day_number()
-  })
+  is_listed = order.areas.has(:statewide)
+    or order.areas.has(:county(home.county))
+    or order.areas.has(:zip(home.zip))
+  is_listed and order.state == home.state
+}
+
+fn shelters(order: Order, now: Minute, policy: Policy) -> Bool {
+  is_for_home(order, policy)
+    and order.from.day_number() <= day_number(now) <= order.through.day_number()
+}
+
+fn is_sheltered(now: Minute, policy: Policy, orders: [Order]) -> Bool {
+  orders.any(order => shelters(order, now, policy))
 }
 
 pub fn work_through(ticks: [Minute], policy: Policy, rules: Rules, orders: [Order]) -> Clerk {

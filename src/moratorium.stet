@@ -26,7 +26,14 @@ pub data Address { state: State, county: County, zip: Zip }
 pub type Area = statewide | county(County) | zip(Zip)
 
 // An order runs from the start of `from` to the end of `through`. Its areas lie within its state.
-pub data Order { name: Text, state: State, areas: List<Area>, from: Date, through: Date }
+pub data Order {
+  name: Text,
+  state: State,
+  areas: List<Area>,
+  from: Date,
+  through: Date,
+  withdraws_notices: Bool = false,  // It withdraws open notices that are mailed by its last day.
+}
   where not areas.is_empty(), "must list at least one area",
     areas.all(area => area is not :county(county) or county.is_in(state)),
     "each of its counties must begin with its state's FIPS code",
@@ -43,18 +50,25 @@ fn Area.contains(self, address: Address) -> Bool {
 pub fn Order.protects(self, address: Address, at: Minute) -> Bool {
   claim result == names(self, address, at)
 
-  Minute.start_of(@from) <= at <= Minute.end_of(@through)
-    and @state == address.state
-    and @areas.any(area => area.contains(address))
+  Minute.start_of(@from) <= at <= Minute.end_of(@through) and @applies_to(address)
+}
+
+internal fn Order.applies_to(self, address: Address) -> Bool {
+  claim result == names_home(self, address)
+
+  @state == address.state and @areas.any(area => area.contains(address))
+}
+
+pub spec fn names_home(order: Order, address: Address) -> Bool {
+  order.state == address.state and any area in order.areas {
+    area == :statewide or area == :county(address.county) or area == :zip(address.zip)
+  }
 }
 
 // Whether the order names both this address and the date on which this minute falls.
 spec fn names(order: Order, address: Address, at: Minute) -> Bool {
   order.from.day_number() <= Int(at).floor_div(24 * 60) <= order.through.day_number()
-    and order.state == address.state
-    and any area in order.areas {
-      area == :statewide or area == :county(address.county) or area == :zip(address.zip)
-    }
+    and names_home(order, address)
 }
 
 pub spec fn is_protected(orders: [Order], address: Address, at: Minute) -> Bool {

@@ -3,19 +3,21 @@ import json { Json }
 import time { Date }
 import ./account { Usd, credit_comes_with_a_receipt, credited, fallen_due, in_hand }
 import ./calendar { Minute, day_of }
-import ./moratorium { Order, Pause, find_pause, is_protected }
+import ./moratorium { Order, Pause, find_pause, is_protected, names_home }
 import ./policy { Notice, Policy, Rules }
 
 pub data Warning { days_given: Int, days_needed: Int }
 pub data Paid { at: Minute }
 pub data Replaced { on: Date }
+pub data Withdrawn { on: Date, order: Text }
 pub data Unpaid { takes_effect: Minute, amount: Usd }
 
 pub type Outcome =
   | too_little_warning(Warning)
-  | nothing_overdue     // No installment was overdue on the day that it was mailed.
-  | paid(Paid)          // What it asked for was paid in time.
-  | replaced(Replaced)  // A later notice was mailed while this one was still open.
+  | nothing_overdue       // No installment was overdue on the day that it was mailed.
+  | paid(Paid)            // What it asked for was paid in time.
+  | replaced(Replaced)    // A later notice was mailed while this one was still open.
+  | withdrawn(Withdrawn)  // An order withdrew it while it was still open.
   | term_ends_first
   | cancels(Unpaid)
   | already_canceled(Unpaid)  // It would cancel, but the replay found that another got there first.
@@ -23,7 +25,8 @@ pub type Outcome =
 pub fn Outcome.unpaid(self) -> Unpaid? {
   match self {
     :cancels(unpaid) | :already_canceled(unpaid) => unpaid
-    :too_little_warning(_) | :nothing_overdue | :paid(_) | :replaced(_) | :term_ends_first => none
+    :too_little_warning(_) | :nothing_overdue => none
+    :paid(_) | :replaced(_) | :withdrawn(_) | :term_ends_first => none
   }
 }
 
@@ -82,6 +85,7 @@ pub spec fn outlasts(notice: Notice, date: Date, policy: Policy, orders: [Order]
   }
 }
 
+// Whether `later` replaces the notice, unless an order has withdrawn it by that day.
 pub spec fn replaces(
   later: Notice,
   notice: Notice,
@@ -95,7 +99,41 @@ pub spec fn replaces(
     and not is_paid_by(notice, Minute.start_of(later.mailed), policy, rules)
 }
 
-// Whether the notice is valid, and hasn't been paid or replaced by this minute.
+// Whether the order withdraws this notice, if it finds it still open.
+pub spec fn reaches(order: Order, notice: Notice, policy: Policy) -> Bool {
+  order.withdraws_notices
+    and names_home(order, policy.address)
+    and notice.mailed.day_number() <= order.through.day_number()
+}
+
+// The start of the order's first day, or of the mailing day if that's later.
+pub spec fn withdrawal_time(order: Order, notice: Notice) -> Minute {
+  max(Minute.start_of(order.from), Minute.start_of(notice.mailed))
+}
+
+// Whether the order withdraws the notice, unless another already has.
+pub spec fn withdraws(
+  order: Order,
+  notice: Notice,
+  policy: Policy,
+  rules: Rules,
+  orders: [Order],
+) -> Bool {
+  at = withdrawal_time(order, notice)
+  has_run_out = policy.term.until <= at
+    or any end: Minute { end <= at and is_first_chance(end, notice, policy, orders) }
+
+  reaches(order, notice, policy)
+    and not is_void_notice(notice, policy, rules)
+    and not is_paid_by(notice, at, policy, rules)
+    and not has_run_out
+    and not any later in policy.notices {
+      replaces(later, notice, policy, rules, orders) and Minute.start_of(later.mailed) < at
+    }
+}
+
+// Whether the notice is valid, and hasn't been paid, replaced or withdrawn by this minute, which is
+// no later than it runs out.
 pub spec fn is_open(
   notice: Notice,
   at: Minute,
@@ -107,6 +145,9 @@ pub spec fn is_open(
     and not is_paid_by(notice, at, policy, rules)
     and not any later in policy.notices {
       replaces(later, notice, policy, rules, orders) and Minute.start_of(later.mailed) <= at
+    }
+    and not any order in orders {
+      reaches(order, notice, policy) and withdrawal_time(order, notice) <= at
     }
 }
 
@@ -136,13 +177,14 @@ pub spec fn is_held_up(
   }
 }
 
-// Whether a ruling says just when its notice is void, is held up, is paid, is replaced and runs
-// out.
+// Whether a ruling says just when its notice is void, is held up, is paid, is replaced, is
+// withdrawn and runs out.
 pub spec fn Ruling.is_right(self, policy: Policy, rules: Rules, orders: [Order]) -> Bool {
   (@outcome is :too_little_warning(_) | :nothing_overdue) == is_void_notice(@notice, policy, rules)
     and @has_right_pause(policy, rules, orders)
     and @has_right_payment(policy, rules)
     and @has_right_replacement(policy, rules, orders)
+    and @has_right_withdrawal(policy, rules, orders)
     and @has_right_demand(policy, rules, orders)
 }
 
@@ -154,6 +196,7 @@ spec fn Ruling.has_right_payment(self, policy: Policy, rules: Rules) -> Bool {
 }
 
 spec fn Ruling.has_right_replacement(self, policy: Policy, rules: Rules, orders: [Order]) -> Bool {
+  if @outcome is :withdrawn(_) { return true }
   :replaced(replaced) = @outcome else return every later in policy.notices {
     not replaces(later, @notice, policy, rules, orders)
   }
@@ -169,6 +212,35 @@ spec fn Ruling.has_right_replacement(self, policy: Policy, rules: Rules, orders:
   }
 }
 
+// Of the orders that withdraw it, the earliest date wins, and then the first that's listed.
+spec fn Ruling.has_right_withdrawal(self, policy: Policy, rules: Rules, orders: [Order]) -> Bool {
+  :withdrawn(withdrawn) = @outcome
+    else return every order in orders { not withdraws(order, @notice, policy, rules, orders) }
+
+  at = Minute.start_of(withdrawn.on)
+  any i, order in orders {
+    withdraws(order, @notice, policy, rules, orders)
+      and withdrawn.order == order.name
+      and is_first_to_reach(i, at, @notice, policy, orders)
+  }
+}
+
+spec fn is_first_to_reach(
+  i: Int,
+  at: Minute,
+  notice: Notice,
+  policy: Policy,
+  orders: [Order],
+) -> Bool {
+  every j, order in orders {
+    if j == i {
+      reaches(order, notice, policy) and withdrawal_time(order, notice) == at
+    } else if reaches(order, notice, policy) {
+      at < withdrawal_time(order, notice) or (at == withdrawal_time(order, notice) and i < j)
+    }
+  }
+}
+
 spec fn Ruling.has_right_pause(self, policy: Policy, rules: Rules, orders: [Order]) -> Bool {
   every at: Minute {
     if policy.term.contains(at) {
@@ -176,7 +248,8 @@ spec fn Ruling.has_right_pause(self, policy: Policy, rules: Rules, orders: [Orde
         == (@pause is some(pause)
           and @notice.cancels <= at <= pause.through
           and (@outcome is not :paid(paid) or at < paid.at)
-          and (@outcome is not :replaced(replaced) or day_of(at) < replaced.on.day_number()))
+          and (@outcome is not :replaced(replaced) or day_of(at) < replaced.on.day_number())
+          and (@outcome is not :withdrawn(withdrawn) or day_of(at) < withdrawn.on.day_number()))
     }
   }
 }
@@ -249,7 +322,7 @@ fn judge(notice: Notice, next: Notice?, policy: Policy, rules: Rules, orders: [O
   claim (result.outcome is :nothing_overdue)
     == (gave_enough_warning(notice, rules) and asked_for(notice, policy) <= 0)
 
-  // A notice cancels exactly if it's valid and runs out, neither paid nor replaced.
+  // A notice cancels exactly if it's valid and runs out, without being paid, replaced or withdrawn.
   claim if result.outcome is :cancels(unpaid) {
     runs_out(notice, unpaid.takes_effect, policy, rules, orders)
       and unpaid.amount == left_to_pay(notice, unpaid.takes_effect, policy, rules)
@@ -311,8 +384,17 @@ fn judge(notice: Notice, next: Notice?, policy: Policy, rules: Rules, orders: [O
     outlasts(notice, later.mailed, policy, orders) == (Minute.end_of(later.mailed) < deadline)
   }
 
-  outcome: Outcome = if next is some(later) and is_open_on(later.mailed, deadline, paid) {
-    :replaced(Replaced { on: later.mailed })
+  replaced: Date? = if next is some(later) and is_open_on(later.mailed, deadline, paid) {
+    later.mailed
+  } else {
+    none
+  }
+
+  outcome: Outcome = if first_withdrawal(notice, policy, orders) is some(withdrawn)
+      and can_withdraw_on(withdrawn.on, deadline, paid, replaced) {
+    :withdrawn(withdrawn)
+  } else if replaced is some(on) {
+    :replaced(Replaced { on })
   } else if paid is some(at) {
     :paid(Paid { at })
   } else if deadline == policy.term.until {
@@ -330,6 +412,38 @@ fn judge(notice: Notice, next: Notice?, policy: Policy, rules: Rules, orders: [O
 // Whether a notice was unpaid when this day began, and runs out on a later day.
 fn is_open_on(date: Date, deadline: Minute, paid: Minute?) -> Bool {
   Minute.end_of(date) < deadline and (paid is not some(at) or Minute.start_of(date) < at)
+}
+
+// If any order withdraws the notice, this one does, since the others come to it no sooner.
+fn first_withdrawal(notice: Notice, policy: Policy, orders: [Order]) -> Withdrawn? {
+  claim if result is some(first) {
+    any i, order in orders {
+      first.order == order.name
+        and is_first_to_reach(i, Minute.start_of(first.on), notice, policy, orders)
+    }
+  } else {
+    every order in orders { not reaches(order, notice, policy) }
+  }
+
+  var first: Withdrawn? = none
+  for order in orders {
+    if not order.withdraws_notices or order.through < notice.mailed { continue }
+    on = max(order.from, notice.mailed)
+    if (first is not some(found) or on < found.on) and order.applies_to(policy.address) {
+      first = Withdrawn { on, order: order.name }
+    }
+  }
+
+  first
+}
+
+// Whether a notice was unpaid and hadn't run out when this day began, and wasn't replaced before
+// it.
+fn can_withdraw_on(date: Date, deadline: Minute, paid: Minute?, replaced: Date?) -> Bool {
+  midnight = Minute.start_of(date)
+  midnight < deadline
+    and (paid is not some(at) or midnight < at)
+    and (replaced is not some(on) or midnight <= Minute.start_of(on))
 }
 
 pub Outcome is Json { tag = :member("type") }

@@ -1,6 +1,7 @@
 import ./account { Payment, ReturnedChecks }
 import ./fixtures {
   autumn_policy, bounced, day, minute, notice, order, paid, september_notice, span, usual_rules,
+  withdrawing,
 }
 
 fn outcome_of(
@@ -200,4 +201,53 @@ test "a notice isn't replaced if it was paid by the start of the next one's mail
     == [:paid(Paid { at: minute("10-03T00:00") }), cancels("10-15T00:01", 100)]
   expect outcomes_of(notices, [paid(100, "10-03T00:01")])
     == [replaced("10-03"), cancels("10-15T00:01", 100)]
+}
+
+fn withdrawn(on: Str, by: Str = "EO 1") -> Outcome {
+  :withdrawn(Withdrawn { on: day(on), order: by })
+}
+
+test "an order withdraws the valid notices that are mailed by its last day" {
+  orders = [withdrawing("09-10", "10-31")]
+  expect outcome_of(september_notice(), [], orders) == withdrawn("09-10")
+  expect outcome_of(notice("10-31", "11-12T00:01"), [], orders) == withdrawn("10-31")
+  expect outcome_of(notice("11-01", "11-13T00:01"), [], orders) == cancels("11-13T00:01", 200)
+  expect outcome_of(notice("09-12", "09-13T00:01"), [], orders) is :too_little_warning(_)
+  expect outcome_of(notice("09-01", "09-15T00:01"), [], orders) == :nothing_overdue
+}
+
+test "a notice is withdrawn unless it has run out when the order begins" {
+  orders = [withdrawing("09-16", "10-31")]
+  expect outcome_of(notice("09-03", "09-15T23:59"), [], orders) == cancels("09-15T23:59", 100)
+  expect outcome_of(notice("09-03", "09-16T00:00"), [], orders) == withdrawn("09-16")
+  expect outcome_of(september_notice(), [], orders + [order("09-10", "09-15")])
+    == withdrawn("09-16")
+  expect outcome_of(september_notice(), [], orders + [order("09-10", "09-14")])
+    == cancels("09-15T00:01", 100)
+}
+
+test "a notice can be withdrawn until the minute that the term ends" {
+  (until, outcome) =
+    each<(Str, Outcome)>(("12-31T00:01", withdrawn("12-31")), ("12-31T00:00", :term_ends_first))
+  policy = Policy {
+    ..autumn_policy([], [notice("12-01", "2027-01-15T00:01")]),
+    term: span("01-01T00:01", until),
+  }
+
+  expect judge_all(policy, usual_rules, [withdrawing("12-31", "9999-12-31")])[0].outcome == outcome
+}
+
+test "an order leaves alone a notice that stays paid, or that a bad check let run out" {
+  payments = [bounced(100, "09-14T10:00", "09-20")]
+  orders = [withdrawing("09-16", "10-31")]
+  lenient = Rules { ..usual_rules, returned_checks: :need_new_notice }
+  expect outcome_of(september_notice(), payments, orders) == cancels("09-15T00:01", 100)
+  expect outcome_of(september_notice(), payments, orders, lenient)
+    == :paid(Paid { at: minute("09-14T10:00") })
+}
+
+test "of several orders, the earliest date withdraws a notice, and then the first that's listed" {
+  orders = [withdrawing("09-10", "10-31", "later"), withdrawing("09-05", "10-31", "earlier")]
+  expect outcome_of(september_notice(), [], orders) == withdrawn("09-05", "earlier")
+  expect outcome_of(notice("09-12", "09-25T00:01"), [], orders) == withdrawn("09-12", "later")
 }

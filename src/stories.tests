@@ -14,7 +14,8 @@ import ./timeline { Span }
 
 const short_stories = 3000
 const usual_stories = short_stories + 3000
-const stories = usual_stories + 3000
+const stories_without_terms = usual_stories + 3000
+const stories = stories_without_terms + 4500
 
 // A story lasts 32 steps of `pace` days each. A household that's hard up sends more checks, each
 // for the least amount, and most of them come back.
@@ -23,6 +24,8 @@ data Setting { first_day: Int, pace: Int, is_hard_up: Bool = false }
 // A long story lasts over a year, and its insurer's windows are as much longer. It takes in the
 // calendar's first day, the start of 1970 or a leap day, or else it falls in the last years.
 fn Setting.of(seed: Int) -> Setting {
+  // The stories whose orders have terms go through the other stories' settings again.
+  if seed >= stories_without_terms { return Setting.of(seed * 7 % stories_without_terms) }
   if seed < short_stories { return Setting { first_day: 0, pace: 1 } }
   if seed >= usual_stories { return Setting { first_day: 0, pace: 1, is_hard_up: true } }
   first_day = day(["0000-01-01", "1969-06-01", "2027-09-01", "9998-01-01"][seed % 4])
@@ -76,6 +79,11 @@ fn Setting.some_order(self, edit rng: Rng) -> Order {
   }
 }
 
+fn with_some_terms(take order: Order, edit rng: Rng) -> Order {
+  order.withdraws_notices = rng.below(3) == 0
+  order
+}
+
 data Story { setting: Setting, policy: Policy, rules: Rules, orders: List<Order>, now: Minute }
 
 // A story has a loss at every tick so far.
@@ -117,7 +125,12 @@ fn Story.new(seed: Int) -> Story {
     losses: setting.ticks().filter(at => at <= now).map(at => Loss { id: "", at }),
   }
 
-  orders = List.filled_by(rng.below(4), _ => setting.some_order(edit rng))
+  orders = if seed < stories_without_terms {
+    List.filled_by(rng.below(4), _ => setting.some_order(edit rng))
+  } else {
+    List.filled_by(1 + rng.below(6), _ => with_some_terms(setting.some_order(edit rng), edit rng))
+  }
+
   Story { setting, policy, rules, orders, now }
 }
 
@@ -146,7 +159,7 @@ test "the timeline and each loss agree with the model" {
   expect reasons == Set.of(Reason.all)
 }
 
-test "each notice is paid or replaced just when the model says" {
+test "each notice is paid, replaced or withdrawn just when the model says" {
   for seed in 0..stories {
     story = Story(seed)
     pile = model.work_through(story.setting.ticks(), story.policy, story.rules, story.orders).pile
@@ -155,6 +168,14 @@ test "each notice is paid or replaced just when the model says" {
       paid: Minute? = if ruling.outcome is :paid(paid) { paid.at } else { none }
       replaced: Date? = if ruling.outcome is :replaced(replaced) { replaced.on } else { none }
       expect (seed, paid, replaced) == (seed, filed?.paid_in_time(), filed?.replaced)
+
+      withdrawn: (Date, Text)? = if ruling.outcome is :withdrawn(withdrawn) {
+        (withdrawn.on, withdrawn.order)
+      } else {
+        none
+      }
+
+      expect (seed, withdrawn) == (seed, filed?.withdrawn)
     }
   }
 }
@@ -180,6 +201,15 @@ test "the order of the records makes no difference" {
     story.policy.installments.reverse()
     story.policy.payments.reverse()
     story.policy.notices.reverse()
+    expect story.assess() == before
+  }
+}
+
+test "an order that doesn't name the home changes nothing in its answer" {
+  for seed in 0..stories {
+    var story = Story(seed)
+    before = story.assess()
+    story.orders.retain(order => model.is_for_home(order, story.policy))
     expect story.assess() == before
   }
 }
