@@ -5,6 +5,7 @@ import ./src/account
 import ./src/calendar
 import ./src/case_file
 import ./src/coverage
+import ./src/grace
 import ./src/history
 import ./src/losses
 import ./src/moratorium
@@ -60,6 +61,7 @@ pub type Cancellation = history.Cancellation
 pub type Reinstatement = reinstatement.Reinstatement
 pub type Answer = losses.Answer
 pub type Reason = losses.Reason
+pub type Deferral = grace.Deferral
 
 // What became of each notice.
 pub type Ruling = notices.Ruling

@@ -2,6 +2,7 @@
 import json { Json }
 import ./account { Usd }
 import ./calendar { Minute }
+import ./grace { Deferral, after_grace, are_deferrals_of, deferrals }
 import ./history { Cancellation, are_cancellations_of, are_marked, are_rulings_of, replay }
 import ./losses { Answer, answer }
 import ./moratorium { Order }
@@ -19,6 +20,7 @@ pub data Assessment {
   cancellations: List<Cancellation>,
   losses: List<Answer>,
   payment_needed: Quote,
+  deferred: List<Deferral> = [],
 }
 
 pub table Event  | noun: Str {
@@ -42,6 +44,9 @@ pub Refusal is Shown {
 // `as_of` is the time up to which the policy's records are complete.
 pub fn assess(policy: Policy, rules: Rules, orders: [Order], as_of: Minute) -> Assessment
     uses nothing {
+  // Wherever a due date matters, it's the one that grace has moved.
+  spec billed = after_grace(policy, orders)
+
   // A policy is only refused for an event in the future, or for amounts too large to add up.
   claim succeeds == (policy.has_happened_by(as_of) and policy.can_be_added_up())
 
@@ -59,7 +64,7 @@ pub fn assess(policy: Policy, rules: Rules, orders: [Order], as_of: Minute) -> A
   // The reason for each answer is true, and agrees with it.
   claim if succeeds {
     every answered in result.losses {
-      answered.reason.is_true_at(answered.loss.at, result.cancellations, policy, rules, orders)
+      answered.reason.is_true_at(answered.loss.at, result.cancellations, billed, rules, orders)
         and answered.reason.is_in_force == answered.in_force
     }
   }
@@ -81,12 +86,12 @@ pub fn assess(policy: Policy, rules: Rules, orders: [Order], as_of: Minute) -> A
 
   // The policy is canceled and reinstated just when and how this insurer's rules say.
   claim if succeeds {
-    are_cancellations_of(result.cancellations, policy, rules, orders)
+    are_cancellations_of(result.cancellations, billed, rules, orders)
   }
 
   // The rulings that are shown are those on the policy's notices, and they match the cancellations.
   claim if succeeds {
-    are_rulings_of(result.notices, policy, rules, orders)
+    are_rulings_of(result.notices, billed, rules, orders)
       and are_marked(result.notices, result.cancellations)
   }
 
@@ -101,23 +106,27 @@ pub fn assess(policy: Policy, rules: Rules, orders: [Order], as_of: Minute) -> A
 
   // The quote has the right amount and dates.
   claim if succeeds {
-    result.payment_needed.is_right(as_of, result.cancellations, policy, rules, orders)
+    result.payment_needed.is_right(as_of, result.cancellations, billed, rules, orders)
   }
+
+  claim if succeeds { are_deferrals_of(result.deferred, policy, orders) }
 
   check_dates(policy, as_of)
   check_total(policy.installments.map(bill => Usd(bill.amount)))
   check_total(policy.payments.map(payment => Usd(payment.amount)))
 
-  history = replay(policy, rules, orders)
-  account = policy.account(rules)
+  graced = after_grace(policy, orders)
+  history = replay(graced, rules, orders)
+  account = graced.account(rules)
   Assessment {
     policy: policy.number,
     as_of,
     losses: policy.losses.map(loss => answer(loss, history, account)),
-    payment_needed: payment_needed(policy, rules, history, as_of),
+    payment_needed: payment_needed(graced, rules, history, as_of),
     timeline: history.timeline,
     notices: history.rulings,
     cancellations: history.cancellations,
+    deferred: deferrals(policy, graced),
   }
 }
 
@@ -154,4 +163,4 @@ fn check_total(amounts: [Usd]) {
   }
 }
 
-pub Assessment is Json
+pub Assessment is Json { omits_defaults = true }

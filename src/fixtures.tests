@@ -26,6 +26,10 @@ pub fn withdrawing(from: Str, through: Str, name: Str = "EO 1") -> Order {
   Order { ..order(from, through, name: name), withdraws_notices: true }
 }
 
+pub fn giving_grace(from: Str, through: Str, grace_through: Str) -> Order {
+  Order { ..order(from, through), grace_through: day(grace_through) }
+}
+
 pub fn paid(amount: Amount, received: Str) -> Payment {
   Payment { received: minute(received), amount }
 }

@@ -40,10 +40,24 @@ fn case_text(name: Str) -> Text {
 }
 
 test "the owner's cases for orders with terms" with scenarios {
-  name = each("withdrawn", "withdrawn-or-left-alone", "withdrawn-by-several")
+  name = each(
+    "withdrawn",
+    "withdrawn-or-left-alone",
+    "withdrawn-by-several",
+    "grace",
+    "grace-from-several",
+  )
   with_tool(() => {
     expect run_command("", input: case_text("{name}.json"))
       == CommandResult { stdout: case_text("{name}.answers") }
+  })
+}
+
+test "grace that ends before its order begins is refused and located" with scenarios {
+  with_tool(() => {
+    ran = run_command("", input: case_text("grace-too-early.json"))
+    expect ran.exit_code == 1 and ran.stdout == ""
+    expect ran.stderr.contains("orders[1]") and ran.stderr.contains("grace_through")
   })
 }
 

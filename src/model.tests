@@ -37,6 +37,7 @@ pub fn FiledNotice.paid_in_time(self) -> Minute? {
 
 pub data Clerk {
   balance: Usd = 0,
+  coming_due: Usd = 0,  // What has been billed, and isn't in the balance yet.
   bad_checks: Usd = 0,  // The part of the payments in the balance that won't count.
   pile: List<FiledNotice> = [],
   canceled: Minute? = none,
@@ -51,11 +52,27 @@ fn is_worthless(payment: Payment, rules: Rules) -> Bool {
   payment.returned is not none and rules.returned_checks is :never_paid
 }
 
-fn Clerk.post(edit self, now: Minute, policy: Policy, rules: Rules) {
+// A bill waits overnight for as long as both that day and the next are grace days.
+pub fn waits_overnight(day: Int, policy: Policy, orders: [Order]) -> Bool {
+  [day, day + 1].all(either => orders.any(order => {
+    order.grace_through is some(last)
+      and is_for_home(order, policy)
+      and order.from.day_number() <= either <= last.day_number()
+  }))
+}
+
+fn Clerk.close_books(edit self, day: Date, policy: Policy, orders: [Order]) {
   for bill in policy.installments {
-    if (bill.due.day_number() + 1) * 1440 == Int(now) { @balance += bill.amount }
+    if bill.due == day { @coming_due += bill.amount }
   }
 
+  if not waits_overnight(day.day_number(), policy, orders) {
+    @balance += @coming_due
+    @coming_due = 0
+  }
+}
+
+fn Clerk.post(edit self, now: Minute, policy: Policy, rules: Rules) {
   for payment in policy.payments {
     if payment.returned is some(date) {
       if date.day_number() == day_number(payment.received) { continue }
@@ -140,6 +157,10 @@ fn is_sheltered(now: Minute, policy: Policy, orders: [Order]) -> Bool {
 pub fn work_through(ticks: [Minute], policy: Policy, rules: Rules, orders: [Order]) -> Clerk {
   var clerk = Clerk {}
   for now in ticks {
+    if Int(now).floor_mod(1440) == 0 and now != ticks[0] {
+      clerk.close_books(Minute(now - 1).date(), policy, orders)
+    }
+
     clerk.post(now, policy, rules)
     clerk.go_through_pile(now, policy, orders)
     if Int(now).floor_mod(1440) == 1439 { clerk.set_aside_replaced(now.date()) }

@@ -33,11 +33,14 @@ pub data Order {
   from: Date,
   through: Date,
   withdraws_notices: Bool = false,  // It withdraws open notices that are mailed by its last day.
+  grace_through: Date? = none,      // What falls due from its first day through this one can wait.
 }
   where not areas.is_empty(), "must list at least one area",
     areas.all(area => area is not :county(county) or county.is_in(state)),
     "each of its counties must begin with its state's FIPS code",
-    from <= through, "can't end before it begins"
+    from <= through, "can't end before it begins",
+    grace_through is not some(last) or from <= last,
+    "its grace_through can't be before its first day"
 
 fn Area.contains(self, address: Address) -> Bool {
   match self {

@@ -9,7 +9,7 @@ import ./losses { Reason }
 import ./model
 import ./moratorium { Area, Order }
 import ./policy { Loss, Notice, Policy, Rules }
-import ./quote { Arrears }
+import ./quote { Arrears, Quote }
 import ./timeline { Span }
 
 const short_stories = 3000
@@ -79,8 +79,12 @@ fn Setting.some_order(self, edit rng: Rng) -> Order {
   }
 }
 
-fn with_some_terms(take order: Order, edit rng: Rng) -> Order {
+fn Setting.with_some_terms(self, take order: Order, edit rng: Rng) -> Order {
   order.withdraws_notices = rng.below(3) == 0
+  if rng.below(3) == 0 {
+    order.grace_through = order.from.plus_days(@some_days(0, 8, edit rng))
+  }
+
   order
 }
 
@@ -128,7 +132,10 @@ fn Story.new(seed: Int) -> Story {
   orders = if seed < stories_without_terms {
     List.filled_by(rng.below(4), _ => setting.some_order(edit rng))
   } else {
-    List.filled_by(1 + rng.below(6), _ => with_some_terms(setting.some_order(edit rng), edit rng))
+    List.filled_by(
+      1 + rng.below(6),
+      _ => setting.with_some_terms(setting.some_order(edit rng), edit rng),
+    )
   }
 
   Story { setting, policy, rules, orders, now }
@@ -227,6 +234,36 @@ test "a household that pays each installment on its due date is never canceled" 
   }
 }
 
+fn Story.due_after_grace(self, bill: Installment) -> Date {
+  var day = Int(bill.due.day_number())
+  while model.waits_overnight(day, @policy, @orders) { day += 1 }
+  Date.from_day_number(day)
+}
+
+test "a household that pays each installment as its grace ends is never canceled" {
+  for seed in stories_without_terms..stories {
+    var story = Story(seed)
+    story.now = Minute.end_of(story.setting.date(story.setting.days() + 8 * story.setting.pace))
+    story.policy.payments += story.policy.installments.map(bill => Payment {
+      received: Minute.end_of(story.due_after_grace(bill)),
+      amount: bill.amount,
+    })
+
+    expect (seed, story.assess().cancellations.size) == (seed, 0)
+  }
+}
+
+test "the installments that are listed as deferred are those that wait in the model" {
+  for seed in 0..stories {
+    story = Story(seed)
+    moved = story.policy.installments
+      .map(bill => (bill.due, bill.amount, story.due_after_grace(bill)))
+      .filter(((due, _, to)) => due != to)
+    listed = story.assess().deferred.map(bill => (bill.due, bill.amount, bill.to))
+    expect (seed, listed) == (seed, moved.sorted())
+  }
+}
+
 fn Story.after_paying(take self, amount: Amount, at: Minute) -> Assessment {
   @policy.payments.push(Payment { received: at, amount })
   @now = at
@@ -271,8 +308,15 @@ fn Story.has_true_quote(self) -> Bool {
       and @after_paying(amount - 0.01, @now).payment_needed == :overdue(Arrears { amount: 0.01 })
     :next_installment(bill) => {
       next_day = Story { ..self, now: Minute.end_of(bill.due) + 1 }
-      stays_insured(found)
-        and next_day.assess().payment_needed == :overdue(Arrears { amount: bill.amount })
+
+      // Grace can move a due date past the term's end.
+      then: Quote = if next_day.now < @policy.term.until {
+        :overdue(Arrears { amount: bill.amount })
+      } else {
+        :term_over
+      }
+
+      stays_insured(found) and next_day.assess().payment_needed == then
     }
     :paid_in_full => {
       good = @policy.payments.filter(payment => payment.returned is none)
