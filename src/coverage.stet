@@ -122,7 +122,7 @@ pub fn assess(policy: Policy, rules: Rules, orders: [Order], as_of: Minute) -> A
     policy: policy.number,
     as_of,
     losses: policy.losses.map(loss => answer(loss, history, account)),
-    payment_needed: payment_needed(graced, rules, history, as_of),
+    payment_needed: payment_needed(graced, rules, orders, history, as_of),
     timeline: history.timeline,
     notices: history.rulings,
     cancellations: history.cancellations,

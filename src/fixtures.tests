@@ -30,6 +30,10 @@ pub fn giving_grace(from: Str, through: Str, grace_through: Str) -> Order {
   Order { ..order(from, through), grace_through: day(grace_through) }
 }
 
+pub fn extending(from: Str, through: Str) -> Order {
+  Order { ..order(from, through), extends_reinstatement: true }
+}
+
 pub fn paid(amount: Amount, received: Str) -> Payment {
   Payment { received: minute(received), amount }
 }

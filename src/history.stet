@@ -33,7 +33,7 @@ pub spec fn Cancellation.stands_at(self, at: Minute) -> Bool {
 pub spec fn Cancellation.is_justified(self, policy: Policy, rules: Rules, orders: [Order]) -> Bool {
   policy.notices.has(@notice)
     and runs_out(@notice, @at, policy, rules, orders)
-    and is_due_reinstatement(@reinstatement, @at, policy, rules)
+    and is_due_reinstatement(@reinstatement, @at, policy, rules, orders)
 }
 
 // A policy that stands canceled isn't canceled again, which would restart the time to reinstate.
@@ -173,7 +173,7 @@ pub fn replay(policy: Policy, rules: Rules, orders: [Order]) -> History {
           and not any canceled in history.cancellations { canceled.uncovers(at) })
     }
 
-    history.apply(ruling, policy, rules)
+    history.apply(ruling, policy, rules, orders)
   }
 
   history
@@ -187,7 +187,7 @@ spec fn History.is_ready_for_a_gap(self) -> Bool {
   if latest.reinstatement is some(lifted) { period.is_covered and period.span.from <= lifted.paid }
 }
 
-fn History.apply(edit self, take ruling: Ruling, policy: Policy, rules: Rules) {
+fn History.apply(edit self, take ruling: Ruling, policy: Policy, rules: Rules, orders: [Order]) {
   proved require @timeline.term == policy.term and @is_ready_for_a_gap()
   proved require if ruling.outcome is :cancels(unpaid) { policy.term.contains(unpaid.takes_effect) }
 
@@ -199,7 +199,7 @@ fn History.apply(edit self, take ruling: Ruling, policy: Policy, rules: Rules) {
       cancellation = Cancellation {
         notice: ruling.notice,
         at,
-        reinstatement: find_reinstatement(at, policy, rules),
+        reinstatement: find_reinstatement(at, policy, rules, orders),
       }
 
       if cancellation.gap(policy.term) is some(gap) { @timeline.add_gap(gap) }

@@ -46,6 +46,8 @@ test "the owner's cases for orders with terms" with scenarios {
     "withdrawn-by-several",
     "grace",
     "grace-from-several",
+    "extended",
+    "all-terms",
   )
   with_tool(() => {
     expect run_command("", input: case_text("{name}.json"))

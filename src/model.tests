@@ -41,6 +41,7 @@ pub data Clerk {
   bad_checks: Usd = 0,  // The part of the payments in the balance that won't count.
   pile: List<FiledNotice> = [],
   canceled: Minute? = none,
+  waited: Int = 0,               // The minutes that have counted since the cancellation.
   covered: Set<Minute> = Set(),  // The ticks at which the policy was in force.
 }
 
@@ -156,9 +157,12 @@ fn is_sheltered(now: Minute, policy: Policy, orders: [Order]) -> Bool {
 
 pub fn work_through(ticks: [Minute], policy: Policy, rules: Rules, orders: [Order]) -> Clerk {
   var clerk = Clerk {}
-  for now in ticks {
-    if Int(now).floor_mod(1440) == 0 and now != ticks[0] {
-      clerk.close_books(Minute(now - 1).date(), policy, orders)
+  for i, now in ticks {
+    if ticks.get(i - 1) is some(before) {
+      if before.date() != now.date() { clerk.close_books(before.date(), policy, orders) }
+      is_stopped =
+        orders.any(order => order.extends_reinstatement and shelters(order, before, policy))
+      if not is_stopped { clerk.waited += Int(now) - Int(before) }
     }
 
     clerk.post(now, policy, rules)
@@ -167,17 +171,17 @@ pub fn work_through(ticks: [Minute], policy: Policy, rules: Rules, orders: [Orde
     if now < policy.term.from or now >= policy.term.until { continue }
 
     if clerk.canceled is some(since) and clerk.balance + clerk.bad_checks <= 0 {
-      waited = Int(now) - Int(since)
-      if waited <= rules.no_gap_days * 1440 {
+      if clerk.waited <= rules.no_gap_days * 1440 {
         clerk.covered.extend(ticks.filter(at => since <= at < now))
       }
 
-      if waited <= rules.reinstatement_days * 1440 { clerk.canceled = none }
+      if clerk.waited <= rules.reinstatement_days * 1440 { clerk.canceled = none }
     }
 
     is_due = clerk.pile.any(filed => filed.is_open() and filed.notice.cancels <= now)
     if clerk.canceled is none and is_due and not is_sheltered(now, policy, orders) {
       clerk.canceled = now
+      clerk.waited = 0
     }
 
     if clerk.canceled is none { clerk.covered.add(now) }

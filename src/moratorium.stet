@@ -33,7 +33,8 @@ pub data Order {
   from: Date,
   through: Date,
   withdraws_notices: Bool = false,  // It withdraws open notices that are mailed by its last day.
-  grace_through: Date? = none,      // What falls due from its first day through this one can wait.
+  grace_through: Date? = none,  // What falls due from its first day through this one can wait.
+  extends_reinstatement: Bool = false,  // The time to reinstate doesn't run while it protects.
 }
   where not areas.is_empty(), "must list at least one area",
     areas.all(area => area is not :county(county) or county.is_in(state)),

@@ -6,7 +6,7 @@ import ./history { Cancellation, History, are_apart, are_cancellations_of, are_r
 import ./moratorium { Order }
 import ./notices { left_to_pay, runs_out }
 import ./policy { Policy, Rules }
-import ./reinstatement { Deadlines, deadlines }
+import ./reinstatement { Deadlines, deadlines, is_deadline, is_in_time }
 
 pub data Arrears { amount: Usd }
 pub data Demand { amount: Usd, pay_by: Minute }
@@ -46,11 +46,12 @@ pub spec fn Quote.is_right(
       and is_canceled_for_good(cancellations, demand.pay_by)
       and is_largest_pending(demand.amount, now, policy, rules, orders)
     :reinstate(offer) => offer.amount == overdue and any canceled in cancellations {
-      canceled.reinstatement is none and offer.has_right_dates(canceled.at, now, policy, rules)
+      canceled.reinstatement is none
+        and offer.has_right_dates(canceled.at, now, policy, rules, orders)
     }
     :too_late_to_reinstate => any canceled in cancellations {
       canceled.reinstatement is none
-        and Int(now) - Int(canceled.at) > rules.reinstatement_days * 24 * 60
+        and not is_in_time(now, canceled.at, rules.reinstatement_days, policy, orders)
     }
     :term_over => false
   }
@@ -90,18 +91,16 @@ pub spec fn Offer.has_right_dates(
   now: Minute,
   policy: Policy,
   rules: Rules,
+  orders: [Order],
 ) -> Bool {
-  last_chance = min(Int(canceled) + rules.reinstatement_days * 24 * 60, Int(policy.term.until) - 1)
-  no_gap = min(Int(canceled) + rules.no_gap_days * 24 * 60, last_chance)
+  days = if @leaves_gap { rules.reinstatement_days } else { rules.no_gap_days }
   canceled < now
-    and Int(@last_chance) == last_chance
-    and @leaves_gap == (Int(now) > no_gap)
-    and holds_until(
-      @pay_by,
-      now,
-      if @leaves_gap { last_chance } else { no_gap },
-      policy.installments,
-    )
+    and is_deadline(@last_chance, canceled, rules.reinstatement_days, policy, orders)
+    and @leaves_gap == not is_in_time(now, canceled, rules.no_gap_days, policy, orders)
+    and any limit: Minute {
+      is_deadline(limit, canceled, days, policy, orders)
+        and holds_until(@pay_by, now, Int(limit), policy.installments)
+    }
 }
 
 // An offer holds until its time runs out or another installment is about to become overdue.
@@ -114,18 +113,22 @@ spec fn holds_until(pay_by: Minute, now: Minute, limit: Int, installments: [Inst
 }
 
 // `history` is the policy's own, and nothing in the policy has happened after `now`.
-pub fn payment_needed(policy: Policy, rules: Rules, history: History, now: Minute) -> Quote {
+pub fn payment_needed(
+  policy: Policy,
+  rules: Rules,
+  orders: [Order],
+  history: History,
+  now: Minute,
+) -> Quote {
   proved require every canceled in history.cancellations {
     any ruling in history.rulings {
       ruling.outcome.unpaid() is some(unpaid) and unpaid.takes_effect == canceled.at
     }
   }
 
-  claim every orders: List<Order> {
-    if are_rulings_of(history.rulings, policy, rules, orders)
-        and are_cancellations_of(history.cancellations, policy, rules, orders) {
-      result.is_right(now, history.cancellations, policy, rules, orders)
-    }
+  claim if are_rulings_of(history.rulings, policy, rules, orders)
+      and are_cancellations_of(history.cancellations, policy, rules, orders) {
+    result.is_right(now, history.cancellations, policy, rules, orders)
   }
 
   if now >= policy.term.until { return :term_over }
@@ -140,7 +143,7 @@ pub fn payment_needed(policy: Policy, rules: Rules, history: History, now: Minut
   account = policy.account(rules)
   if history.cancellations.last() is some(latest) and latest.reinstatement is none {
     if latest.at < now {
-      return reinstating(account, deadlines(latest.at, policy.term, rules), now)
+      return reinstating(account, deadlines(latest.at, policy, rules, orders), now)
     }
 
     return :stop_cancellation(Demand { amount: largest_pending(history, now), pay_by: latest.at })

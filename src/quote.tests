@@ -14,7 +14,7 @@ fn quote_at(
   rules: Rules = usual_rules,
 ) -> Quote {
   policy = autumn_policy(payments, notices)
-  payment_needed(policy, rules, replay(policy, rules, orders), minute(now))
+  payment_needed(policy, rules, orders, replay(policy, rules, orders), minute(now))
 }
 
 fn stop(amount: Usd, pay_by: Str) -> Quote {

@@ -1,30 +1,103 @@
 // Decides whether a payment after a cancellation puts the policy back in force, and from when.
 import ./account { fallen_due, has_receipt, honored }
 import ./calendar { Days, Minute, minutes_per_day }
+import ./moratorium { Address, Order, names_home }
 import ./policy { Policy, Rules }
-import ./timeline { Span }
 
 pub data Reinstatement { paid: Minute, left_gap: Bool }
 
 // The last minutes at which a payment reinstates a policy with no gap, and at all.
 pub data Deadlines { no_gap: Minute, last_chance: Minute }
 
-pub fn deadlines(canceled: Minute, term: Span, rules: Rules) -> Deadlines {
-  Deadlines {
-    no_gap: days_later_within(term, canceled, rules.no_gap_days),
-    last_chance: days_later_within(term, canceled, rules.reinstatement_days),
+// Whether an order that extends the time to reinstate protects the home in this minute.
+pub spec fn is_stopped(minute: Int, address: Address, orders: [Order]) -> Bool {
+  any order in orders {
+    order.extends_reinstatement
+      and names_home(order, address)
+      and order.from.day_number() <= minute.floor_div(24 * 60) <= order.through.day_number()
   }
 }
 
-// A policy can't be reinstated once its term is over.
-fn days_later_within(term: Span, from: Minute, days: Days) -> Minute {
-  Minute(min(Int(from) + days * minutes_per_day, Int(term.last_minute())))
+// The minutes from one time up to another, leaving out the stopped ones.
+pub spec fn minutes_run(from: Int, until: Int, address: Address, orders: [Order]) -> Int {
+  decreases until - from
+
+  if until <= from { return 0 }
+  minutes_run(from, until - 1, address, orders)
+    + if is_stopped(until - 1, address, orders) { 0 } else { 1 }
+}
+
+pub spec fn is_in_time(
+  paid: Minute,
+  canceled: Minute,
+  days: Days,
+  policy: Policy,
+  orders: [Order],
+) -> Bool {
+  minutes_run(Int(canceled), Int(paid), policy.address, orders) <= days * 24 * 60
+}
+
+// Whether this is the last minute, before the term's end, at which a payment is in time.
+pub spec fn is_deadline(
+  last: Minute,
+  canceled: Minute,
+  days: Days,
+  policy: Policy,
+  orders: [Order],
+) -> Bool {
+  last < policy.term.until and every paid: Minute {
+    if paid < policy.term.until {
+      is_in_time(paid, canceled, days, policy, orders) == (paid <= last)
+    }
+  }
+}
+
+// The minutes for which one order stops the clock. `until` isn't one, and may be past the calendar.
+data Stop { from: Int, until: Int }
+
+fn stop_of(order: Order, address: Address) -> Stop? {
+  if not order.extends_reinstatement or not order.applies_to(address) { return none }
+  Stop { from: Int(Minute.start_of(order.from)), until: Int(Minute.end_of(order.through)) + 1 }
+}
+
+pub fn deadlines(canceled: Minute, policy: Policy, rules: Rules, orders: [Order]) -> Deadlines {
+  claim is_deadline(result.no_gap, canceled, rules.no_gap_days, policy, orders)
+  claim is_deadline(result.last_chance, canceled, rules.reinstatement_days, policy, orders)
+
+  stops = orders.filter_map(order => stop_of(order, policy.address)).sorted_by(stop => stop.from)
+
+  // A policy can't be reinstated once its term is over.
+  last = Int(policy.term.last_minute())
+  Deadlines {
+    no_gap: Minute(min(days_later(canceled, rules.no_gap_days, stops), last)),
+    last_chance: Minute(min(days_later(canceled, rules.reinstatement_days, stops), last)),
+  }
+}
+
+// `stops` are in order of their starts. Each that begins by the deadline puts it off, by those of
+// its minutes that haven't been allowed for yet.
+fn days_later(from: Minute, days: Days, stops: [Stop]) -> Int {
+  var deadline = Int(from) + days * minutes_per_day, allowed_until = Int(from)
+  for stop in stops {
+    if stop.from <= deadline and allowed_until < stop.until {
+      deadline += stop.until - max(stop.from, allowed_until)
+      allowed_until = stop.until
+    }
+  }
+
+  deadline
 }
 
 // Whether a payment at this minute caught the household up, within the insurer's time for that.
-pub spec fn can_reinstate(paid: Minute, canceled: Minute, policy: Policy, rules: Rules) -> Bool {
+pub spec fn can_reinstate(
+  paid: Minute,
+  canceled: Minute,
+  policy: Policy,
+  rules: Rules,
+  orders: [Order],
+) -> Bool {
   canceled < paid < policy.term.until
-    and Int(paid) - Int(canceled) <= rules.reinstatement_days * 24 * 60
+    and is_in_time(paid, canceled, rules.reinstatement_days, policy, orders)
     and has_receipt(policy.payments, paid)
     and fallen_due(policy.installments, paid)
       <= honored(policy.payments, rules.returned_checks, paid)
@@ -36,28 +109,34 @@ pub spec fn is_due_reinstatement(
   canceled: Minute,
   policy: Policy,
   rules: Rules,
+  orders: [Order],
 ) -> Bool {
   found = reinstatement
-    else return every paid: Minute { not can_reinstate(paid, canceled, policy, rules) }
+    else return every paid: Minute { not can_reinstate(paid, canceled, policy, rules, orders) }
 
-  can_reinstate(found.paid, canceled, policy, rules)
-    and found.left_gap == (Int(found.paid) - Int(canceled) > rules.no_gap_days * 24 * 60)
+  can_reinstate(found.paid, canceled, policy, rules, orders)
+    and found.left_gap == not is_in_time(found.paid, canceled, rules.no_gap_days, policy, orders)
     and every paid: Minute {
-      if can_reinstate(paid, canceled, policy, rules) { found.paid <= paid }
+      if can_reinstate(paid, canceled, policy, rules, orders) { found.paid <= paid }
     }
 }
 
-pub fn find_reinstatement(canceled: Minute, policy: Policy, rules: Rules) -> Reinstatement? {
+pub fn find_reinstatement(
+  canceled: Minute,
+  policy: Policy,
+  rules: Rules,
+  orders: [Order],
+) -> Reinstatement? {
   claim if result is some(found) { canceled < found.paid < policy.term.until }
   claim if result is some(found) {
-    Int(found.paid) - Int(canceled) <= rules.reinstatement_days * 24 * 60
-      and found.left_gap == (Int(found.paid) - Int(canceled) > rules.no_gap_days * 24 * 60)
+    is_in_time(found.paid, canceled, rules.reinstatement_days, policy, orders)
+      and found.left_gap == not is_in_time(found.paid, canceled, rules.no_gap_days, policy, orders)
   }
 
-  claim is_due_reinstatement(result, canceled, policy, rules)
+  claim is_due_reinstatement(result, canceled, policy, rules, orders)
 
   account = policy.account(rules)
-  by = deadlines(canceled, policy.term, rules)
+  by = deadlines(canceled, policy, rules, orders)
   paid =
     try account.first_receipt(at => canceled < at <= by.last_chance and account.is_caught_up(at))
   Reinstatement { paid, left_gap: paid > by.no_gap }

@@ -15,7 +15,8 @@ import ./timeline { Span }
 const short_stories = 3000
 const usual_stories = short_stories + 3000
 const stories_without_terms = usual_stories + 3000
-const stories = stories_without_terms + 4500
+const stories_left_to_chance = stories_without_terms + 4500
+const stories = stories_left_to_chance + 1500
 
 // A story lasts 32 steps of `pace` days each. A household that's hard up sends more checks, each
 // for the least amount, and most of them come back.
@@ -81,6 +82,7 @@ fn Setting.some_order(self, edit rng: Rng) -> Order {
 
 fn Setting.with_some_terms(self, take order: Order, edit rng: Rng) -> Order {
   order.withdraws_notices = rng.below(3) == 0
+  order.extends_reinstatement = rng.below(2) == 0
   if rng.below(3) == 0 {
     order.grace_through = order.from.plus_days(@some_days(0, 8, edit rng))
   }
@@ -138,7 +140,34 @@ fn Story.new(seed: Int) -> Story {
     )
   }
 
-  Story { setting, policy, rules, orders, now }
+  var story = Story { setting, policy, rules, orders, now }
+  if seed >= stories_left_to_chance { story.add_storm_after_lapse(edit rng) }
+  story
+}
+
+// Chance seldom stops the clock between a cancellation and a payment. So this adds an early notice,
+// an order that begins soon after its time, and a late check for all that could be owed.
+fn Story.add_storm_after_lapse(edit self, edit rng: Rng) {
+  setting = @setting
+  day = 1 + @rules.notice_days + @rules.mailing_days + setting.some_days(0, 3, edit rng)
+  @policy.installments.push(Installment { due: setting.date(0), amount: 500 })
+  @policy.notices.push(Notice {
+    mailed: setting.date(1),
+    cancels: setting.some_time_on(day, edit rng),
+  })
+
+  from = day + 1 + setting.some_days(0, 4, edit rng)
+  @orders.push(Order {
+    name: "storm",
+    state: "FL",
+    areas: [:statewide],
+    from: setting.date(from),
+    through: setting.date(from + setting.some_days(0, 6, edit rng)),
+    extends_reinstatement: true,
+  })
+
+  received = setting.some_time_on(from + setting.some_days(0, 14, edit rng), edit rng)
+  if received <= @now { @policy.payments.push(Payment { received, amount: 1500 }) }
 }
 
 fn Story.assess(self) -> Assessment { assess(@policy, @rules, @orders, @now) }
@@ -199,6 +228,21 @@ test "the long stories have reinstatements that only a long window allows" {
   }
 
   expect without_gap >= 10 and with_gap >= 10
+}
+
+test "the stories have reinstatements that only a stopped clock allows" {
+  var without_gap = 0, with_gap = 0
+  for seed in stories_without_terms..stories {
+    story = Story(seed)
+    for canceled in story.assess().cancellations {
+      lifted = canceled.reinstatement else continue
+      waited = Int(lifted.paid) - Int(canceled.at)
+      if not lifted.left_gap and waited > story.rules.no_gap_days * 1440 { without_gap += 1 }
+      if lifted.left_gap and waited > story.rules.reinstatement_days * 1440 { with_gap += 1 }
+    }
+  }
+
+  expect without_gap >= 100 and with_gap >= 100
 }
 
 test "the order of the records makes no difference" {

@@ -195,7 +195,7 @@ proof fn payment_does_no_harm(trial: Trial, canceled: Cancellation) {
   if trial.before.cancellations.first_where(was => was.stands_at(canceled.at)) is some(was)
       and was.reinstatement is some(first) {
     // The payment that lifted the earlier cancellation is in time for this one too.
-    prove can_reinstate(first.paid, canceled.at, trial.paid, trial.rules)
+    prove can_reinstate(first.paid, canceled.at, trial.paid, trial.rules, trial.orders)
   }
 }
 
@@ -250,7 +250,7 @@ proof fn cancellation_stands(trial: Trial, was: Cancellation) {
     canceled.at <= was.at
       and if canceled.reinstatement is some(lifted) {
         lifted.paid == trial.payment.received
-          and can_reinstate(lifted.paid, was.at, trial.paid, trial.rules)
+          and can_reinstate(lifted.paid, was.at, trial.paid, trial.rules, trial.orders)
       }
   }
 
@@ -267,7 +267,7 @@ proof fn cancellation_stands(trial: Trial, was: Cancellation) {
 proof fn offer_catches_up(trial: Trial, offer: Offer, was: Cancellation) {
   require trial.is_sound(), trial.has_offer(offer, was)
 
-  claim can_reinstate(trial.payment.received, was.at, trial.paid, trial.rules)
+  claim can_reinstate(trial.payment.received, was.at, trial.paid, trial.rules, trial.orders)
     == (trial.payment.amount >= offer.amount)
 
   spec at = trial.payment.received
@@ -280,7 +280,7 @@ proof fn offer_catches_up(trial: Trial, offer: Offer, was: Cancellation) {
 spec fn Trial.has_offer(self, offer: Offer, was: Cancellation) -> Bool {
   @before.cancellations.has(was)
     and was.reinstatement is none
-    and offer.has_right_dates(was.at, @now, @policy, @rules)
+    and offer.has_right_dates(was.at, @now, @policy, @rules, @orders)
     and offer.amount == fallen_due(@policy.installments, @now) - in_hand(@policy.payments, @now)
     and @payment.received <= offer.pay_by
 }
