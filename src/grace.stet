@@ -1,6 +1,9 @@
 // Moves the installments that fall due on an order's days of grace.
+part proofs/grace
+
 import time { Date }
-import ./account { Amount, Installment }
+import ./account { Amount, Installment, fallen_due }
+import ./calendar { Minute }
 import ./moratorium { Address, Order, names_home }
 import ./policy { Policy }
 
@@ -43,10 +46,41 @@ fn grace_of(order: Order, address: Address) -> Grace? {
   Grace { first: order.from.day_number(), last: last.day_number() }
 }
 
-// `graces` are in order of their first days, so one pass follows a run to its end.
+spec fn has_day(graces: [Grace], day: Int) -> Bool {
+  any grace in graces { grace.first <= day <= grace.last }
+}
+
+spec fn are_in_order(graces: [Grace]) -> Bool {
+  every later in 0..graces.size {
+    every earlier in 0..later { graces[earlier].first <= graces[later].first }
+  }
+}
+
+fn find_graces(address: Address, orders: [Order]) -> List<Grace> {
+  claim are_in_order(result)
+  claim every day: Int { has_day(result, day) == is_grace_day(day, orders, address) }
+
+  orders.filter_map(order => grace_of(order, address)).sorted_by(grace => grace.first)
+}
+
+// Since `graces` are in order, one pass follows a run to its end.
 fn end_of_run(due: Date, graces: [Grace]) -> Date {
+  proved require are_in_order(graces)
+
+  claim if has_day(graces, due.day_number()) {
+    due.day_number() <= result.day_number()
+      and not has_day(graces, result.day_number() + 1)
+      and every day in due.day_number()..=result.day_number() { has_day(graces, day) }
+  } else {
+    result == due
+  }
+
   var next = Int(due.day_number())
-  for grace in graces {
+  for done, grace in graces {
+    invariant due.day_number() <= next
+    invariant every day in due.day_number()..next { has_day(graces, day) }
+    invariant every i in 0..done { graces[i].last < next or next < graces[i].first }
+
     if grace.first <= next <= grace.last { next = grace.last + 1 }
   }
 
@@ -57,8 +91,7 @@ fn end_of_run(due: Date, graces: [Grace]) -> Date {
 pub fn after_grace(policy: Policy, orders: [Order]) -> Policy {
   claim is_after_grace(result, policy, orders)
 
-  graces =
-    orders.filter_map(order => grace_of(order, policy.address)).sorted_by(grace => grace.first)
+  graces = find_graces(policy.address, orders)
   installments =
     policy.installments.map(bill => Installment { ..bill, due: end_of_run(bill.due, graces) })
   Policy { ..policy, installments }
@@ -80,8 +113,30 @@ pub spec fn are_deferrals_of(deferred: [Deferral], policy: Policy, orders: [Orde
 
 // Lists the installments that moved, by old date and then by amount.
 pub fn deferrals(policy: Policy, graced: Policy) -> List<Deferral> {
+  proved require graced.installments.size == policy.installments.size
+
+  claim every orders: List<Order> {
+    if is_after_grace(graced, policy, orders) { are_deferrals_of(result, policy, orders) }
+  }
+
   var deferred = List<Deferral>()
   for i, bill in policy.installments {
+    invariant every moved in deferred {
+      moved.to != moved.due and any j in 0..i {
+        moved.due == policy.installments[j].due
+          and moved.amount == policy.installments[j].amount
+          and moved.to == graced.installments[j].due
+      }
+    }
+
+    invariant every j in 0..i {
+      graced.installments[j].due == policy.installments[j].due
+        or deferred.any(
+          moved => moved.due == policy.installments[j].due
+            and moved.amount == policy.installments[j].amount
+        )
+    }
+
     to = graced.installments[i].due
     if to != bill.due {
       deferred.push(Deferral { due: bill.due, amount: bill.amount, to })

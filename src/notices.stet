@@ -426,11 +426,21 @@ fn first_withdrawal(notice: Notice, policy: Policy, orders: [Order]) -> Withdraw
   }
 
   var first: Withdrawn? = none
-  for order in orders {
+  spec var position = 0
+  for done, order in orders {
+    invariant if first is some(found) {
+      0 <= position < done
+        and found.order == orders[position].name
+        and is_first_to_reach(position, Minute.start_of(found.on), notice, policy, orders[..done])
+    } else {
+      every i in 0..done { not reaches(orders[i], notice, policy) }
+    }
+
     if not order.withdraws_notices or order.through < notice.mailed { continue }
     on = max(order.from, notice.mailed)
     if (first is not some(found) or on < found.on) and order.applies_to(policy.address) {
       first = Withdrawn { on, order: order.name }
+      spec position = done
     }
   }
 

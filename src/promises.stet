@@ -1,5 +1,6 @@
 // What a household can count on, in its own terms. Each promise is proved of `assess`, for all of
-// an insurer's rules and any orders.
+// an insurer's rules and any orders. In each, `graced` is the policy with its due dates as grace
+// has moved them.
 part proofs/promises
 
 import time { Date }
@@ -9,6 +10,7 @@ import ./account {
 }
 import ./calendar { Minute, day_of }
 import ./coverage { Assessment, assess }
+import ./grace { after_grace, grace_gives_one_schedule, later_bills_fall_due_no_sooner }
 import ./history { Cancellation, are_cancellations_of }
 import ./moratorium { Order }
 import ./notices {
@@ -16,7 +18,7 @@ import ./notices {
 }
 import ./policy { Notice, Policy, Rules }
 import ./quote { Demand, Offer, is_canceled_for_good, is_largest_pending }
-import ./reinstatement { can_reinstate }
+import ./reinstatement { can_reinstate, less_time_runs_no_longer, minutes_run }
 
 // A check that came back is no part of a promise.
 spec fn cleared_through(date: Date, policy: Policy) -> Usd {
@@ -52,8 +54,12 @@ pub proof fn paying_on_time_keeps_coverage(
 
   claim if assess(policy, rules, orders, as_of) returns found { is_never_canceled(found, policy) }
 
-  prove every notice in policy.notices { asked_for(notice, policy) <= 0 } by {
-    nothing_is_overdue(policy, Minute.start_of(notice.mailed))
+  spec graced = after_grace(policy, orders)
+
+  prove every notice in policy.notices { asked_for(notice, graced) <= 0 } by {
+    mailed = Minute.start_of(notice.mailed)
+    nothing_is_overdue(policy, mailed)
+    later_bills_fall_due_no_sooner(policy.installments, graced.installments, mailed)
   }
 }
 
@@ -64,10 +70,12 @@ pub proof fn paying_a_notice_stops_it(
   orders: [Order],
   as_of: Minute,
 ) {
+  spec graced = after_grace(policy, orders)
+
   claim if assess(policy, rules, orders, as_of) returns found {
     every canceled in found.cancellations {
       cleared_since_mailing(canceled.notice, canceled.at, policy)
-        < asked_for(canceled.notice, policy)
+        < asked_for(canceled.notice, graced)
     }
   }
 
@@ -75,7 +83,15 @@ pub proof fn paying_a_notice_stops_it(
   prove every notice in policy.notices {
     every at: Minute {
       cleared_since_mailing(notice, at, policy)
-        <= credited(policy.payments, rules.returned_checks, Minute.start_of(notice.mailed), at)
+        <= credited(graced.payments, rules.returned_checks, Minute.start_of(notice.mailed), at)
+    }
+  }
+
+  prove every notice in policy.notices {
+    every at: Minute {
+      if runs_out(notice, at, graced, rules, orders) {
+        cleared_since_mailing(notice, at, policy) < asked_for(notice, graced)
+      }
     }
   }
 }
@@ -100,10 +116,12 @@ pub proof fn paying_the_latest_notice_is_enough(
   as_of: Minute,
   latest: Notice,
 ) {
-  require is_latest_valid(latest, policy, rules)
+  spec graced = after_grace(policy, orders)
+
+  require is_latest_valid(latest, graced, rules)
   require every at: Minute {
     if is_first_chance(at, latest, policy, orders) {
-      asked_for(latest, policy) <= cleared_since_mailing(latest, at, policy)
+      asked_for(latest, graced) <= cleared_since_mailing(latest, at, policy)
     }
   }
 
@@ -114,7 +132,7 @@ pub proof fn paying_the_latest_notice_is_enough(
   // Any other notice that was to run out after that day was paid by then, or is replaced.
   prove every notice in policy.notices {
     every at: Minute {
-      if runs_out(notice, at, policy, rules, orders) { day_of(at) <= latest.mailed.day_number() }
+      if runs_out(notice, at, graced, rules, orders) { day_of(at) <= latest.mailed.day_number() }
     }
   }
 }
@@ -135,10 +153,12 @@ pub proof fn a_paid_notice_was_paid_with_money_in_hand(
   orders: [Order],
   as_of: Minute,
 ) {
+  spec graced = after_grace(policy, orders)
+
   claim if assess(policy, rules, orders, as_of) returns found {
     every ruling in found.notices {
       if ruling.outcome is :paid(paid) {
-        asked_for(ruling.notice, policy) <= held_since_mailing(ruling.notice, paid.at, policy)
+        asked_for(ruling.notice, graced) <= held_since_mailing(ruling.notice, paid.at, policy)
       }
     }
   }
@@ -215,6 +235,18 @@ pub proof fn paying_the_quote_is_just_enough(
 
   if assess(policy, rules, orders, now) returns before
       and assess(paid, rules, orders, later) returns after {
-    try_quote(Trial { policy, rules, orders, now, payment, paid, before, after })
+    graced = after_grace(policy, orders)
+    graced_paid = after_grace(paid, orders)
+    grace_gives_one_schedule(policy, graced, orders, paid, graced_paid, orders)
+    try_quote(Trial {
+      policy: graced,
+      rules,
+      orders,
+      now,
+      payment,
+      paid: graced_paid,
+      before,
+      after,
+    })
   }
 }

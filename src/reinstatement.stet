@@ -1,4 +1,6 @@
 // Decides whether a payment after a cancellation puts the policy back in force, and from when.
+part proofs/reinstatement
+
 import ./account { fallen_due, has_receipt, honored }
 import ./calendar { Days, Minute, minutes_per_day }
 import ./moratorium { Address, Order, names_home }
@@ -21,6 +23,7 @@ pub spec fn is_stopped(minute: Int, address: Address, orders: [Order]) -> Bool {
 // The minutes from one time up to another, leaving out the stopped ones.
 pub spec fn minutes_run(from: Int, until: Int, address: Address, orders: [Order]) -> Int {
   decreases until - from
+  claim result >= 0
 
   if until <= from { return 0 }
   minutes_run(from, until - 1, address, orders)
@@ -60,32 +63,67 @@ fn stop_of(order: Order, address: Address) -> Stop? {
   Stop { from: Int(Minute.start_of(order.from)), until: Int(Minute.end_of(order.through)) + 1 }
 }
 
+// Returns the stops for this home, in order of their starts.
+fn find_stops(address: Address, orders: [Order]) -> List<Stop> {
+  claim every later in 0..result.size {
+    every earlier in 0..later { result[earlier].from <= result[later].from }
+  }
+
+  claim every stop in result { stop.from < stop.until }
+  claim every minute: Int {
+    is_stopped(minute, address, orders) == any stop in result { stop.from <= minute < stop.until }
+  }
+
+  orders.filter_map(order => stop_of(order, address)).sorted_by(stop => stop.from)
+}
+
 pub fn deadlines(canceled: Minute, policy: Policy, rules: Rules, orders: [Order]) -> Deadlines {
   claim is_deadline(result.no_gap, canceled, rules.no_gap_days, policy, orders)
   claim is_deadline(result.last_chance, canceled, rules.reinstatement_days, policy, orders)
 
-  stops = orders.filter_map(order => stop_of(order, policy.address)).sorted_by(stop => stop.from)
-
-  // A policy can't be reinstated once its term is over.
-  last = Int(policy.term.last_minute())
   Deadlines {
-    no_gap: Minute(min(days_later(canceled, rules.no_gap_days, stops), last)),
-    last_chance: Minute(min(days_later(canceled, rules.reinstatement_days, stops), last)),
+    no_gap: days_later(canceled, rules.no_gap_days, policy, orders),
+    last_chance: days_later(canceled, rules.reinstatement_days, policy, orders),
   }
 }
 
-// `stops` are in order of their starts. Each that begins by the deadline puts it off, by those of
-// its minutes that haven't been allowed for yet.
-fn days_later(from: Minute, days: Days, stops: [Stop]) -> Int {
-  var deadline = Int(from) + days * minutes_per_day, allowed_until = Int(from)
-  for stop in stops {
+// Each stop that begins by the deadline puts it off, by those of its minutes that haven't been
+// allowed for yet.
+fn days_later(canceled: Minute, days: Days, policy: Policy, orders: [Order]) -> Minute {
+  claim is_deadline(result, canceled, days, policy, orders)
+
+  from = Int(canceled)
+  stops = find_stops(policy.address, orders)
+  var deadline = from + days * minutes_per_day, allowed_until = from
+  for done, stop in stops {
+    invariant from <= allowed_until <= deadline
+    invariant minutes_run(from, allowed_until, policy.address, orders) + deadline - allowed_until
+      == days * 24 * 60
+    invariant every i in 0..done { stops[i].until <= allowed_until or deadline < stops[i].from }
+
     if stop.from <= deadline and allowed_until < stop.until {
-      deadline += stop.until - max(stop.from, allowed_until)
+      start = max(stop.from, allowed_until)
+      proof clock_runs(from, allowed_until, start, policy.address, orders)
+      proof clock_stands(from, start, stop.until, policy.address, orders)
+      deadline += stop.until - start
       allowed_until = stop.until
     }
   }
 
-  deadline
+  proof clock_runs(from, allowed_until, deadline, policy.address, orders)
+  proof clock_runs(from, allowed_until, deadline + 1, policy.address, orders)
+  prove every paid: Minute {
+    is_in_time(paid, canceled, days, policy, orders) == (Int(paid) <= deadline)
+  } by {
+    if Int(paid) <= deadline {
+      less_time_runs_no_longer(from, deadline, from, Int(paid), policy.address, orders)
+    } else {
+      less_time_runs_no_longer(from, Int(paid), from, deadline + 1, policy.address, orders)
+    }
+  }
+
+  // A policy can't be reinstated once its term is over.
+  Minute(min(deadline, Int(policy.term.last_minute())))
 }
 
 // Whether a payment at this minute caught the household up, within the insurer's time for that.

@@ -178,6 +178,23 @@ proof fn lifted_by_the_last_payment(trial: Trial) {
   }
 }
 
+// A later cancellation leaves no less time to pay.
+proof fn later_cancellation_has_time(trial: Trial, earlier: Minute, later: Minute, paid: Minute) {
+  require earlier <= later
+
+  claim minutes_run(Int(later), Int(paid), trial.paid.address, trial.orders)
+    <= minutes_run(Int(earlier), Int(paid), trial.paid.address, trial.orders)
+
+  less_time_runs_no_longer(
+    Int(earlier),
+    Int(paid),
+    Int(later),
+    Int(paid),
+    trial.paid.address,
+    trial.orders,
+  )
+}
+
 // A cancellation after the payment falls within an earlier one. If that was lifted, so is this.
 proof fn payment_does_no_harm(trial: Trial, canceled: Cancellation) {
   require trial.is_sound(), trial.after.cancellations.has(canceled)
@@ -195,6 +212,7 @@ proof fn payment_does_no_harm(trial: Trial, canceled: Cancellation) {
   if trial.before.cancellations.first_where(was => was.stands_at(canceled.at)) is some(was)
       and was.reinstatement is some(first) {
     // The payment that lifted the earlier cancellation is in time for this one too.
+    later_cancellation_has_time(trial, was.at, canceled.at, first.paid)
     prove can_reinstate(first.paid, canceled.at, trial.paid, trial.rules, trial.orders)
   }
 }
@@ -260,6 +278,7 @@ proof fn cancellation_stands(trial: Trial, was: Cancellation) {
   if trial.after.cancellations.first_where(canceled => canceled.stands_at(was.at)) is some(canceled)
       and canceled.reinstatement is some(lifted) {
     payment_counts_for_reinstating(trial, lifted.paid)
+    later_cancellation_has_time(trial, canceled.at, was.at, lifted.paid)
   }
 }
 
@@ -307,6 +326,9 @@ proof fn offer_lifts(trial: Trial, offer: Offer, was: Cancellation, canceled: Ca
 
   // No notice runs out once the household has caught up.
   prove canceled.at < received
+  if was.at <= canceled.at {
+    later_cancellation_has_time(trial, was.at, canceled.at, received)
+  }
 }
 
 proof fn offer_is_just_enough(trial: Trial, offer: Offer, was: Cancellation) {
