@@ -1,7 +1,7 @@
 // What a household can count on, in its own terms. Each promise is proved of `assess`, for all of
 // an insurer's rules and any orders. In each, `graced` is the policy with its due dates as grace
 // has moved them.
-part proofs/promises
+part proofs/promises, proofs/other_homes
 
 import time { Date }
 import ./account {
@@ -12,13 +12,15 @@ import ./calendar { Minute, day_of }
 import ./coverage { Assessment, assess }
 import ./grace { after_grace, grace_gives_one_schedule, later_bills_fall_due_no_sooner }
 import ./history { Cancellation, are_cancellations_of }
-import ./moratorium { Order }
+import ./moratorium { Address, Order, is_protected, names_home }
 import ./notices {
   asked_for, is_first_chance, is_paid_by, is_void_notice, left_to_pay, replaces, runs_out,
 }
 import ./policy { Notice, Policy, Rules }
 import ./quote { Demand, Offer, is_canceled_for_good, is_largest_pending }
-import ./reinstatement { can_reinstate, less_time_runs_no_longer, minutes_run }
+import ./reinstatement {
+  can_reinstate, less_time_runs_no_longer, minutes_run, is_due_reinstatement, is_stopped,
+}
 
 // A check that came back is no part of a promise.
 spec fn cleared_through(date: Date, policy: Policy) -> Usd {
@@ -60,6 +62,97 @@ pub proof fn paying_on_time_keeps_coverage(
     mailed = Minute.start_of(notice.mailed)
     nothing_is_overdue(policy, mailed)
     later_bills_fall_due_no_sooner(policy.installments, graced.installments, mailed)
+  }
+}
+
+// If I pay each installment by its due date, as grace has moved it, I don't lose coverage either.
+pub proof fn paying_within_grace_keeps_coverage(
+  policy: Policy,
+  rules: Rules,
+  orders: [Order],
+  as_of: Minute,
+) {
+  spec graced = after_grace(policy, orders)
+
+  require every bill in graced.installments {
+    billed_through(graced.installments, bill.due) <= cleared_through(bill.due, graced)
+  }
+
+  claim if assess(policy, rules, orders, as_of) returns found { is_never_canceled(found, policy) }
+
+  prove every notice in policy.notices { asked_for(notice, graced) <= 0 } by {
+    nothing_is_overdue(graced, Minute.start_of(notice.mailed))
+  }
+}
+
+// Once an order that withdraws notices has begun for my home, no notice that's mailed by its last
+// day cancels my policy.
+pub proof fn a_withdrawing_order_stops_notices(
+  policy: Policy,
+  rules: Rules,
+  orders: [Order],
+  as_of: Minute,
+  order: Order,
+) {
+  require orders.has(order), order.withdraws_notices, names_home(order, policy.address)
+
+  claim if assess(policy, rules, orders, as_of) returns found {
+    every canceled in found.cancellations {
+      if canceled.notice.mailed.day_number() <= order.through.day_number() {
+        day_of(canceled.at) < order.from.day_number()
+      }
+    }
+  }
+
+  // A valid notice can't run out before it's mailed, so the order gets to it first.
+  spec graced = after_grace(policy, orders)
+  prove every notice in policy.notices {
+    every at: Minute {
+      if runs_out(notice, at, graced, rules, orders)
+          and notice.mailed.day_number() <= order.through.day_number() {
+        day_of(at) < order.from.day_number()
+      }
+    }
+  }
+}
+
+// Whether the two lists have the same orders for this home, whatever else is in them.
+spec fn agree_on(address: Address, orders: [Order], others: [Order]) -> Bool {
+  orders.all(order => others.has(order) or not names_home(order, address))
+    and others.all(order => orders.has(order) or not names_home(order, address))
+}
+
+// An order that doesn't name my home never changes when I'm covered, or whether a loss is.
+pub proof fn orders_for_other_homes_change_no_coverage(
+  policy: Policy,
+  rules: Rules,
+  orders: [Order],
+  others: [Order],
+  as_of: Minute,
+) {
+  require agree_on(policy.address, orders, others)
+
+  claim if assess(policy, rules, orders, as_of) returns found
+      and assess(policy, rules, others, as_of) returns other {
+    every at: Minute { found.timeline.covers(at) == other.timeline.covers(at) }
+  }
+
+  if assess(policy, rules, orders, as_of) returns found
+      and assess(policy, rules, others, as_of) returns other {
+    graced = after_grace(policy, orders)
+    grace_gives_one_schedule(policy, graced, orders, policy, after_grace(policy, others), others)
+    prove graced == after_grace(policy, others)
+    prove every canceled in found.cancellations { has_match(other.cancellations, canceled) } by {
+      same_orders_cancel_alike(
+        graced, rules, orders, found.cancellations, others, other.cancellations, canceled,
+      )
+    }
+
+    prove every canceled in other.cancellations { has_match(found.cancellations, canceled) } by {
+      same_orders_cancel_alike(
+        graced, rules, others, other.cancellations, orders, found.cancellations, canceled,
+      )
+    }
   }
 }
 
