@@ -1,3 +1,4 @@
+import time { Date }
 import ./account { Installment, Payment }
 import ./fixtures {
   autumn_policy, bounced, day, home, minute, notice, order, paid, september_notice, usual_rules,
@@ -119,6 +120,26 @@ test "any dates and amounts at all are assessed or refused" (
   orders = [order("1970-01-01", "1970-01-31"), order("9000-01-01", "9999-12-31")]
   found = assess(policy, rules, orders, as_of else minute("9999-12-31T23:59")) catch _ { return }
   expect found.losses.all(answered => answered.in_force == answered.reason.is_in_force)
+}
+
+test "any terms at all, on orders of any dates, are assessed or refused" (
+  term: Span,
+  installments: List<Installment>,
+  payments: List<Payment>,
+  notices: List<Notice>,
+  rules: Rules,
+  drawn: List<(Date, Date, Date?, Bool, Bool)>,
+) {
+  policy = Policy { number: "HO-1", address: home(), term, installments, payments, notices }
+  orders = drawn.map(((from, through, grace, withdraws_notices, extends_reinstatement)) => Order {
+    ..order("{from}", "{max(from, through)}"),
+    withdraws_notices,
+    grace_through: grace.map(last => max(from, last)),
+    extends_reinstatement,
+  })
+
+  found = assess(policy, rules, orders, minute("9999-12-31T23:59")) catch _ { return }
+  expect found.deferred.all(moved => moved.due < moved.to)
 }
 
 test "paying the quote isn't enough if a check that it counted on comes back" {

@@ -12,7 +12,8 @@ stet add "$library" insurer/inforce
 
 cat > src/main.stet <<'END'
 import insurer/inforce {
-  Address, County, Installment, Loss, Minute, Notice, Order, Policy, Rules, Span, State,
+  Address, County, Deferral, Installment, Loss, Minute, Notice, Order, Policy, Rules, Span, State,
+  Withdrawn,
 }
 import time { Date }
 
@@ -64,6 +65,21 @@ fn main() {
     Console.print("pay {demand.amount} by {demand.pay_by}")
   }
 
+  relief = Order {
+    ..order,
+    withdraws_notices: true,
+    grace_through: day("2026-11-30"),
+    extends_reinstatement: true,
+  }
+
+  policy.installments.push(Installment { due: day("2026-10-01"), amount: 100 })
+  relieved = inforce.assess(policy, rules, [relief], minute("2026-10-05T09:00"))
+  if relieved.notices[0].outcome is :withdrawn(Withdrawn { on, .. }) {
+    Console.print("withdrawn on {on}")
+  }
+
+  for Deferral { due, to, .. } in relieved.deferred { Console.print("{due} is deferred to {to}") }
+
   _ = inforce.assess(policy, rules, [order], minute("2026-09-27T09:00")) catch refusal {
     Console.print("{refusal}")
     return
@@ -77,6 +93,8 @@ diff - answers <<'END'
 a place can be checked first
 true paused_by_order
 pay 1200.00 by 2026-11-23T00:00
+withdrawn on 2026-09-23
+2026-10-01 is deferred to 2026-11-30
 a loss is dated 2026-09-28T15:10, which is after as_of
 END
 

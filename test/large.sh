@@ -27,3 +27,10 @@ awk 'BEGIN {
 "$PROGRAM" large.json > answers
 test "$(grep -c '"in_force":true,"reason":"paused_by_order"' answers)" = 50000
 test "$(grep -c '"in_force":false,"reason":"canceled"' answers)" = 50000
+
+# The same order with all three terms. It withdraws the notices, and defers two installments.
+terms='"withdraws_notices": true, "grace_through": "2026-11-30", "extends_reinstatement": true'
+sed "s/\"name\": \"EO\"/&, $terms/" large.json | "$PROGRAM" > answers
+test "$(grep -c '"in_force":true,"reason":"notice_withdrawn".*"due":"2026-11-01"' answers)" = 50000
+test "$(grep -c '"in_force":false,"reason":"canceled"' answers)" = 50000
+test "$(grep -c '"deferred"' answers)" = 50000
