@@ -18,7 +18,7 @@ It reads a case file, or standard input, and prints a line of JSON for each poli
 
 **A later valid notice replaces one that's still unpaid,** if it's mailed before the day on which that one runs out. The earlier one's outcome is then `{"type":"replaced","on":"2026-09-10"}`.
 
-[examples/storm.json](examples/storm.json) shows every field. Times are local to the home, to the minute. An order's areas are `"statewide"`, `{"county": FIPS code}` or `{"zip": ZIP code}`. An invalid file gets no answers, a message that says where it's wrong, and exit code 1. A wrong option or a file that can't be read gets 2, and answers that couldn't be written get 3.
+[examples/storm.json](examples/storm.json) shows every field but an order's optional terms, which are below. Times are local to the home, to the minute. An order's areas are `"statewide"`, `{"county": FIPS code}` or `{"zip": ZIP code}`. An invalid file gets no answers, a message that says where it's wrong, and exit code 1. A wrong option or a file that can't be read gets 2, and answers that couldn't be written get 3.
 
 In an order or an address, the state must be one of the 50 states, DC, AS, GU, MP, PR or VI, and a county must begin with that state's two-digit FIPS code. **A county's last three digits, and ZIP codes, are checked for form alone,** so a slip in those can still take away protection.
 
@@ -30,6 +30,24 @@ In an order or an address, the state must be one of the 50 states, DC, AS, GU, M
 | `no_gap_days` | The first part of that time, in which the reinstatement leaves no gap |
 | `returned_checks` | With `never_paid`, a bad check neither stops a cancellation nor reinstates. With `need_new_notice`, what it did before it came back stands |
 
+### An order's terms
+Every order pauses cancellations, on just its own dates. It may also have any of three terms, which apply only to the homes that it names. [examples/relief.json](examples/relief.json) has an order with all three, from September 23 through November 22, and a home for each.
+
+**`"withdraws_notices": true`** withdraws each valid notice that's mailed by the order's last day, unless it was already paid, replaced or had run out. That happens on the order's first day, or on the mailing day if that's later. The premium is still owed, but it takes a new notice, mailed after the order, to cancel the policy. The first home is still insured after the order ends:
+
+    "outcome":{"type":"withdrawn","on":"2026-09-23","order":"EO 1"}
+    "in_force":true,"reason":"notice_withdrawn"
+
+**`"grace_through": "2026-11-30"`** makes grace days of those from the order's first through that date, which can't be earlier. An installment that's due on one is due instead on the last day of that unbroken run, which may pass from one order to another. The new date counts everywhere. Earlier installments don't move. If any moved, the line ends as the second home's does:
+
+    "deferred":[{"due":"2026-10-01","amount":100.00,"to":"2026-11-30"}]
+
+**`"extends_reinstatement": true`** stops the clock for `reinstatement_days` and `no_gap_days` while the order protects the home. The cancellation stands until the household pays, a deadline that had passed stays passed, and the term's end still closes both windows. The third home was canceled on September 21, and each of its deadlines is 61 days later than it would have been:
+
+    "pay_by":"2026-11-26T00:01","leaves_gap":false,"last_chance":"2026-12-21T00:01"
+
+For the first and third terms, `false` is the same as leaving it out. An order counts even if it begins after `as_of`.
+
 [NOTES.md](NOTES.md) has the finer rules.
 
 ## The library
@@ -37,10 +55,12 @@ In your own project, run `stet add THIS_FOLDER insurer/inforce`, with any scope 
 
 An `Address` or an `Order` can't hold an unknown state or another state's county, and code that tries to build one panics. Check data from outside first, with `State.of(code)` and `county.is_in(state)`. `CaseFile.parse` fails with an error that says where.
 
+An `Order` has the three terms as fields of the same names, which can be left out. Building one whose `grace_through` is before its `from` panics too. An assessment's `deferred` is empty if nothing moved.
+
 [inforce.stet](inforce.stet) lists all that a caller can use, and [test/as-library.sh](test/as-library.sh) has a whole program that calls it.
 
 ## What's proved
-These hold for every assessment that `assess` returns, whatever the insurer's rules, the orders and the dates. The claims are in [src/coverage.stet](src/coverage.stet) and [src/promises.stet](src/promises.stet).
+These hold for every assessment that `assess` returns, whatever the insurer's rules, the orders and the dates. A due date means the one that grace has moved it to. The claims are in [src/coverage.stet](src/coverage.stet) and [src/promises.stet](src/promises.stet).
 
 **Coverage**
 - Nobody is without coverage during their term unless one of their notices gave enough warning and its time had come.
@@ -48,13 +68,19 @@ These hold for every assessment that `assess` returns, whatever the insurer's ru
 - Covered periods and gaps fill the term exactly, without overlapping. The gaps are just those that the cancellations and reinstatements left.
 - Whether a loss is in force is what the timeline shows at that moment, and the reason given for it is true.
 
+**An order's terms**
+- Once an order that withdraws notices has begun for a home, no notice that's mailed by its last day cancels the policy. A cancellation from before it began stands.
+- A notice is shown as `withdrawn` exactly when an order withdraws it under the rule in NOTES.md, with the right date and order. It then cancels nothing and has no part in the quote.
+- An installment that's due on a grace day moves to the last day of that run, and no other moves. `deferred` has each one that moved, with its new date, and no others.
+- An order that doesn't name a home never changes when it's covered, or whether a loss is in force.
+
 **Money**
-- A household that pays each installment by its due date is never canceled, and a notice never cancels one that has paid what it asked for by then. Both count only payments that weren't returned.
+- A household that pays each installment by its due date, moved or not, is never canceled, and a notice never cancels one that has paid what it asked for by then. Both count only payments that weren't returned.
 - A notice is shown as `paid` only from the first minute when the payments that count toward it reach what it asks, and never through a check that had already come back.
 - If a household pays what its latest valid notice asks before it takes effect, with payments that aren't returned, nothing cancels its policy after that notice's mailing day.
-- A notice is shown as `replaced` exactly when a later valid one replaces it under the rule in NOTES.md, with the first such mailing date. It then cancels nothing and has no part in the quote.
-- A valid notice that runs out unpaid during the term does cancel the policy, unless the notice was replaced or the policy already stands canceled.
-- The first payment that catches a household up within `reinstatement_days` and the term reinstates it, and no other does. It leaves a gap exactly when it came after `no_gap_days`.
+- A notice is shown as `replaced` exactly when a later valid one replaces it under the rule in NOTES.md and no order withdraws it, with the first such mailing date. It then cancels nothing and has no part in the quote.
+- A valid notice that runs out unpaid during the term does cancel the policy, unless the notice was replaced or withdrawn, or the policy already stands canceled.
+- The first payment that catches a household up within `reinstatement_days` and the term reinstates it, and no other does. It leaves a gap exactly when it came after `no_gap_days`. Both count just the minutes in which no order stopped the clock, and so do an offer's deadlines.
 - Paying a `stop_cancellation` or `reinstate` quote by its `pay_by` keeps the household insured for the rest of the term, and a cent less doesn't. A reinstatement then leaves a gap exactly if the offer said so. After `too_late_to_reinstate`, no amount helps.
 - With `overdue`, `next_installment` or `paid_in_full`, no notice so far takes away coverage from `as_of` on. The amount and due date that are quoted match the books.
 
@@ -68,14 +94,16 @@ The proofs about quotes assume one payment, and no new notice or order. They als
 **Where the proofs stop.** The claims define words such as "enough warning", "overdue" and "caught up" in spec functions, which follow NOTES.md. They can't show that those rules are the ones that the law asks for. They rely on the standard library's dates, and say nothing about a call that panics or never ends.
 
 ## What's only tested
-- Reading the JSON and its times, that `main` prints the assessments that it was given, and the messages and other exit codes. The command's whole output for [examples/two-storms.json](examples/two-storms.json) is compared with answers that were worked out by hand.
-- The details in a ruling: the names of the orders in a pause, its end if the notice was paid or replaced or the term ended first, the days of warning, which way a void notice is void, and whether a notice that cancels nothing is shown as `paid`. So is which of two notices is named when both run out in the same minute, and the order of the rulings.
+- Reading the JSON and its times, that `main` prints the assessments that it was given, and the messages and other exit codes. The command's whole output for [examples/two-storms.json](examples/two-storms.json) is compared with answers that were worked out by hand. The files in [test/cases](test/cases) are compared with the owner's answers.
+- The details in a ruling: the names of the orders in a pause, its end if the notice was paid, replaced or withdrawn or the term ended first, the days of warning, which way a void notice is void, and whether a notice that cancels nothing is shown as `paid`. So is which of two notices is named when both run out in the same minute, and the order of the rulings.
+- The order of `deferred`, and that it lists identical installments once each.
+- That an order for other homes changes nothing else in an answer, such as the rulings or the quote.
 - Which event a refusal names.
 - The table of states and their FIPS codes. Every pair of letters is tried with every county prefix, against a second list.
 
-9,000 made-up policies are compared with an independent day-by-day model. A third last over a year, with long windows, at dates across the calendar. The rest are crowded into a month, and in half of those most checks come back. Their quotes are tried in full, a cent short and a minute late. test/large.sh runs 100,000 policies through the built command, and test/lost-output.sh gives it a full disk.
+15,000 made-up policies are compared with an independent day-by-day model, and 6,000 of them have orders that may have terms. About a third last over a year, with long windows, at dates across the calendar. The rest are crowded into a month, and in about half of those most checks come back. Their quotes are tried in full, a cent short and a minute late. test/large.sh runs 100,000 policies through the built command, under an order with and without terms, and test/lost-output.sh gives it a full disk.
 
 ## What's checked at run time
-A state and its counties are checked whenever an address or an order is read, built or changed.
+A state and its counties are checked whenever an address or an order is read, built or changed. So is an order's `grace_through`.
 
 Sums of money are guarded against overflow. `assess` first refuses totals that are too large, and that this leaves no guard to fail is only tested.

@@ -3,6 +3,7 @@ import system { FakeEnv, FakeLog, FakeStdin, FakeStdout }
 import server/scenarios { CommandResult, run_command }
 
 const storm: Str = embed "../examples/storm.json"
+const relief: Str = embed "../examples/relief.json"
 const two_storms: Str = embed "../examples/two-storms.json"
 
 // These were worked out by hand. An indented line continues the one above it.
@@ -60,6 +61,29 @@ test "grace that ends before its order begins is refused and located" with scena
     ran = run_command("", input: case_text("grace-too-early.json"))
     expect ran.exit_code == 1 and ran.stdout == ""
     expect ran.stderr.contains("orders[1]") and ran.stderr.contains("grace_through")
+  })
+}
+
+test "the example with all three terms gives what README.md shows" with scenarios {
+  with_tool(() => {
+    lines = run_command("", input: relief).stdout.lines().map(line => Text(line))
+    expect lines[0].contains(`{"type":"withdrawn","on":"2026-09-23","order":"EO 1"}`)
+    expect lines[0].contains(`"in_force":true,"reason":"notice_withdrawn"`)
+    expect lines[1].ends_with(
+      `"deferred":[{"due":"2026-10-01","amount":100.00,"to":"2026-11-30"}]}`
+    )
+    expect lines[2].contains(
+      `"pay_by":"2026-11-26T00:01","leaves_gap":false,"last_chance":"2026-12-21T00:01"`
+    )
+  })
+}
+
+test "a term that's false is the same as one that's left out" with scenarios {
+  term = each(`"withdraws_notices": `, `"extends_reinstatement": `)
+  with_tool(() => {
+    left_out = run_command("", input: relief.replace(",\n      {term}true", ""))
+    expect left_out.exit_code == 0 and left_out != run_command("", input: relief)
+    expect run_command("", input: relief.replace("{term}true", "{term}false")) == left_out
   })
 }
 
