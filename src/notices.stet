@@ -406,6 +406,13 @@ fn judge(notice: Notice, next: Notice?, policy: Policy, rules: Rules, orders: [O
     })
   }
 
+  // These are far quicker to prove one at a time.
+  spec ruling = Ruling { notice, pause, outcome }
+  prove ruling.has_right_pause(policy, rules, orders)
+  prove ruling.has_right_replacement(policy, rules, orders)
+  prove ruling.has_right_withdrawal(policy, rules, orders)
+  prove ruling.has_right_demand(policy, rules, orders)
+
   Ruling { notice, pause, outcome }
 }
 

@@ -53,6 +53,8 @@ internal fn Timeline.add_gap(edit self, gap: Span) {
     @covers(at) == ((old self).covers(at) and not gap.contains(at))
   }
 
+  claim if gap.until < @term.until { @last().is_covered and @last().span.from == gap.until }
+
   covered = @periods.remove(@periods.size - 1).span
   if covered.from < gap.from {
     @periods.push(Period { span: Span { from: covered.from, until: gap.from }, is_covered: true })
