@@ -18,9 +18,7 @@ import ./notices {
 }
 import ./policy { Notice, Policy, Rules }
 import ./quote { Demand, Offer, is_canceled_for_good, is_largest_pending }
-import ./reinstatement {
-  can_reinstate, less_time_runs_no_longer, minutes_run, is_due_reinstatement, is_stopped,
-}
+import ./reinstatement { can_reinstate, minutes_run, is_due_reinstatement, is_stopped }
 
 // A check that came back is no part of a promise.
 spec fn cleared_through(date: Date, policy: Policy) -> Usd {
@@ -141,7 +139,6 @@ pub proof fn orders_for_other_homes_change_no_coverage(
       and assess(policy, rules, others, as_of) returns other {
     graced = after_grace(policy, orders)
     grace_gives_one_schedule(policy, graced, orders, policy, after_grace(policy, others), others)
-    prove graced == after_grace(policy, others)
     prove every canceled in found.cancellations { has_match(other.cancellations, canceled) } by {
       same_orders_cancel_alike(
         graced, rules, orders, found.cancellations, others, other.cancellations, canceled,

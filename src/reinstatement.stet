@@ -96,7 +96,6 @@ fn days_later(canceled: Minute, days: Days, policy: Policy, orders: [Order]) -> 
   stops = find_stops(policy.address, orders)
   var deadline = from + days * minutes_per_day, allowed_until = from
   for done, stop in stops {
-    invariant from <= allowed_until <= deadline
     invariant minutes_run(from, allowed_until, policy.address, orders) + deadline - allowed_until
       == days * 24 * 60
     invariant every i in 0..done { stops[i].until <= allowed_until or deadline < stops[i].from }
@@ -111,7 +110,6 @@ fn days_later(canceled: Minute, days: Days, policy: Policy, orders: [Order]) -> 
   }
 
   proof clock_runs(from, allowed_until, deadline, policy.address, orders)
-  proof clock_runs(from, allowed_until, deadline + 1, policy.address, orders)
   prove every paid: Minute {
     is_in_time(paid, canceled, days, policy, orders) == (Int(paid) <= deadline)
   } by {

@@ -17,10 +17,6 @@ pub proof fn grace_gives_one_schedule(
   }
 
   claim graced.installments == other_graced.installments
-
-  prove every i in 0..policy.installments.size {
-    graced.installments[i].due.day_number() == other_graced.installments[i].due.day_number()
-  }
 }
 
 // Putting installments off never makes more of them overdue.

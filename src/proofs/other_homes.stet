@@ -16,15 +16,6 @@ proof fn same_orders_run_out_alike(
   prove every minute: Minute {
     is_protected(orders, policy.address, minute) == is_protected(others, policy.address, minute)
   }
-
-  prove every minute: Minute {
-    is_first_chance(minute, notice, policy, orders)
-      == is_first_chance(minute, notice, policy, others)
-  }
-
-  prove every later in policy.notices {
-    replaces(later, notice, policy, rules, orders) == replaces(later, notice, policy, rules, others)
-  }
 }
 
 proof fn same_orders_stop_the_clock_alike(
@@ -65,11 +56,6 @@ proof fn same_orders_reinstate_alike(
   } by {
     same_orders_stop_the_clock_alike(policy.address, orders, others, Int(canceled.at), Int(paid))
   }
-
-  prove every paid: Minute {
-    can_reinstate(paid, canceled.at, policy, rules, orders)
-      == can_reinstate(paid, canceled.at, policy, rules, others)
-  }
 }
 
 spec fn has_match(cancellations: [Cancellation], canceled: Cancellation) -> Bool {
@@ -96,11 +82,8 @@ proof fn same_orders_cancel_alike(
 
   claim has_match(other_found, canceled)
 
-  prove canceled.is_justified(policy, rules, orders)
-
   same_orders_run_out_alike(policy, rules, orders, others, canceled.notice, canceled.at)
   if other_found.first_where(other => other.stands_at(canceled.at)) is some(other) {
-    prove other.is_justified(policy, rules, others)
     if other.at < canceled.at {
       same_orders_cancel_alike(policy, rules, others, other_found, orders, found, other)
     } else {

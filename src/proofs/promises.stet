@@ -84,7 +84,6 @@ proof fn payment_settles(trial: Trial, notice: Notice, at: Minute) {
   require adds_payment(trial.policy, trial.payment, trial.paid, trial.now)
   require Minute.start_of(notice.mailed) <= at
 
-  spec mailed = Minute.start_of(notice.mailed)
   spec left = left_to_pay(notice, at, trial.policy, trial.rules)
   spec is_enough = trial.payment.received <= at and left <= trial.payment.amount
   spec was_paid = is_paid_by(notice, at, trial.policy, trial.rules)
@@ -96,10 +95,6 @@ proof fn payment_settles(trial: Trial, notice: Notice, at: Minute) {
   prove every then: Minute {
     if then <= at and left_to_pay(notice, then, trial.paid, trial.rules) <= 0 {
       was_paid or is_enough
-    }
-  } by {
-    if trial.now <= max(then, mailed) {
-      prove left_to_pay(notice, max(then, mailed), trial.policy, trial.rules) == left
     }
   }
 }
@@ -119,17 +114,12 @@ proof fn payment_revives_nothing(trial: Trial, notice: Notice, later: Notice) {
 
   if first <= mailed {
     payment_settles(trial, notice, mailed)
-    prove asked_for(notice, trial.paid) <= asked_for(notice, trial.policy)
-    prove asked_for(later, trial.paid) <= asked_for(later, trial.policy)
-    prove left_to_pay(notice, first, trial.paid, trial.rules) == asked_for(notice, trial.paid)
     if asked_for(later, trial.paid) <= 0 < asked_for(later, trial.policy) {
-      prove trial.payment.received == mailed
       prove honored(trial.paid.payments, trial.rules.returned_checks, mailed)
         == in_hand(trial.paid.payments, mailed)
       catching_up_settles(
         trial.paid.installments, trial.paid.payments, trial.rules.returned_checks, first, mailed,
       )
-      prove left_to_pay(notice, mailed, trial.paid, trial.rules) <= 0
     }
   }
 }
@@ -184,15 +174,6 @@ proof fn later_cancellation_has_time(trial: Trial, earlier: Minute, later: Minut
 
   claim minutes_run(Int(later), Int(paid), trial.paid.address, trial.orders)
     <= minutes_run(Int(earlier), Int(paid), trial.paid.address, trial.orders)
-
-  less_time_runs_no_longer(
-    Int(earlier),
-    Int(paid),
-    Int(later),
-    Int(paid),
-    trial.paid.address,
-    trial.orders,
-  )
 }
 
 // A cancellation after the payment falls within an earlier one. If that was lifted, so is this.

@@ -2,7 +2,7 @@
 part of reinstatement
 
 // A shorter stretch of time has no more minutes that count.
-pub proof fn less_time_runs_no_longer(
+proof fn less_time_runs_no_longer(
   from: Int,
   until: Int,
   later_from: Int,
