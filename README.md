@@ -33,7 +33,7 @@ In an order or an address, the state must be one of the 50 states, DC, AS, GU, M
 ### An order's terms
 Every order pauses cancellations, on just its own dates. It may also have any of three terms, which apply only to the homes that it names. [examples/relief.json](examples/relief.json) has an order with all three, from September 23 through November 22, and a home for each.
 
-**`"withdraws_notices": true`** withdraws each valid notice that's mailed by the order's last day, unless it was already paid, replaced or had run out. That happens on the order's first day, or on the mailing day if that's later. The premium is still owed, but it takes a new notice, mailed after the order, to cancel the policy. The first home is still insured after the order ends:
+**`"withdraws_notices": true`** withdraws each valid notice that's mailed by the order's last day, unless that notice has already been paid or replaced, or has run out. That happens on the order's first day, or on the mailing day if that's later. The premium is still owed, but it takes a new notice, mailed after the order, to cancel the policy. The first home is still insured after the order ends:
 
     "outcome":{"type":"withdrawn","on":"2026-09-23","order":"EO 1"}
     "in_force":true,"reason":"notice_withdrawn"
@@ -96,7 +96,7 @@ The proofs about quotes assume one payment, and no new notice or order. They als
 ## What's only tested
 - Reading the JSON and its times, that `main` prints the assessments that it was given, and the messages and other exit codes. The command's whole output for [examples/two-storms.json](examples/two-storms.json) is compared with answers that were worked out by hand. The files in [test/cases](test/cases) are compared with the owner's answers.
 - The details in a ruling: the names of the orders in a pause, its end if the notice was paid, replaced or withdrawn or the term ended first, the days of warning, which way a void notice is void, and whether a notice that cancels nothing is shown as `paid`. So is which of two notices is named when both run out in the same minute, and the order of the rulings.
-- The order of `deferred`, and that it lists identical installments once each.
+- The order of `deferred`, and that it has an entry for each of several identical installments.
 - That an order for other homes changes nothing else in an answer, such as the rulings or the quote.
 - Which event a refusal names.
 - The table of states and their FIPS codes. Every pair of letters is tried with every county prefix, against a second list.
