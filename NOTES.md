@@ -1,7 +1,7 @@
 # Notes
 
 ## Open question
-- With `never_paid`, a check can come back during an order that withdraws notices, after it seemed to pay a notice whose time was before the order. Should the order save that household? For now it doesn't: the notice counts as having run out before the order began, and cancels from its own time, as it does under any other order.
+- With `waits_for_monday`, an order can begin during the wait and protect the home at noon on Monday. The ticket would cancel at that noon, and rule 2 forbids it, so the cancellation waits for that order to end too. Should the answer name that order? For now it doesn't: a `pause` is still only the protection that runs from the notice's own time, so `takes_effect` is later with nothing to say why, and a loss under that order is in force as `not_canceled`, not `paused_by_order`.
 
 ## Rules that must always hold
 1. A notice that gave too little warning never cancels my policy.
@@ -14,13 +14,16 @@
 8. An unknown state, or another state's county, is always refused.
 9. Once an order that withdraws notices has begun for my home, no notice that's mailed by its last day cancels my policy.
 10. An order that doesn't name my home changes nothing in my answer.
+11. If my insurer waits for Monday, my policy is never canceled on a Saturday or a Sunday, or before noon on a Monday.
+12. Without `waits_for_monday`, the day of the week changes nothing in my answer.
 
 ## Other rules
 - An installment is overdue from the day after it's due. Payments go to the oldest first. There are no fees, and a gap earns no credit.
 - A notice asks for what the books showed as overdue at the start of its mailing day, counting a payment at 00:00. If that was nothing, it's void, even if a check comes back later.
-- Warning is counted in calendar days: the mailing day doesn't count, and the cancellation day does. Weekends and holidays are ordinary days. Where the law wants whole clear days, add one to `notice_days`.
-- A short notice is void. It isn't moved to a later date, and a moratorium doesn't mend it.
-- A notice is valid if it isn't void. It runs out at its own time, or after its pause, or at the term's end if that comes first. One whose time is before the term begins runs out no sooner than the term's start.
+- Warning is counted in calendar days: the mailing day doesn't count, and the cancellation day does. Weekends and holidays count as ordinary days. Where the law wants whole clear days, add one to `notice_days`.
+- A short notice is void. It isn't moved to a later date, and neither a moratorium nor the wait for Monday mends it.
+- A notice is valid if it isn't void. It runs out at its own time, or after its pause and any wait for Monday, or at the term's end if that comes first. One whose time is before the term begins runs out no sooner than the term's start.
+- With `waits_for_monday`, a notice that would run out from 00:00 on Saturday until noon on Monday runs out at that noon, for every purpose, so an order that begins during the wait can withdraw it. If an order protects the home at that noon, the notice runs out when the protection ends, or waits for Monday again if that's on a weekend.
 - A valid notice is replaced by a later valid one that's mailed on an earlier day than the first runs out, unless the first was paid or withdrawn by 00:00 on that mailing day. "Later" goes by mailing date, and then by the time printed, so identical notices don't replace each other. A later notice replaces even if it names an earlier time.
 - A replaced notice never cancels, and has no part in the quote. Its outcome is `replaced`, on the first mailing date that replaces it, whatever is paid afterward. It keeps its `pause`, and is listed by its own time. It gives a loss the reason `paused_by_order` only before that date, and never gives `void_notice`.
 - An order with `withdraws_notices` withdraws each valid notice that's mailed by its last day, at 00:00 on its first day or on the mailing day if that's later. It leaves alone one that has been paid or has run out by that minute, even by the term's end, or was replaced on an earlier date. Of several orders, the earliest date wins, and then the first in the file.
@@ -28,18 +31,18 @@
 - A payment in the very minute of a deadline is in time. A loss in the minute of a cancellation isn't covered, and one in the minute of a reinstatement is.
 - A returned check leaves the books at the start of the day that it's returned. One that's returned on the day it was received never counts.
 - With `need_new_notice`, a notice is paid at the first minute when the payments that were received since its mailing, and are still on the books in that minute, reach what it asks. From then on it stays paid, whatever comes back.
-- With `never_paid`, a returned check can cancel a policy from a date that has passed. It does so from the notice's own time, even if the check comes back during a moratorium that began later, or after the time to reinstate. An insurer that doesn't want this chooses `need_new_notice`.
+- With `never_paid`, a returned check can cancel a policy from a date that has passed. It does so from the time that the notice ran out, even if the check comes back during an order that began later, whether or not it withdraws notices, or after the time to reinstate. An insurer that doesn't want this chooses `need_new_notice`.
 - An order covers the whole of its first and last days, only within its state. It doesn't undo an earlier cancellation or extend a term.
-- A paused cancellation needs no new notice, and takes effect at the midnight when the protection ends. A notice may be mailed during an order.
-- The days from an order's first through its `grace_through` are grace days. An installment that's due on one is due instead, for every purpose, on the last day of that unbroken run, which may pass to an order that overlaps it or begins the next day. It may move past the term's end.
+- A paused cancellation needs no new notice, and takes effect at the midnight when the protection ends, unless it then waits for Monday. A notice may be mailed during an order.
+- The days from an order's first through its `grace_through` are grace days. An installment that's due on one is due instead, for every purpose, on the last day of that unbroken run, which may pass to an order that overlaps it or begins the next day. It may move past the term's end, and is still quoted then.
 - `deferred` lists the installments that moved, paid or not, by old date and then by amount. One that was already due on a run's last day hasn't moved.
 - Only an order with `extends_reinstatement` extends the time to reinstate. The clock for both windows stops while it protects the home, and overlapping orders stop a minute once. A deadline of 00:00 on its first day moves to the midnight when it ends, and one that had passed stays passed.
 - Every order in the file counts, with all of its terms, even if it begins after `as_of`.
 - A reinstatement with no gap covers a loss that happened before the payment. An insurer that never wants this sets `no_gap_days` to 0.
 - The days for reinstating run from the minute that the cancellation took effect, and stop when the term ends. A second notice doesn't restart them.
-- A loss's reason is `paused_by_order` only from an unpaid notice's own time on. It's `notice_withdrawn` once both the withdrawal's date and the notice's own time have come, and `void_notice` from a void notice's own time on, each only while something is overdue. A cancellation that stands comes first, then a pause, then a withdrawn notice, and then a void one.
+- A loss's reason is `paused_by_order` only during an unpaid notice's `pause`, from its own time on. It's `notice_withdrawn` once both the withdrawal's date and the notice's own time have come, and `void_notice` from a void notice's own time on, each only while something is overdue. A cancellation that stands comes first, then a pause, then a withdrawn notice, and then a void one.
 - Of notices that run out in the same minute, the one mailed first cancels. Rulings are listed by when each takes effect, or else by the notice's own time.
-- A ruling's `pause` is the protection that runs from the notice's own time. It's shown whole, even if the notice was paid before the order began, or was replaced or withdrawn, or the term ended first, so it doesn't mean that a cancellation was held up.
+- A ruling's `pause` is the protection that runs from the notice's own time. It's shown whole, even if the notice was paid before the order began, or was replaced or withdrawn, or the term ended first, so it doesn't mean that a cancellation was held up. The wait for Monday is no part of it, and nor is an order that begins during the wait.
 - If several notices are pending, the quote is the amount that settles them all, by the earliest deadline.
 - An offer to reinstate ends when another installment becomes overdue or the time for no gap runs out. `last_chance` is the final deadline.
 - A payment, returned check, mailing or loss that's dated after `as_of` is refused, as is an unknown field.
