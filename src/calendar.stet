@@ -4,6 +4,9 @@ import time { Date, TimeOfDay }
 
 pub const minutes_per_day = 1440
 
+const first_saturday = 2 * minutes_per_day  // The start of January 3, 1970.
+const weekend_minutes = 2 * minutes_per_day + 12 * 60
+
 // A minute of the years 0 to 9999, counted from the start of 1970. It's written 2026-09-28T14:30.
 pub type Minute = distinct Int
   where -719_528 * minutes_per_day <= Int(it) < 2_932_897 * minutes_per_day
@@ -29,6 +32,14 @@ pub fn Minute.at(date: Date, clock: ClockTime) -> Minute {
 }
 
 pub fn Minute.date(self) -> Date { Date.from_day_number(Int(self).floor_div(minutes_per_day)) }
+
+// If this minute is from 00:00 on a Saturday until noon on Monday, returns that noon. The calendar
+// ends on a Friday, so there always is one.
+internal fn Minute.end_of_weekend(self) -> Minute? {
+  since_saturday = (Int(self) - first_saturday).floor_mod(7 * minutes_per_day)
+  if since_saturday >= weekend_minutes { return none }
+  Minute(Int(self) - since_saturday + weekend_minutes)
+}
 
 pub Minute is Shown {
   fn text(self) -> Text {

@@ -1,7 +1,8 @@
 import time { Date }
 import ./account { Installment, Payment }
 import ./fixtures {
-  autumn_policy, bounced, day, home, minute, notice, order, paid, september_notice, usual_rules,
+  autumn_policy, bounced, day, home, minute, monday_rules, notice, order, paid, saturday_notice,
+  september_notice, usual_rules,
 }
 import ./losses { Reason }
 import ./policy { Loss, Notice }
@@ -178,4 +179,15 @@ test "a replaced notice explains a loss during its pause only until it's replace
   orders = [order("09-12", "10-31")]
   expect loss_at("10-19T23:59", [], notices, orders) == (true, :paused_by_order)
   expect loss_at(each("10-20T00:00", "11-05T12:00"), [], notices, orders) == (true, :not_canceled)
+}
+
+test "an order that begins during the wait for Monday keeps a loss covered, but isn't a pause" {
+  policy = Policy {
+    ..autumn_policy([], [saturday_notice()]),
+    losses: [Loss { id: "roof", at: minute(each("09-19T15:00", "09-21T12:00", "09-30T23:59")) }],
+  }
+
+  found = assess(policy, monday_rules, [order("09-20", "09-30")], minute("12-31T12:00"))
+  expect found.losses[0].in_force and found.losses[0].reason == :not_canceled
+  expect found.notices[0].pause is none
 }

@@ -74,12 +74,16 @@ pub const usual_rules = Rules {
   returned_checks: :never_paid,
 }
 
+pub const monday_rules = Rules { ..usual_rules, waits_for_monday: true }
+
 pub fn notice(mailed: Str, cancels: Str) -> Notice {
   Notice { mailed: day(mailed), cancels: minute(cancels) }
 }
 
 // It gives exactly the warning that the usual rules ask for.
 pub fn september_notice() -> Notice { notice("09-03", "09-15T00:01") }
+
+pub fn saturday_notice() -> Notice { notice("09-03", "09-19T00:01") }
 
 pub fn autumn_policy(payments: [Payment], notices: [Notice]) -> Policy {
   Policy {

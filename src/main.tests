@@ -56,6 +56,32 @@ test "the owner's cases for orders with terms" with scenarios {
   })
 }
 
+test "the owner's cases for waiting until Monday" with scenarios {
+  name = each("saturday", "edges", "payments", "after-order", "term", "replaced", "false")
+  with_tool(() => {
+    expect run_command("", input: case_text("monday-{name}.json"))
+      == CommandResult { stdout: case_text("monday-{name}.answers") }
+  })
+}
+
+test "leaving out waits_for_monday is the same as false" with scenarios {
+  input = case_text("monday-false.json").replace(`, "waits_for_monday": false`, "")
+  expect not input.contains("waits_for_monday")
+  with_tool(() => {
+    expect run_command("", input: input)
+      == CommandResult { stdout: case_text("monday-false.answers") }
+  })
+}
+
+test "any other value for waits_for_monday is refused and located" with scenarios {
+  value = each(`"yes"`, `"true"`, "1", "0", "null", "[]")
+  with_tool(() => {
+    ran = run_command("", input: case_text("monday-not-a-bool.json").replace(`"yes"`, value))
+    expect ran.exit_code == 1 and ran.stdout == ""
+    expect ran.stderr.contains("rules.waits_for_monday")
+  })
+}
+
 test "grace that ends before its order begins is refused and located" with scenarios {
   with_tool(() => {
     ran = run_command("", input: case_text("grace-too-early.json"))

@@ -355,8 +355,13 @@ fn judge(notice: Notice, next: Notice?, policy: Policy, rules: Rules, orders: [O
 
   due = max(notice.cancels, policy.term.from)
   pause = find_pause(orders, policy.address, due)
-  deadline =
-    Minute(min(if pause is some(held) { held.through + 1 } else { due }, policy.term.until))
+  unpaused = after_pause(due, pause, policy)
+  deadline = if rules.waits_for_monday {
+    wait_for_monday(unpaused, policy, orders)
+  } else {
+    unpaused
+  }
+
   paid =
     account.first_receipt(at => at <= deadline and account.paid_between(mailed, at) >= demanded)
 
@@ -414,6 +419,22 @@ fn judge(notice: Notice, next: Notice?, policy: Policy, rules: Rules, orders: [O
   prove ruling.has_right_demand(policy, rules, orders)
 
   Ruling { notice, pause, outcome }
+}
+
+// When a cancellation that's due would take effect, or the term's end if that comes first.
+fn after_pause(due: Minute, pause: Pause?, policy: Policy) -> Minute {
+  Minute(min(if pause is some(held) { held.through + 1 } else { due }, policy.term.until))
+}
+
+// An order may protect the home by noon on Monday, and may itself end on a weekend, so a
+// cancellation can wait more than once.
+fn wait_for_monday(from: Minute, policy: Policy, orders: [Order]) -> Minute {
+  var at = from
+  while at < policy.term.until and at.end_of_weekend() is some(noon) {
+    at = after_pause(noon, find_pause(orders, policy.address, noon), policy)
+  }
+
+  at
 }
 
 // Whether a notice was unpaid when this day began, and runs out on a later day.

@@ -1,7 +1,7 @@
 import ./account { Payment, ReturnedChecks }
 import ./fixtures {
-  autumn_policy, bounced, day, minute, notice, order, paid, september_notice, span, usual_rules,
-  withdrawing,
+  autumn_policy, bounced, day, minute, monday_rules, notice, order, paid, saturday_notice,
+  september_notice, span, usual_rules, withdrawing,
 }
 
 fn outcome_of(
@@ -250,4 +250,38 @@ test "of several orders, the earliest date withdraws a notice, and then the firs
   orders = [withdrawing("09-10", "10-31", "later"), withdrawing("09-05", "10-31", "earlier")]
   expect outcome_of(september_notice(), [], orders) == withdrawn("09-05", "earlier")
   expect outcome_of(notice("09-12", "09-25T00:01"), [], orders) == withdrawn("09-12", "later")
+}
+
+fn monday_outcome(orders: [Order], payments: [Payment] = []) -> Outcome {
+  outcome_of(saturday_notice(), payments, orders, monday_rules)
+}
+
+test "the wait for Monday doesn't make up for a short warning" {
+  expect outcome_of(notice("09-08", "09-19T00:01"), rules: monday_rules)
+    == :too_little_warning(Warning { days_given: 11, days_needed: 12 })
+}
+
+test "a cancellation that waits for Monday doesn't take effect under an order that has begun" {
+  orders = [order(each("09-20", "09-21"), "09-30")]
+  expect monday_outcome(orders) == cancels("10-01T00:00", 100)
+  expect monday_outcome(orders, [paid(100, "10-01T00:00")])
+    == :paid(Paid { at: minute("10-01T00:00") })
+  expect monday_outcome([order("09-21", "9999-12-31")]) == :term_ends_first
+}
+
+test "an order that doesn't protect the home at noon on Monday adds nothing to the wait" {
+  other =
+    each(order("09-20", "09-20"), order("09-22", "09-30"), order("09-20", "09-30", :zip("33902")))
+  expect monday_outcome([other]) == cancels("09-21T12:00", 100)
+}
+
+test "a cancellation waits for Monday each time that an order ends on a weekend" {
+  orders = [order("09-28", "10-04"), order("09-21", "09-25"), order("09-10", "09-19")]
+  expect monday_outcome(orders) == cancels("10-05T12:00", 100)
+}
+
+test "an order that begins during the wait for Monday can withdraw the notice" {
+  from = each("09-20", "09-21")
+  expect monday_outcome([withdrawing(from, from)]) == withdrawn(from)
+  expect monday_outcome([withdrawing("09-22", "09-30")]) == cancels("09-21T12:00", 100)
 }

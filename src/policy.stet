@@ -5,13 +5,14 @@ import ./calendar { Days, Minute, day_of }
 import ./moratorium { Address }
 import ./timeline { Span }
 
-// None of these has a default, since each one decides who is covered.
+// Only the wait for Monday has a default, since each of these decides who is covered.
 pub data Rules {
   notice_days: Days,         // The warning that a notice has to give.
   mailing_days: Days,        // Days in the mail, which don't count as warning.
   reinstatement_days: Days,  // How long after a cancellation a payment can reinstate the policy.
   no_gap_days: Days,         // The first part of that time, in which it leaves no gap.
   returned_checks: ReturnedChecks,
+  waits_for_monday: Bool = false,  // A cancellation on a weekend waits until noon on Monday.
 } where no_gap_days <= reinstatement_days, "no_gap_days can't be more than reinstatement_days"
 
 // A notice of cancellation for nonpayment. `cancels` is the time that's printed on it.
