@@ -107,13 +107,13 @@ fn Clerk.post(edit self, now: Minute, policy: Policy, rules: Rules) {
   }
 }
 
-fn Clerk.go_through_pile(edit self, now: Minute, policy: Policy, orders: [Order]) {
+fn Clerk.go_through_pile(edit self, now: Minute, policy: Policy, rules: Rules, orders: [Order]) {
   for edit filed in @pile {
     if filed.is_open() and filed.left_to_pay <= 0 { filed.paid = now }
 
     is_due = filed.notice.cancels <= now
       and policy.term.from <= now
-      and not is_sheltered(now, policy, orders)
+      and may_cancel(now, policy, rules, orders)
     if filed.ran_out is none and (is_due or now == policy.term.until) { filed.ran_out = now }
 
     if filed.is_open() and filed.ran_out is none {
@@ -155,6 +155,18 @@ fn is_sheltered(now: Minute, policy: Policy, orders: [Order]) -> Bool {
   orders.any(order => shelters(order, now, policy))
 }
 
+pub fn is_weekend(now: Minute) -> Bool {
+  match now.date().weekday() {
+    6 | 7 => true
+    1 => Int(now).floor_mod(1440) < 720
+    else => false
+  }
+}
+
+fn may_cancel(now: Minute, policy: Policy, rules: Rules, orders: [Order]) -> Bool {
+  not is_sheltered(now, policy, orders) and not (rules.waits_for_monday and is_weekend(now))
+}
+
 pub fn work_through(ticks: [Minute], policy: Policy, rules: Rules, orders: [Order]) -> Clerk {
   var clerk = Clerk {}
   for i, now in ticks {
@@ -166,7 +178,7 @@ pub fn work_through(ticks: [Minute], policy: Policy, rules: Rules, orders: [Orde
     }
 
     clerk.post(now, policy, rules)
-    clerk.go_through_pile(now, policy, orders)
+    clerk.go_through_pile(now, policy, rules, orders)
     if Int(now).floor_mod(1440) == 1439 { clerk.set_aside_replaced(now.date()) }
     if now < policy.term.from or now >= policy.term.until { continue }
 
@@ -179,7 +191,7 @@ pub fn work_through(ticks: [Minute], policy: Policy, rules: Rules, orders: [Orde
     }
 
     is_due = clerk.pile.any(filed => filed.is_open() and filed.notice.cancels <= now)
-    if clerk.canceled is none and is_due and not is_sheltered(now, policy, orders) {
+    if clerk.canceled is none and is_due and may_cancel(now, policy, rules, orders) {
       clerk.canceled = now
       clerk.waited = 0
     }

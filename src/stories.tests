@@ -16,7 +16,8 @@ const short_stories = 3000
 const usual_stories = short_stories + 3000
 const stories_without_terms = usual_stories + 3000
 const stories_left_to_chance = stories_without_terms + 4500
-const stories = stories_left_to_chance + 1500
+const stories_without_waiting = stories_left_to_chance + 1500
+const stories = stories_without_waiting + stories_without_waiting / 3
 
 // A story lasts 32 steps of `pace` days each. A household that's hard up sends more checks, each
 // for the least amount, and most of them come back.
@@ -95,6 +96,15 @@ data Story { setting: Setting, policy: Policy, rules: Rules, orders: List<Order>
 // A story has a loss at every tick so far.
 fn Story.new(seed: Int) -> Story {
   var rng = random.new(u64(seed))
+
+  // Every third story is told again, with an insurer that waits for Monday.
+  if seed >= stories_without_waiting {
+    var retold = Story((seed - stories_without_waiting) * 3)
+    retold.rules.waits_for_monday = true
+    if rng.below(2) == 0 { retold.add_storms_on_weekends(edit rng) }
+    return retold
+  }
+
   setting = Setting.of(seed)
   now = setting.some_time_on(setting.some_days(8, 32, edit rng), edit rng)
   no_gap_days = setting.some_days(0, 4, edit rng)
@@ -170,6 +180,26 @@ fn Story.add_storm_after_lapse(edit self, edit rng: Rng) {
   if received <= @now { @policy.payments.push(Payment { received, amount: 1500 }) }
 }
 
+// Chance seldom begins an order during the wait for Monday. So this adds one for about half of the
+// Sundays and Mondays that closely follow a notice's time.
+fn Story.add_storms_on_weekends(edit self, edit rng: Rng) {
+  for notice in @policy.notices {
+    first = notice.cancels.date().day_number() - @setting.first_day
+    for day in first + 1..first + 10 {
+      from = @setting.date(day)
+      if from.weekday() is not (7 | 1) or rng.below(2) == 0 { continue }
+      @orders.push(Order {
+        name: "weekend {day}",
+        state: "FL",
+        areas: [:statewide],
+        from,
+        through: @setting.date(day + rng.below(7)),
+        withdraws_notices: rng.below(6) == 0,
+      })
+    }
+  }
+}
+
 fn Story.assess(self) -> Assessment { assess(@policy, @rules, @orders, @now) }
 
 test "the timeline and each loss agree with the model" {
@@ -232,7 +262,7 @@ test "the long stories have reinstatements that only a long window allows" {
 
 test "the stories have reinstatements that only a stopped clock allows" {
   var without_gap = 0, with_gap = 0
-  for seed in stories_without_terms..stories {
+  for seed in stories_without_terms..stories_without_waiting {
     story = Story(seed)
     for canceled in story.assess().cancellations {
       lifted = canceled.reinstatement else continue
@@ -243,6 +273,33 @@ test "the stories have reinstatements that only a stopped clock allows" {
   }
 
   expect without_gap >= 100 and with_gap >= 100
+}
+
+test "the stories have cancellations that wait for Monday, and then for an order" {
+  var for_monday = 0, for_an_order = 0
+  for seed in stories_without_waiting..stories {
+    story = Story(seed)
+    for ruling in story.assess().notices {
+      unpaid = ruling.outcome.unpaid() else continue
+      due = max(ruling.notice.cancels, story.policy.term.from)
+      if ruling.pause is not none or unpaid.takes_effect == due { continue }
+      if Int(unpaid.takes_effect) - Int(due) < 3 * 1440 {
+        for_monday += 1
+      } else {
+        for_an_order += 1
+      }
+    }
+  }
+
+  expect for_monday >= 100 and for_an_order >= 20
+}
+
+test "an insurer that waits for Monday never cancels on a weekend" {
+  for seed in stories_without_waiting..stories {
+    for canceled in Story(seed).assess().cancellations {
+      expect (seed, model.is_weekend(canceled.at)) == (seed, false)
+    }
+  }
 }
 
 test "the order of the records makes no difference" {
