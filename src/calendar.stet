@@ -19,6 +19,12 @@ pub type ClockTime = TimeOfDay where it.second == 0 and it.ms == 0, "must be a w
 // The number of the day on which a minute falls, to compare with a date's `day_number`.
 pub spec fn day_of(at: Minute) -> Int { Int(at).floor_div(24 * 60) }
 
+// Whether a minute is on a Saturday or a Sunday, or before noon on a Monday.
+pub spec fn is_weekend(at: Minute) -> Bool {
+  weekday = (day_of(at) + 3).floor_mod(7) + 1  // Monday is 1, and 1970 began on a Thursday.
+  weekday >= 6 or (weekday == 1 and Int(at).floor_mod(24 * 60) < 12 * 60)
+}
+
 pub fn Minute.start_of(date: Date) -> Minute {
   claim Int(result) == date.day_number() * 24 * 60
 
@@ -36,6 +42,13 @@ pub fn Minute.date(self) -> Date { Date.from_day_number(Int(self).floor_div(minu
 // If this minute is from 00:00 on a Saturday until noon on Monday, returns that noon. The calendar
 // ends on a Friday, so there always is one.
 internal fn Minute.end_of_weekend(self) -> Minute? {
+  claim (result is not none) == is_weekend(self)
+  claim if result is some(noon) {
+    self < noon and every at: Minute {
+      if self <= at <= noon { is_weekend(at) == (at < noon) }
+    }
+  }
+
   since_saturday = (Int(self) - first_saturday).floor_mod(7 * minutes_per_day)
   if since_saturday >= weekend_minutes { return none }
   Minute(Int(self) - since_saturday + weekend_minutes)

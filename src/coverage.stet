@@ -78,7 +78,7 @@ pub fn assess(policy: Policy, rules: Rules, orders: [Order], as_of: Minute) -> A
           canceled.at <= at
             and policy.notices.has(canceled.notice)
             and gave_enough_warning(canceled.notice, rules)
-            and is_first_chance(canceled.at, canceled.notice, policy, orders)
+            and is_first_chance(canceled.at, canceled.notice, policy, rules, orders)
         }
       }
     }

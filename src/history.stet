@@ -102,7 +102,7 @@ pub fn replay(policy: Policy, rules: Rules, orders: [Order]) -> History {
   claim every cancellation in result.cancellations {
     policy.notices.has(cancellation.notice)
       and gave_enough_warning(cancellation.notice, rules)
-      and is_first_chance(cancellation.at, cancellation.notice, policy, orders)
+      and is_first_chance(cancellation.at, cancellation.notice, policy, rules, orders)
   }
 
   claim are_rulings_of(result.rulings, policy, rules, orders)

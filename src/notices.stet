@@ -2,7 +2,7 @@
 import json { Json }
 import time { Date }
 import ./account { Usd, credit_comes_with_a_receipt, credited, fallen_due, in_hand }
-import ./calendar { Minute, day_of }
+import ./calendar { Minute, day_of, is_weekend }
 import ./moratorium { Order, Pause, find_pause, is_protected, names_home }
 import ./policy { Notice, Policy, Rules }
 
@@ -37,15 +37,26 @@ pub spec fn gave_enough_warning(notice: Notice, rules: Rules) -> Bool {
     <= Int(notice.cancels)
 }
 
-// Whether `at` is the first minute, from the notice's own time on, that's in the term and that no
-// order protects.
-pub spec fn is_first_chance(at: Minute, notice: Notice, policy: Policy, orders: [Order]) -> Bool {
+// Whether an order, or the insurer's wait for Monday, bars a cancellation in this minute.
+spec fn is_barred(at: Minute, policy: Policy, rules: Rules, orders: [Order]) -> Bool {
+  is_protected(orders, policy.address, at) or (rules.waits_for_monday and is_weekend(at))
+}
+
+// Whether `at` is the first minute, from the notice's own time on, that's in the term and isn't
+// barred.
+pub spec fn is_first_chance(
+  at: Minute,
+  notice: Notice,
+  policy: Policy,
+  rules: Rules,
+  orders: [Order],
+) -> Bool {
   notice.cancels <= at
     and policy.term.from <= at < policy.term.until
-    and not is_protected(orders, policy.address, at)
+    and not is_barred(at, policy, rules, orders)
     and every earlier: Minute {
       if notice.cancels <= earlier < at and policy.term.from <= earlier {
-        is_protected(orders, policy.address, earlier)
+        is_barred(earlier, policy, rules, orders)
       }
     }
 }
@@ -79,9 +90,15 @@ pub spec fn follows(later: Notice, notice: Notice, policy: Policy, rules: Rules)
 }
 
 // Whether the notice doesn't run out, and the term doesn't end, until some day after this one.
-pub spec fn outlasts(notice: Notice, date: Date, policy: Policy, orders: [Order]) -> Bool {
+pub spec fn outlasts(
+  notice: Notice,
+  date: Date,
+  policy: Policy,
+  rules: Rules,
+  orders: [Order],
+) -> Bool {
   date.day_number() < day_of(policy.term.until) and every at: Minute {
-    if is_first_chance(at, notice, policy, orders) { date.day_number() < day_of(at) }
+    if is_first_chance(at, notice, policy, rules, orders) { date.day_number() < day_of(at) }
   }
 }
 
@@ -95,7 +112,7 @@ pub spec fn replaces(
 ) -> Bool {
   not is_void_notice(notice, policy, rules)
     and follows(later, notice, policy, rules)
-    and outlasts(notice, later.mailed, policy, orders)
+    and outlasts(notice, later.mailed, policy, rules, orders)
     and not is_paid_by(notice, Minute.start_of(later.mailed), policy, rules)
 }
 
@@ -120,8 +137,9 @@ pub spec fn withdraws(
   orders: [Order],
 ) -> Bool {
   at = withdrawal_time(order, notice)
-  has_run_out = policy.term.until <= at
-    or any end: Minute { end <= at and is_first_chance(end, notice, policy, orders) }
+  has_run_out = policy.term.until <= at or any end: Minute {
+    end <= at and is_first_chance(end, notice, policy, rules, orders)
+  }
 
   reaches(order, notice, policy)
     and not is_void_notice(notice, policy, rules)
@@ -159,10 +177,10 @@ pub spec fn runs_out(
   rules: Rules,
   orders: [Order],
 ) -> Bool {
-  is_first_chance(at, notice, policy, orders) and is_open(notice, at, policy, rules, orders)
+  is_first_chance(at, notice, policy, rules, orders) and is_open(notice, at, policy, rules, orders)
 }
 
-// Whether the notice would have run out by this minute, if orders hadn't protected the home since.
+// Whether the notice's own time has come by this minute, and orders have protected the home since.
 pub spec fn is_held_up(
   notice: Notice,
   at: Minute,
@@ -334,12 +352,10 @@ fn judge(notice: Notice, next: Notice?, policy: Policy, rules: Rules, orders: [O
     }
   }
 
-  // A notice only outlasts the term if orders protect whatever was left of it.
+  // A notice only outlasts the term if orders, or the wait for Monday, bar what was left of it.
   claim if result.outcome is :term_ends_first {
     every at: Minute {
-      if notice.cancels <= at and policy.term.contains(at) {
-        is_protected(orders, policy.address, at)
-      }
+      if notice.cancels <= at and policy.term.contains(at) { is_barred(at, policy, rules, orders) }
     }
   }
 
@@ -381,12 +397,13 @@ fn judge(notice: Notice, next: Notice?, policy: Policy, rules: Rules, orders: [O
   }
 
   prove every at: Minute {
-    if is_first_chance(at, notice, policy, orders) { at == deadline }
+    if is_first_chance(at, notice, policy, rules, orders) { at == deadline }
   }
 
-  prove if deadline < policy.term.until { is_first_chance(deadline, notice, policy, orders) }
+  prove if deadline < policy.term.until { is_first_chance(deadline, notice, policy, rules, orders) }
   prove every later in policy.notices {
-    outlasts(notice, later.mailed, policy, orders) == (Minute.end_of(later.mailed) < deadline)
+    outlasts(notice, later.mailed, policy, rules, orders)
+      == (Minute.end_of(later.mailed) < deadline)
   }
 
   replaced: Date? = if next is some(later) and is_open_on(later.mailed, deadline, paid) {
@@ -429,8 +446,32 @@ fn after_pause(due: Minute, pause: Pause?, policy: Policy) -> Minute {
 // An order may protect the home by noon on Monday, and may itself end on a weekend, so a
 // cancellation can wait more than once.
 fn wait_for_monday(from: Minute, policy: Policy, orders: [Order]) -> Minute {
+  proved require from <= policy.term.until
+  proved require from == policy.term.until or not is_protected(orders, policy.address, from)
+
+  claim from <= result <= policy.term.until
+  claim if result < policy.term.until {
+    not is_weekend(result) and not is_protected(orders, policy.address, result)
+  }
+
+  claim every earlier: Minute {
+    if from <= earlier < result {
+      is_weekend(earlier) or is_protected(orders, policy.address, earlier)
+    }
+  }
+
   var at = from
   while at < policy.term.until and at.end_of_weekend() is some(noon) {
+    invariant from <= at <= policy.term.until
+    invariant at == policy.term.until or not is_protected(orders, policy.address, at)
+    invariant every earlier: Minute {
+      if from <= earlier < at {
+        is_weekend(earlier) or is_protected(orders, policy.address, earlier)
+      }
+    }
+
+    decreases Int(policy.term.until) - Int(at)
+
     at = after_pause(noon, find_pause(orders, policy.address, noon), policy)
   }
 

@@ -114,6 +114,38 @@ pub proof fn a_withdrawing_order_stops_notices(
   }
 }
 
+// If my insurer waits for Monday, my policy is never canceled on a Saturday or a Sunday, or before
+// noon on a Monday. This goes by the standard library's days of the week, from 1 for Monday.
+pub proof fn waiting_for_monday_spares_the_weekend(
+  policy: Policy,
+  rules: Rules,
+  orders: [Order],
+  as_of: Minute,
+) {
+  require rules.waits_for_monday
+
+  claim if assess(policy, rules, orders, as_of) returns found {
+    every canceled in found.cancellations {
+      date = canceled.at.date()
+      date.weekday() <= 5
+        and (date.weekday() != 1 or Int(canceled.at) - Int(Minute.start_of(date)) >= 12 * 60)
+    }
+  }
+}
+
+// Whether or not my insurer waits for Monday, my policy is never canceled while an order protects
+// my home.
+pub proof fn a_protected_home_is_never_canceled(
+  policy: Policy,
+  rules: Rules,
+  orders: [Order],
+  as_of: Minute,
+) {
+  claim if assess(policy, rules, orders, as_of) returns found {
+    every canceled in found.cancellations { not is_protected(orders, policy.address, canceled.at) }
+  }
+}
+
 // Whether the two lists have the same orders for this home, whatever else is in them.
 spec fn agree_on(address: Address, orders: [Order], others: [Order]) -> Bool {
   orders.all(order => others.has(order) or not names_home(order, address))
@@ -210,7 +242,7 @@ pub proof fn paying_the_latest_notice_is_enough(
 
   require is_latest_valid(latest, graced, rules)
   require every at: Minute {
-    if is_first_chance(at, latest, policy, orders) {
+    if is_first_chance(at, latest, policy, rules, orders) {
       asked_for(latest, graced) <= cleared_since_mailing(latest, at, policy)
     }
   }
