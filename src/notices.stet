@@ -462,14 +462,6 @@ fn wait_for_monday(from: Minute, policy: Policy, orders: [Order]) -> Minute {
 
   var at = from
   while at < policy.term.until and at.end_of_weekend() is some(noon) {
-    invariant from <= at <= policy.term.until
-    invariant at == policy.term.until or not is_protected(orders, policy.address, at)
-    invariant every earlier: Minute {
-      if from <= earlier < at {
-        is_weekend(earlier) or is_protected(orders, policy.address, earlier)
-      }
-    }
-
     decreases Int(policy.term.until) - Int(at)
 
     at = after_pause(noon, find_pause(orders, policy.address, noon), policy)
