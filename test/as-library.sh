@@ -80,6 +80,11 @@ fn main() {
 
   for Deferral { due, to, .. } in relieved.deferred { Console.print("{due} is deferred to {to}") }
 
+  waiting = Rules { ..rules, waits_for_monday: true }
+  for canceled in inforce.assess(policy, waiting, [order], found.as_of).cancellations {
+    Console.print("waits until {canceled.at}")
+  }
+
   _ = inforce.assess(policy, rules, [order], minute("2026-09-27T09:00")) catch refusal {
     Console.print("{refusal}")
     return
@@ -95,6 +100,7 @@ true paused_by_order
 pay 1200.00 by 2026-11-23T00:00
 withdrawn on 2026-09-23
 2026-10-01 is deferred to 2026-11-30
+waits until 2026-11-23T12:00
 a loss is dated 2026-09-28T15:10, which is after as_of
 END
 

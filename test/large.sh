@@ -34,3 +34,9 @@ sed "s/\"name\": \"EO\"/&, $terms/" large.json | "$PROGRAM" > answers
 test "$(grep -c '"in_force":true,"reason":"notice_withdrawn".*"due":"2026-11-01"' answers)" = 50000
 test "$(grep -c '"in_force":false,"reason":"canceled"' answers)" = 50000
 test "$(grep -c '"deferred"' answers)" = 50000
+
+# An insurer that waits for Monday, with notices for a Saturday. The order ends on a Sunday.
+sed -e 's/"no_gap_days": 5/&, "waits_for_monday": true/' -e 's/2026-09-25T/2026-09-26T/' large.json |
+  "$PROGRAM" > answers
+test "$(grep -c '"takes_effect":"2026-11-23T12:00"' answers)" = 50000
+test "$(grep -c '"takes_effect":"2026-09-28T12:00"' answers)" = 50000
