@@ -18,7 +18,7 @@ It reads a case file, or standard input, and prints a line of JSON for each poli
 
 **A later valid notice replaces one that's still unpaid,** if it's mailed before the day on which that one runs out. The earlier one's outcome is then `{"type":"replaced","on":"2026-09-10"}`.
 
-[examples/storm.json](examples/storm.json) shows every field but an order's optional terms, which are below. Times are local to the home, to the minute. An order's areas are `"statewide"`, `{"county": FIPS code}` or `{"zip": ZIP code}`. An invalid file gets no answers, a message that says where it's wrong, and exit code 1. A wrong option or a file that can't be read gets 2, and answers that couldn't be written get 3.
+[examples/storm.json](examples/storm.json) shows every field but `waits_for_monday` and an order's optional terms, which are below. Times are local to the home, to the minute. An order's areas are `"statewide"`, `{"county": FIPS code}` or `{"zip": ZIP code}`. An invalid file gets no answers, a message that says where it's wrong, and exit code 1. A wrong option or a file that can't be read gets 2, and answers that couldn't be written get 3.
 
 In an order or an address, the state must be one of the 50 states, DC, AS, GU, MP, PR or VI, and a county must begin with that state's two-digit FIPS code. **A county's last three digits, and ZIP codes, are checked for form alone,** so a slip in those can still take away protection.
 
@@ -29,6 +29,11 @@ In an order or an address, the state must be one of the 50 states, DC, AS, GU, M
 | `reinstatement_days` | How long after a cancellation paying all that's overdue reinstates the policy |
 | `no_gap_days` | The first part of that time, in which the reinstatement leaves no gap |
 | `returned_checks` | With `never_paid`, a bad check neither stops a cancellation nor reinstates. With `need_new_notice`, what it did before it came back stands |
+| `waits_for_monday` | Optional. With `true`, a cancellation that would take effect from 00:00 on Saturday until noon on Monday takes effect at 12:00 on that Monday. `false` is the same as leaving it out |
+
+**A notice that waits for Monday runs out at the new time for every purpose.** A payment by that minute is in time, and the days for reinstating run from it. That includes a cancellation as a term begins or an order ends. The wait isn't a `pause`, and a loss during it is in force. Due dates and the deadlines for reinstating can still fall on a weekend, and holidays are ordinary days.
+
+If an order begins during the wait and protects the home at that noon, the cancellation waits for the order to end too, and for Monday again if need be. `takes_effect` shows that, but the order isn't listed as a `pause`.
 
 ### An order's terms
 Every order pauses cancellations, on just its own dates. It may also have any of three terms, which apply only to the homes that it names. [examples/relief.json](examples/relief.json) has an order with all three, from September 23 through November 22, and a home for each.
@@ -55,7 +60,7 @@ In your own project, run `stet add THIS_FOLDER insurer/inforce`, with any scope 
 
 An `Address` or an `Order` can't hold an unknown state or another state's county, and code that tries to build one panics. Check data from outside first, with `State.of(code)` and `county.is_in(state)`. `CaseFile.parse` fails with an error that says where.
 
-An `Order` has the three terms as fields of the same names, which can be left out. Building one whose `grace_through` is before its `from` panics too. An assessment's `deferred` is empty if nothing moved.
+`Rules` has the field `waits_for_monday`, which can be left out. An `Order` has the three terms as fields of the same names, which can be left out. Building one whose `grace_through` is before its `from` panics too. An assessment's `deferred` is empty if nothing moved.
 
 [inforce.stet](inforce.stet) lists all that a caller can use, and [test/as-library.sh](test/as-library.sh) has a whole program that calls it.
 
@@ -64,7 +69,8 @@ These hold for every assessment that `assess` returns, whatever the insurer's ru
 
 **Coverage**
 - Nobody is without coverage during their term unless one of their notices gave enough warning and its time had come.
-- No cancellation takes effect while an order names the home's address and that date. A cancellation waits past its notice's time only for such dates, or for the term to begin.
+- No cancellation takes effect while an order names the home's address and that date. A cancellation waits past its notice's time only for such dates, for the term to begin, or for noon on Monday if the insurer has that rule.
+- If the insurer waits for Monday, no cancellation takes effect on a Saturday or a Sunday, or before noon on a Monday.
 - Covered periods and gaps fill the term exactly, without overlapping. The gaps are just those that the cancellations and reinstatements left.
 - Whether a loss is in force is what the timeline shows at that moment, and the reason given for it is true.
 
@@ -101,7 +107,7 @@ The proofs about quotes assume one payment, and no new notice or order. They als
 - Which event a refusal names.
 - The table of states and their FIPS codes. Every pair of letters is tried with every county prefix, against a second list.
 
-15,000 made-up policies are compared with an independent day-by-day model, and 6,000 of them have orders that may have terms. About a third last over a year, with long windows, at dates across the calendar. The rest are crowded into a month, and in about half of those most checks come back. Their quotes are tried in full, a cent short and a minute late. test/large.sh runs 100,000 policies through the built command, under an order with and without terms, and test/lost-output.sh gives it a full disk.
+15,000 made-up policies are compared with an independent day-by-day model, and 6,000 of them have orders that may have terms. About a third last over a year, with long windows, at dates across the calendar. The rest are crowded into a month, and in about half of those most checks come back. 5,000 are tried again with an insurer that waits for Monday, half of them with extra orders that begin on a Sunday or a Monday. All of their quotes are tried in full, a cent short and a minute late. test/large.sh runs 100,000 policies through the built command, under an order with and without terms and with the wait for Monday, and test/lost-output.sh gives it a full disk.
 
 ## What's checked at run time
 A state and its counties are checked whenever an address or an order is read, built or changed. So is an order's `grace_through`.
