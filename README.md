@@ -65,7 +65,9 @@ An `Address` or an `Order` can't hold an unknown state or another state's county
 [inforce.stet](inforce.stet) lists all that a caller can use, and [test/as-library.sh](test/as-library.sh) has a whole program that calls it.
 
 ## What's proved
-These hold for every assessment that `assess` returns, whatever the insurer's rules, the orders and the dates. A due date means the one that grace has moved it to. The claims are in [src/coverage.stet](src/coverage.stet) and [src/promises.stet](src/promises.stet).
+These hold for every assessment that `assess` returns, whatever the insurer's rules, the orders and the dates. Most of the claims are in [src/coverage.stet](src/coverage.stet) and [src/promises.stet](src/promises.stet).
+
+A due date means the one that grace has moved it to. A notice is valid if it gave enough warning and something was overdue at the start of its mailing day. **What a notice "asks" is all that was overdue then. The amount that's printed on it is never read,** so paying a smaller printed amount doesn't stop the cancellation.
 
 **Coverage**
 - Nobody is without coverage during their term unless one of their notices gave enough warning and its time had come.
@@ -81,26 +83,28 @@ These hold for every assessment that `assess` returns, whatever the insurer's ru
 - An order that doesn't name a home never changes when it's covered, or whether a loss is in force.
 
 **Money**
-- A household that pays each installment by its due date, moved or not, is never canceled, and a notice never cancels one that has paid what it asked for by then. Both count only payments that weren't returned.
+- A household that pays each installment by its due date, with payments that aren't returned, is never canceled.
+- A notice never cancels the policy if the household pays what it asks in time, with payments that aren't returned.
 - A notice is shown as `paid` only from the first minute when the payments that count toward it reach what it asks, and never through a check that had already come back.
-- If a household pays what its latest valid notice asks before it takes effect, with payments that aren't returned, nothing cancels its policy after that notice's mailing day.
+- If a household pays what its latest valid notice asks before it takes effect, with payments that aren't returned, nothing cancels its policy after that notice's mailing day. A cancellation on or before that day can still leave a gap.
 - A notice is shown as `replaced` exactly when a later valid one replaces it under the rule in NOTES.md and no order withdraws it, with the first such mailing date. It then cancels nothing and has no part in the quote.
 - A valid notice that runs out unpaid during the term does cancel the policy, unless the notice was replaced or withdrawn, or the policy already stands canceled.
-- The first payment that catches a household up within `reinstatement_days` and the term reinstates it, and no other does. It leaves a gap exactly when it came after `no_gap_days`. Both count just the minutes in which no order stopped the clock, and so do an offer's deadlines.
-- Paying a `stop_cancellation` or `reinstate` quote by its `pay_by` keeps the household insured for the rest of the term, and a cent less doesn't. A reinstatement then leaves a gap exactly if the offer said so. After `too_late_to_reinstate`, no amount helps.
-- With `overdue`, `next_installment` or `paid_in_full`, no notice so far takes away coverage from `as_of` on. The amount and due date that are quoted match the books.
+- The first payment that catches a household up within `reinstatement_days` and the term reinstates it, and no other does. It leaves a gap exactly when it came after `no_gap_days`. Time under an order with `extends_reinstatement` doesn't count toward either limit, here or in a quote.
 
-The proofs about quotes assume one payment, and no new notice or order. They also assume that no check comes back afterward, even one that was received before the quote.
+**Quotes.** These assume just one more payment, and no new notice or order. They also assume that no check comes back afterward, even one that was received before the quote. A new notice for a later installment can still cancel the policy.
+- Paying a `stop_cancellation` or `reinstate` quote by its `pay_by` keeps the household insured from that payment to the term's end, and a cent less doesn't.
+- Paying a `reinstate` quote by then leaves a gap exactly if its `leaves_gap` said so. After `too_late_to_reinstate`, no amount helps.
+- With `overdue`, `next_installment` or `paid_in_full`, no notice so far takes away coverage from `as_of` on. The amount and due date that are quoted match the books.
 
 **Refusals and the command**
 - `assess` refuses a policy only for an event after `as_of` or a total that's too large, and always then.
 - `CaseFile.assess` gives each policy its own assessment, in order, under the file's rules and all of its orders.
-- Once it has accepted its options, the command only exits with 0 if writing its answers reported no loss.
+- Once it has accepted its options, the command only exits with 0 if writing its answers reported no error.
 
 **Where the proofs stop.** The claims define words such as "enough warning", "overdue" and "caught up" in spec functions, which follow NOTES.md. They can't show that those rules are the ones that the law asks for. They rely on the standard library's dates, and say nothing about a call that panics or never ends.
 
 ## What's only tested
-- Reading the JSON and its times, that `main` prints the assessments that it was given, and the messages and other exit codes. The command's whole output for [examples/two-storms.json](examples/two-storms.json) is compared with answers that were worked out by hand. The files in [test/cases](test/cases) are compared with the owner's answers.
+- Reading and writing the JSON and its times, that `main` prints the assessments that it was given, and the messages and other exit codes. The command's whole output for [examples/two-storms.json](examples/two-storms.json) is compared with answers that were worked out by hand. The files in [test/cases](test/cases) are compared with the owner's answers.
 - The details in a ruling: the names of the orders in a pause, its end if the notice was paid, replaced or withdrawn or the term ended first, the days of warning, which way a void notice is void, and whether a notice that cancels nothing is shown as `paid`. So is which of two notices is named when both run out in the same minute, and the order of the rulings.
 - The order of `deferred`, and that it has an entry for each of several identical installments.
 - That an order for other homes changes nothing else in an answer, such as the rulings or the quote.
