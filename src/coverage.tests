@@ -168,6 +168,17 @@ test "a household that pays by the date on its latest notice is covered" {
   expect loss_at("09-22T15:00", [paid(100, "09-24T10:00")], notices) == (true, :not_canceled)
 }
 
+test "a household can rely on the date of a second notice that gave too little warning" {
+  notices = [september_notice(), notice("09-14", "09-25T00:01")]
+  expect loss_at("09-22T14:00", [paid(100, "09-24T10:00")], notices) == (true, :not_canceled)
+}
+
+test "a household can rely on the date of a second notice that a bad check made void" {
+  notices = [september_notice(), notice("09-10", "09-30T00:01")]
+  payments = [bounced(100, "09-08T10:00", "09-12"), paid(100, "09-29T10:00")]
+  expect loss_at("09-28T14:00", payments, notices) == (true, :not_canceled)
+}
+
 test "a household that doesn't pay is covered until the time on its latest notice" {
   notices = [notice("09-10", "09-25T00:01"), september_notice()]
   expect loss_at("09-25T00:00", [], notices) == (true, :not_canceled)

@@ -64,6 +64,14 @@ test "the owner's cases for waiting until Monday" with scenarios {
   })
 }
 
+test "the owner's cases for a notice that replaces another" with scenarios {
+  name = each("by-short", "after-bad-check", "or-left-alone")
+  with_tool(() => {
+    expect run_command("", input: case_text("replaced-{name}.json"))
+      == CommandResult { stdout: case_text("replaced-{name}.answers") }
+  })
+}
+
 test "leaving out waits_for_monday is the same as false" with scenarios {
   input = case_text("monday-false.json").replace(`, "waits_for_monday": false`, "")
   expect not input.contains("waits_for_monday")
