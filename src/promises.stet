@@ -259,6 +259,36 @@ pub proof fn paying_the_latest_notice_is_enough(
   }
 }
 
+// A notice never cancels my policy if one that prints a later time was mailed with or after it,
+// before the day that it runs out. It makes no difference whether that one is valid.
+pub proof fn a_later_printed_time_stops_a_notice(
+  policy: Policy,
+  rules: Rules,
+  orders: [Order],
+  as_of: Minute,
+  later: Notice,
+) {
+  require policy.notices.has(later)
+
+  claim if assess(policy, rules, orders, as_of) returns found {
+    every canceled in found.cancellations {
+      if canceled.notice.mailed.day_number() <= later.mailed.day_number() < day_of(canceled.at) {
+        later.cancels <= canceled.notice.cancels
+      }
+    }
+  }
+
+  spec graced = after_grace(policy, orders)
+  prove every notice in policy.notices {
+    every at: Minute {
+      if runs_out(notice, at, graced, rules, orders)
+          and notice.mailed.day_number() <= later.mailed.day_number() < day_of(at) {
+        later.cancels <= notice.cancels
+      }
+    }
+  }
+}
+
 // The payments since a notice was mailed that the bank hadn't sent back by this minute.
 spec fn held_since_mailing(notice: Notice, at: Minute, policy: Policy) -> Usd {
   policy.payments.sum(payment => {
