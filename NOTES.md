@@ -16,6 +16,7 @@
 10. An order that doesn't name my home changes nothing in my answer.
 11. If my insurer waits for Monday, my policy is never canceled on a Saturday or a Sunday, or before noon on a Monday.
 12. Without `waits_for_monday`, the day of the week changes nothing in my answer.
+13. A notice never cancels my policy if one that prints a later time was mailed with or after it, before the day it runs out.
 
 ## Other rules
 - An installment is overdue from the day after it's due. Payments go to the oldest first. There are no fees, and a gap earns no credit.
@@ -24,7 +25,8 @@
 - A short notice is void. It isn't moved to a later date, and neither a moratorium nor the wait for Monday mends it.
 - A notice is valid if it isn't void. It runs out at its own time, or after its pause and any wait for Monday, or at the term's end if that comes first. One whose time is before the term begins runs out no sooner than the term's start.
 - With `waits_for_monday`, a notice that would run out from 00:00 on Saturday until noon on Monday runs out at that noon, for every purpose, so an order that begins during the wait can withdraw it. If an order protects the home at that noon, the notice runs out when the protection ends, or waits for Monday again if that's on a weekend.
-- A valid notice is replaced by a later valid one that's mailed on an earlier day than the first runs out, unless the first was paid or withdrawn by 00:00 on that mailing day. "Later" goes by mailing date, and then by the time printed, so identical notices don't replace each other. A later notice replaces even if it names an earlier time.
+- A valid notice is replaced by a later valid one that's mailed on an earlier day than the first runs out, unless the first was paid or withdrawn by 00:00 on that mailing day. "Later" goes by mailing date, and then by the time printed, so identical notices don't replace each other. A later valid notice replaces even if it names an earlier time.
+- A void notice replaces a valid one in the same way, but only if it prints a later time than that one printed, however long a pause or a wait has put that one off. It stays void, and is never replaced itself.
 - A replaced notice never cancels, and has no part in the quote. Its outcome is `replaced`, on the first mailing date that replaces it, whatever is paid afterward. It keeps its `pause`, and is listed by its own time. It gives a loss the reason `paused_by_order` only before that date, and never gives `void_notice`.
 - An order with `withdraws_notices` withdraws each valid notice that's mailed by its last day, at 00:00 on its first day or on the mailing day if that's later. It leaves alone one that has been paid or has run out by that minute, even by the term's end, or was replaced on an earlier date. Of several orders, the earliest date wins, and then the first in the file.
 - A withdrawn notice never cancels, and has no part in the quote, though the premium is still owed. Its outcome is `withdrawn`, whatever is paid afterward. It keeps its `pause`, is listed by its own time, and gives `paused_by_order` only before that date. An earlier notice that it had replaced stays replaced.

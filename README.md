@@ -16,7 +16,7 @@ It reads a case file, or standard input, and prints a line of JSON for each poli
 
 **An answer or a quote counts on every check that hasn't come back yet.** With `never_paid`, one that's returned later can take away coverage for a loss that has already happened.
 
-**A later valid notice replaces one that's still unpaid,** if it's mailed before the day on which that one runs out. The earlier one's outcome is then `{"type":"replaced","on":"2026-09-10"}`.
+**A later valid notice replaces one that's still unpaid,** if it's mailed before the day on which that one runs out. The earlier one's outcome is then `{"type":"replaced","on":"2026-09-10"}`. **So does a void notice, but only if it prints a later time.** It stays void, so it takes a new valid notice to cancel the policy.
 
 [examples/storm.json](examples/storm.json) shows every field but `waits_for_monday` and an order's optional terms, which are below. Times are local to the home, to the minute. An order's areas are `"statewide"`, `{"county": FIPS code}` or `{"zip": ZIP code}`. An invalid file gets no answers, a message that says where it's wrong, and exit code 1. A wrong option or a file that can't be read gets 2, and answers that couldn't be written get 3.
 
@@ -87,7 +87,8 @@ A due date means the one that grace has moved it to. A notice is valid if it gav
 - A notice never cancels the policy if the household pays what it asks in time, with payments that aren't returned.
 - A notice is shown as `paid` only from the first minute when the payments that count toward it reach what it asks, and never through a check that had already come back.
 - If a household pays what its latest valid notice asks before it takes effect, with payments that aren't returned, nothing cancels its policy after that notice's mailing day. A cancellation on or before that day can still leave a gap.
-- A notice is shown as `replaced` exactly when a later valid one replaces it under the rule in NOTES.md and no order withdraws it, with the first such mailing date. It then cancels nothing and has no part in the quote.
+- A notice never cancels the policy if one that prints a later time, valid or void, was mailed with or after it, before the day that it runs out.
+- A notice is shown as `replaced` exactly when a later one replaces it under the rules in NOTES.md and no order withdraws it, with the first such mailing date. It then cancels nothing and has no part in the quote.
 - A valid notice that runs out unpaid during the term does cancel the policy, unless the notice was replaced or withdrawn, or the policy already stands canceled.
 - The first payment that catches a household up within `reinstatement_days` and the term reinstates it, and no other does. It leaves a gap exactly when it came after `no_gap_days`. Time under an order with `extends_reinstatement` doesn't count toward either limit, here or in a quote.
 

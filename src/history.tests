@@ -107,11 +107,11 @@ test "of two notices that run out in the same minute, the one that was mailed fi
 }
 
 test "rulings are in order of when each notice takes effect, or else of its own time" {
-  short = notice("10-01", "10-05T00:01")
+  void = notice("09-01", "10-05T00:01")
   outlasting = notice("09-02", "2027-01-15T00:01")
   history =
-    history_of([], [outlasting, september_notice(), short], orders: [order("09-10", "10-31")])
-  expect history.rulings.map(ruling => ruling.notice) == [short, september_notice(), outlasting]
+    history_of([], [outlasting, september_notice(), void], orders: [order("09-10", "10-31")])
+  expect history.rulings.map(ruling => ruling.notice) == [void, september_notice(), outlasting]
 }
 
 test "a replaced notice is listed by its own time" {

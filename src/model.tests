@@ -125,13 +125,14 @@ fn Clerk.go_through_pile(edit self, now: Minute, policy: Policy, rules: Rules, o
 }
 
 // This waits for the end of the day, when the clerk knows which notices ran out during it.
-fn Clerk.set_aside_replaced(edit self, today: Date) {
-  sent_today = @pile.map(filed => filed.notice).filter(notice => notice.mailed == today)
+fn Clerk.set_aside_replaced(edit self, today: Date, policy: Policy) {
+  filed_today = @pile.map(filed => filed.notice).filter(notice => notice.mailed == today)
+  sent_today = policy.notices.filter(notice => notice.mailed == today)
   for edit filed in @pile {
     was_paid = filed.paid is some(at) and Int(at) <= today.day_number() * 1440
     was_set_aside = filed.replaced is not none or filed.withdrawn is not none
-    is_followed =
-      sent_today.any(sent => filed.notice.mailed != today or sent.cancels > filed.notice.cancels)
+    is_followed = sent_today.any(sent => sent.cancels > filed.notice.cancels)
+      or (filed.notice.mailed != today and not filed_today.is_empty())
     if is_followed and not was_paid and filed.ran_out is none and not was_set_aside {
       filed.replaced = today
     }
@@ -179,7 +180,7 @@ pub fn work_through(ticks: [Minute], policy: Policy, rules: Rules, orders: [Orde
 
     clerk.post(now, policy, rules)
     clerk.go_through_pile(now, policy, rules, orders)
-    if Int(now).floor_mod(1440) == 1439 { clerk.set_aside_replaced(now.date()) }
+    if Int(now).floor_mod(1440) == 1439 { clerk.set_aside_replaced(now.date(), policy) }
     if now < policy.term.from or now >= policy.term.until { continue }
 
     if clerk.canceled is some(since) and clerk.balance + clerk.bad_checks <= 0 {

@@ -81,12 +81,16 @@ pub spec fn is_void_notice(notice: Notice, policy: Policy, rules: Rules) -> Bool
   not gave_enough_warning(notice, rules) or asked_for(notice, policy) <= 0
 }
 
-// Whether `later` is valid, and was mailed after the notice, or with it and for a later time.
+// Whether `later` was mailed after the notice, or with it and for a later time.
+pub spec fn is_later(later: Notice, notice: Notice) -> Bool {
+  notice.mailed.day_number() < later.mailed.day_number()
+    or (notice.mailed.day_number() == later.mailed.day_number() and notice.cancels < later.cancels)
+}
+
+// Whether `later` comes after the notice, and either is valid or prints a later time.
 pub spec fn follows(later: Notice, notice: Notice, policy: Policy, rules: Rules) -> Bool {
-  not is_void_notice(later, policy, rules)
-    and (notice.mailed.day_number() < later.mailed.day_number()
-      or (notice.mailed.day_number() == later.mailed.day_number()
-        and notice.cancels < later.cancels))
+  is_later(later, notice)
+    and (not is_void_notice(later, policy, rules) or notice.cancels < later.cancels)
 }
 
 // Whether the notice doesn't run out, and the term doesn't end, until some day after this one.
@@ -301,7 +305,62 @@ fn is_valid(notice: Notice, policy: Policy, rules: Rules) -> Bool {
 
 fn mailing_order(notice: Notice) -> (Int, Minute) { (notice.mailed.day_number(), notice.cancels) }
 
-// Whether `next` is the first to be mailed of the valid notices that follow this one.
+fn can_replace(later: Notice, notice: Notice, policy: Policy, rules: Rules) -> Bool {
+  claim result == follows(later, notice, policy, rules)
+
+  mailing_order(notice) < mailing_order(later)
+    and (notice.cancels < later.cancels or is_valid(later, policy, rules))
+}
+
+spec fn are_in_mailing_order(notices: [Notice]) -> Bool {
+  every later in 0..notices.size {
+    every earlier in 0..later { not is_later(notices[earlier], notices[later]) }
+  }
+}
+
+// Whether `next` is the position of the first notice that follows the one at `i`, or else the end.
+spec fn is_first_follower(
+  next: Int,
+  i: Int,
+  notices: [Notice],
+  policy: Policy,
+  rules: Rules,
+) -> Bool {
+  0 <= i < next <= notices.size
+    and (next == notices.size or follows(notices[next], notices[i], policy, rules))
+    and every j in i + 1..next { not follows(notices[j], notices[i], policy, rules) }
+}
+
+// If one notice can't replace another, then neither can those that can't replace the first.
+// Skipping them keeps this linear, however many void notices there are.
+fn first_followers(notices: [Notice], policy: Policy, rules: Rules) -> List<Int> {
+  proved require are_in_mailing_order(notices)
+
+  claim result.size == notices.size
+  claim every i, next in result { is_first_follower(next, i, notices, policy, rules) }
+
+  var followers = List.filled(notices.size, Int(notices.size))
+  for i in reverse 0..notices.size {
+    invariant followers.size == notices.size
+    invariant every j in i..notices.size {
+      is_first_follower(followers[j], j, notices, policy, rules)
+    }
+
+    var next = i + 1
+    while next < notices.size and not can_replace(notices[next], notices[i], policy, rules) {
+      invariant i < next <= notices.size
+      invariant every j in i + 1..next { not follows(notices[j], notices[i], policy, rules) }
+
+      next = followers[next]
+    }
+
+    followers[i] = next
+  }
+
+  followers
+}
+
+// Whether `next` is the first to be mailed of the notices that follow this one.
 spec fn is_next(next: Notice?, notice: Notice, policy: Policy, rules: Rules) -> Bool {
   is_first = every later in policy.notices {
     if follows(later, notice, policy, rules) {
@@ -323,9 +382,16 @@ pub fn judge_all(policy: Policy, rules: Rules, orders: [Order]) -> List<Ruling> 
       and ruling.outcome is not :already_canceled(_)
   }
 
-  valid = policy.notices.filter(notice => is_valid(notice, policy, rules)).sorted_by(mailing_order)
+  mailings = policy.notices.sorted_by(mailing_order)
+  followers = first_followers(mailings, policy, rules)
   policy.notices.map(notice => {
-    next = valid.get(valid.partition_point(other => mailing_order(other) <= mailing_order(notice)))
+    position = mailings.partition_point(other => mailing_order(other) < mailing_order(notice))
+    next = mailings.get(followers[position])
+
+    // These make the proof quicker and steadier.
+    prove position < mailings.size and mailing_order(mailings[position]) == mailing_order(notice)
+    prove is_next(next, notice, policy, rules)
+
     judge(notice, next, policy, rules, orders)
   })
 }

@@ -146,7 +146,7 @@ test "a later notice replaces an earlier one, even if it names an earlier time" 
     == [replaced("09-10"), cancels("09-25T00:01", 100)]
 }
 
-test "a notice is replaced on the first mailing date of a valid one" {
+test "a notice is replaced on the first mailing date of one that can replace it" {
   notices = [
     notice("09-12", "09-27T00:01"),
     september_notice(),
@@ -157,15 +157,32 @@ test "a notice is replaced on the first mailing date of a valid one" {
   expect outcomes[1] == replaced("09-10") and outcomes[3] == replaced("09-12")
 }
 
-test "a void notice replaces nothing, and isn't replaced" {
+test "a void notice for a later time replaces a valid one, stays void and isn't replaced" {
   short = notice("09-10", "09-21T00:01")
   void: Outcome = :too_little_warning(Warning { days_given: 11, days_needed: 12 })
-  expect outcomes_of([september_notice(), short]) == [cancels("09-15T00:01", 100), void]
+  expect outcomes_of([september_notice(), short]) == [replaced("09-10"), void]
   expect outcomes_of([short, notice("09-11", "09-25T00:01")])[0] == void
 
   payments = [bounced(100, "09-05T10:00", "09-12")]
   expect outcomes_of([september_notice(), notice("09-10", "09-25T00:01")], payments)
-    == [cancels("09-15T00:01", 100), :nothing_overdue]
+    == [replaced("09-10"), :nothing_overdue]
+}
+
+test "a void notice for the same or an earlier time replaces nothing" {
+  reminder = notice("09-10", each("09-15T00:01", "09-15T00:00"))
+  expect outcomes_of([september_notice(), reminder])[0] == cancels("09-15T00:01", 100)
+  expect outcomes_of([september_notice(), reminder, notice("09-12", "09-15T00:02")])[0]
+    == replaced("09-12")
+}
+
+test "a void notice replaces nothing that's mailed after it" {
+  expect outcomes_of([notice("09-01", "10-15T00:01"), september_notice()])
+    == [:nothing_overdue, cancels("09-15T00:01", 100)]
+}
+
+test "a void notice only has to print a later time than a paused one printed" {
+  notices = [september_notice(), notice("10-01", "09-16T00:01")]
+  expect outcomes_of(notices, [], [order("09-12", "10-31")])[0] == replaced("10-01")
 }
 
 test "of notices that were mailed on one day, the one with the last time replaces the others" {
