@@ -72,6 +72,29 @@ test "the owner's cases for a notice that replaces another" with scenarios {
   })
 }
 
+test "the owner's cases for a notice that prints an amount" with scenarios {
+  name = each("paid", "quoted")
+  with_tool(() => {
+    expect run_command("", input: case_text("amount-{name}.json"))
+      == CommandResult { stdout: case_text("amount-{name}.answers") }
+  })
+}
+
+test "a notice's amount is checked like a payment's" with scenarios {
+  (amount, why) = each(
+    ("0", "must be more than zero"),
+    ("-100", "must be more than zero"),
+    ("99.999", "at most 2 digits after the point"),
+    ("true", "must be a number"),
+  )
+  input = case_text("amount-zero.json").replace(`"amount": 0`, `"amount": ` + amount)
+  with_tool(() => {
+    ran = run_command("", input: input)
+    expect ran.exit_code == 1 and ran.stdout == ""
+    expect ran.stderr.contains("policies[0].notices[0].amount") and ran.stderr.contains(why)
+  })
+}
+
 test "leaving out waits_for_monday is the same as false" with scenarios {
   input = case_text("monday-false.json").replace(`, "waits_for_monday": false`, "")
   expect not input.contains("waits_for_monday")
