@@ -1,6 +1,6 @@
 // The facts that are replayed: the insurer's rules, and one term of one policy.
 import time { Date }
-import ./account { Account, Installment, Payment, ReturnedChecks }
+import ./account { Account, Amount, Installment, Payment, ReturnedChecks }
 import ./calendar { Days, Minute, day_of }
 import ./moratorium { Address }
 import ./timeline { Span }
@@ -15,8 +15,8 @@ pub data Rules {
   waits_for_monday: Bool = false,  // A cancellation on a weekend waits until noon on Monday.
 } where no_gap_days <= reinstatement_days, "no_gap_days can't be more than reinstatement_days"
 
-// A notice of cancellation for nonpayment. `cancels` is the time that's printed on it.
-pub data Notice { mailed: Date, cancels: Minute }
+// A notice of cancellation for nonpayment. `cancels` and `amount` are what's printed on it.
+pub data Notice { mailed: Date, cancels: Minute, amount: Amount? = none }
 
 pub data Loss { id: Text, at: Minute }
 

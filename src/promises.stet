@@ -36,6 +36,15 @@ spec fn cleared_since_mailing(notice: Notice, through: Minute, policy: Policy) -
   })
 }
 
+// This takes in a payment at 00:00 on the mailing day.
+spec fn cleared_from_mailing_day(notice: Notice, through: Minute, policy: Policy) -> Usd {
+  policy.payments.sum(payment => {
+    counts =
+      payment.returned is none and Minute.start_of(notice.mailed) <= payment.received <= through
+    if counts { payment.amount } else { Usd(0) }
+  })
+}
+
 spec fn is_never_canceled(found: Assessment, policy: Policy) -> Bool {
   found.cancellations.is_empty()
     and every at: Minute { found.timeline.covers(at) == policy.term.contains(at) }
@@ -213,6 +222,23 @@ pub proof fn paying_a_notice_stops_it(
     every at: Minute {
       if runs_out(notice, at, graced, rules, orders) {
         cleared_since_mailing(notice, at, policy) < asked_for(notice, graced)
+      }
+    }
+  }
+}
+
+// If I pay a notice's printed amount in time, with checks that don't come back, it never cancels my
+// policy.
+pub proof fn paying_the_printed_amount_stops_a_notice(
+  policy: Policy,
+  rules: Rules,
+  orders: [Order],
+  as_of: Minute,
+) {
+  claim if assess(policy, rules, orders, as_of) returns found {
+    every canceled in found.cancellations {
+      if canceled.notice.amount is some(printed) {
+        cleared_from_mailing_day(canceled.notice, canceled.at, policy) < printed
       }
     }
   }
