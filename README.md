@@ -18,7 +18,9 @@ It reads a case file, or standard input, and prints a line of JSON for each poli
 
 **A later valid notice replaces one that's still unpaid,** if it's mailed before the day on which that one runs out. The earlier one's outcome is then `{"type":"replaced","on":"2026-09-10"}`. **So does a void notice, but only if it prints a later time.** It stays void, so it takes a new valid notice to cancel the policy.
 
-[examples/storm.json](examples/storm.json) shows every field but `waits_for_monday` and an order's optional terms, which are below. Times are local to the home, to the minute. An order's areas are `"statewide"`, `{"county": FIPS code}` or `{"zip": ZIP code}`. An invalid file gets no answers, a message that says where it's wrong, and exit code 1. A wrong option or a file that can't be read gets 2, and answers that couldn't be written get 3.
+**A notice may carry the `"amount"` that's printed on it,** which is checked like a payment's. Paying either that or all that was overdue on its mailing day stops it, and its outcome and the quote use whichever remainder is smaller. The rest is still owed, and reinstating still takes all that's overdue. **Without an `amount`, only all that was overdue will do.**
+
+[examples/storm.json](examples/storm.json) shows every field but that one, `waits_for_monday` and an order's optional terms, which are below. Times are local to the home, to the minute. An order's areas are `"statewide"`, `{"county": FIPS code}` or `{"zip": ZIP code}`. An invalid file gets no answers, a message that says where it's wrong, and exit code 1. A wrong option or a file that can't be read gets 2, and answers that couldn't be written get 3.
 
 In an order or an address, the state must be one of the 50 states, DC, AS, GU, MP, PR or VI, and a county must begin with that state's two-digit FIPS code. **A county's last three digits, and ZIP codes, are checked for form alone,** so a slip in those can still take away protection.
 
@@ -60,14 +62,14 @@ In your own project, run `stet add THIS_FOLDER insurer/inforce`, with any scope 
 
 An `Address` or an `Order` can't hold an unknown state or another state's county, and code that tries to build one panics. Check data from outside first, with `State.of(code)` and `county.is_in(state)`. `CaseFile.parse` fails with an error that says where.
 
-`Rules` has the field `waits_for_monday`, which can be left out. An `Order` has the three terms as fields of the same names, which can be left out. Building one whose `grace_through` is before its `from` panics too. An assessment's `deferred` is empty if nothing moved.
+`Rules` has the field `waits_for_monday`, and a `Notice` has `amount`, which can be left out. An `Order` has the three terms as fields of the same names, which can be left out. Building one whose `grace_through` is before its `from` panics too. An assessment's `deferred` is empty if nothing moved.
 
 [inforce.stet](inforce.stet) lists all that a caller can use, and [test/as-library.sh](test/as-library.sh) has a whole program that calls it.
 
 ## What's proved
 These hold for every assessment that `assess` returns, whatever the insurer's rules, the orders and the dates. Most of the claims are in [src/coverage.stet](src/coverage.stet) and [src/promises.stet](src/promises.stet).
 
-A due date means the one that grace has moved it to. A notice is valid if it gave enough warning and something was overdue at the start of its mailing day. **What a notice "asks" is all that was overdue then. The amount that's printed on it is never read,** so paying a smaller printed amount doesn't stop the cancellation.
+A due date means the one that grace has moved it to. A notice is valid if it gave enough warning and something was overdue at the start of its mailing day. What a notice "asks" is all that was overdue then. It's paid by that, or by its printed `amount` if it has one.
 
 **Coverage**
 - Nobody is without coverage during their term unless one of their notices gave enough warning and its time had come.
@@ -84,9 +86,9 @@ A due date means the one that grace has moved it to. A notice is valid if it gav
 
 **Money**
 - A household that pays each installment by its due date, with payments that aren't returned, is never canceled.
-- A notice never cancels the policy if the household pays what it asks in time, with payments that aren't returned.
-- A notice is shown as `paid` only from the first minute when the payments that count toward it reach what it asks, and never through a check that had already come back.
-- If a household pays what its latest valid notice asks before it takes effect, with payments that aren't returned, nothing cancels its policy after that notice's mailing day. A cancellation on or before that day can still leave a gap.
+- A notice never cancels the policy if the household pays what it asks, or its printed amount, in time, with payments that aren't returned.
+- A notice is shown as `paid` only from the first minute when the payments that count toward it reach what it asks or prints, and never through a check that had already come back.
+- If a household pays what its latest valid notice asks or prints before it takes effect, with payments that aren't returned, nothing cancels its policy after that notice's mailing day. A cancellation on or before that day can still leave a gap.
 - A notice never cancels the policy if one that prints a later time, valid or void, was mailed with or after it, before the day that it runs out.
 - A notice is shown as `replaced` exactly when a later one replaces it under the rules in NOTES.md and no order withdraws it, with the first such mailing date. It then cancels nothing and has no part in the quote.
 - A valid notice that runs out unpaid during the term does cancel the policy, unless the notice was replaced or withdrawn, or the policy already stands canceled.

@@ -53,15 +53,15 @@ pub spec fn honored(payments: [Payment], rule: ReturnedChecks, at: Minute) -> Us
   payments.sum(payment => if is_honored(payment, rule, at) { payment.amount } else { Usd(0) })
 }
 
-// The payments in a stretch of time that, at its end, count toward a notice.
+// The payments from one minute through another that, at the end, count toward a notice.
 pub spec fn credited(
   payments: [Payment],
   rule: ReturnedChecks,
-  after: Minute,
+  from: Minute,
   through: Minute,
 ) -> Usd {
   payments.sum(payment => {
-    counts = after < payment.received and is_honored(payment, rule, through)
+    counts = from <= payment.received and is_honored(payment, rule, through)
     if counts { payment.amount } else { Usd(0) }
   })
 }
@@ -151,12 +151,12 @@ pub fn Account.is_caught_up(self, at: Minute) -> Bool {
     <= @payments.sum(payment => if @honors(payment, at) { payment.amount } else { Usd(0) })
 }
 
-// The total of the payments in this stretch of time that still count at its end.
-pub fn Account.paid_between(self, after: Minute, through: Minute) -> Usd {
-  claim result == credited(@payments, @returned_checks, after, through)
+// The total of the payments from one minute through another that still count at the end.
+pub fn Account.paid_between(self, from: Minute, through: Minute) -> Usd {
+  claim result == credited(@payments, @returned_checks, from, through)
 
   @payments.sum(payment => {
-    counts = after < payment.received and @honors(payment, through)
+    counts = from <= payment.received and @honors(payment, through)
     if counts { payment.amount } else { Usd(0) }
   })
 }

@@ -76,8 +76,8 @@ pub const usual_rules = Rules {
 
 pub const monday_rules = Rules { ..usual_rules, waits_for_monday: true }
 
-pub fn notice(mailed: Str, cancels: Str) -> Notice {
-  Notice { mailed: day(mailed), cancels: minute(cancels) }
+pub fn notice(mailed: Str, cancels: Str, amount: Amount? = none) -> Notice {
+  Notice { mailed: day(mailed), cancels: minute(cancels), amount }
 }
 
 // It gives exactly the warning that the usual rules ask for.

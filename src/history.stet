@@ -90,8 +90,8 @@ fn due(ruling: Ruling) -> Minute {
 }
 
 // Of notices that run out in the same minute, the one mailed first cancels.
-fn replay_order(ruling: Ruling) -> (Minute, Minute, Minute) {
-  (due(ruling), Minute.start_of(ruling.notice.mailed), ruling.notice.cancels)
+fn replay_order(ruling: Ruling) -> (Minute, (Int, Minute, Int)) {
+  (due(ruling), ruling.notice.mailing_order())
 }
 
 pub fn replay(policy: Policy, rules: Rules, orders: [Order]) -> History {

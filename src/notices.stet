@@ -1,7 +1,7 @@
 // Decides whether a notice cancels the policy, and when.
 import json { Json }
 import time { Date }
-import ./account { Usd, credit_comes_with_a_receipt, credited, fallen_due, in_hand }
+import ./account { Account, Usd, credit_comes_with_a_receipt, credited, fallen_due, in_hand }
 import ./calendar { Minute, day_of, is_weekend }
 import ./moratorium { Order, Pause, find_pause, is_protected, names_home }
 import ./policy { Notice, Policy, Rules }
@@ -67,9 +67,13 @@ pub spec fn asked_for(notice: Notice, policy: Policy) -> Usd {
   fallen_due(policy.installments, mailed) - in_hand(policy.payments, mailed)
 }
 
+// What's left of that, or of the printed amount if that's less.
 pub spec fn left_to_pay(notice: Notice, at: Minute, policy: Policy, rules: Rules) -> Usd {
-  asked_for(notice, policy)
-    - credited(policy.payments, rules.returned_checks, Minute.start_of(notice.mailed), at)
+  mailed = Minute.start_of(notice.mailed)
+  of_asked =
+    asked_for(notice, policy) - credited(policy.payments, rules.returned_checks, mailed + 1, at)
+  printed = notice.amount else return of_asked
+  min(of_asked, printed - credited(policy.payments, rules.returned_checks, mailed, at))
 }
 
 // Once a notice is paid it stays paid, whatever comes back.
@@ -81,10 +85,16 @@ pub spec fn is_void_notice(notice: Notice, policy: Policy, rules: Rules) -> Bool
   not gave_enough_warning(notice, rules) or asked_for(notice, policy) <= 0
 }
 
-// Whether `later` was mailed after the notice, or with it and for a later time.
+// Whether `later` was mailed after the notice, or with it and for a later time, or differs only in
+// asking for less.
 pub spec fn is_later(later: Notice, notice: Notice) -> Bool {
-  notice.mailed.day_number() < later.mailed.day_number()
-    or (notice.mailed.day_number() == later.mailed.day_number() and notice.cancels < later.cancels)
+  if notice.mailed.day_number() != later.mailed.day_number() {
+    notice.mailed.day_number() < later.mailed.day_number()
+  } else if notice.cancels != later.cancels {
+    notice.cancels < later.cancels
+  } else {
+    later.amount is some(less) and (notice.amount is not some(more) or less < more)
+  }
 }
 
 // Whether `later` comes after the notice, and either is valid or prints a later time.
@@ -303,12 +313,19 @@ fn is_valid(notice: Notice, policy: Policy, rules: Rules) -> Bool {
     and policy.account(rules).overdue(Minute.start_of(notice.mailed)) > 0
 }
 
-fn mailing_order(notice: Notice) -> (Int, Minute) { (notice.mailed.day_number(), notice.cancels) }
+// `demanded` is what was overdue at 00:00 on the mailing day, so it already allows for a payment in
+// that minute. A printed amount doesn't.
+fn remainder(notice: Notice, demanded: Usd, account: Account, at: Minute) -> Usd {
+  mailed = Minute.start_of(notice.mailed)
+  of_demanded = demanded - account.paid_between(mailed + 1, at)
+  printed = notice.amount else return of_demanded
+  min(of_demanded, printed - account.paid_between(mailed, at))
+}
 
 fn can_replace(later: Notice, notice: Notice, policy: Policy, rules: Rules) -> Bool {
   claim result == follows(later, notice, policy, rules)
 
-  mailing_order(notice) < mailing_order(later)
+  notice.mailing_order() < later.mailing_order()
     and (notice.cancels < later.cancels or is_valid(later, policy, rules))
 }
 
@@ -382,14 +399,14 @@ pub fn judge_all(policy: Policy, rules: Rules, orders: [Order]) -> List<Ruling> 
       and ruling.outcome is not :already_canceled(_)
   }
 
-  mailings = policy.notices.sorted_by(mailing_order)
+  mailings = policy.notices.sorted_by(notice => notice.mailing_order())
   followers = first_followers(mailings, policy, rules)
   policy.notices.map(notice => {
-    position = mailings.partition_point(other => mailing_order(other) < mailing_order(notice))
+    position = mailings.partition_point(other => other.mailing_order() < notice.mailing_order())
     next = mailings.get(followers[position])
 
     // These make the proof quicker and steadier.
-    prove position < mailings.size and mailing_order(mailings[position]) == mailing_order(notice)
+    prove position < mailings.size and mailings[position].mailing_order() == notice.mailing_order()
     prove is_next(next, notice, policy, rules)
 
     judge(notice, next, policy, rules, orders)
@@ -445,7 +462,7 @@ fn judge(notice: Notice, next: Notice?, policy: Policy, rules: Rules, orders: [O
   }
 
   paid =
-    account.first_receipt(at => at <= deadline and account.paid_between(mailed, at) >= demanded)
+    account.first_receipt(at => at <= deadline and remainder(notice, demanded, account, at) <= 0)
 
   // Credit only grows when a payment arrives, so no other minute can be the first.
   prove every at: Minute {
@@ -454,6 +471,7 @@ fn judge(notice: Notice, next: Notice?, policy: Policy, rules: Rules, orders: [O
     }
   } by {
     credit_comes_with_a_receipt(policy.payments, rules.returned_checks, mailed, at)
+    credit_comes_with_a_receipt(policy.payments, rules.returned_checks, mailed + 1, at)
   }
 
   prove every at: Minute {
@@ -490,7 +508,7 @@ fn judge(notice: Notice, next: Notice?, policy: Policy, rules: Rules, orders: [O
   } else {
     :cancels(Unpaid {
       takes_effect: deadline,
-      amount: demanded - account.paid_between(mailed, deadline),
+      amount: remainder(notice, demanded, account, deadline),
     })
   }
 

@@ -1,4 +1,4 @@
-import ./account { Payment, ReturnedChecks }
+import ./account { Amount, Payment, ReturnedChecks }
 import ./fixtures {
   autumn_policy, bounced, day, minute, monday_rules, notice, order, paid, saturday_notice,
   september_notice, span, usual_rules, withdrawing,
@@ -218,6 +218,41 @@ test "a notice isn't replaced if it was paid by the start of the next one's mail
     == [:paid(Paid { at: minute("10-03T00:00") }), cancels("10-15T00:01", 100)]
   expect outcomes_of(notices, [paid(100, "10-03T00:01")])
     == [replaced("10-03"), cancels("10-15T00:01", 100)]
+}
+
+// $200 is overdue when it's mailed.
+fn october_notice(printed: Amount?) -> Notice { notice("10-02", "10-15T00:01", printed) }
+
+test "a notice is paid by its printed amount or by all that was overdue, whichever is first" {
+  payments = [paid(100, "10-05T10:00"), paid(100, "10-10T10:00")]
+  expect outcome_of(october_notice(100), payments) == :paid(Paid { at: minute("10-05T10:00") })
+  expect outcome_of(october_notice(each(100.01, 200, 250)), payments)
+    == :paid(Paid { at: minute("10-10T10:00") })
+}
+
+test "a printed amount counts payments from 00:00 on its mailing day, and none before" {
+  expect outcome_of(october_notice(100), [paid(60, "10-02T00:00")]) == cancels("10-15T00:01", 40)
+  expect outcome_of(october_notice(100), [paid(60, "10-01T23:59")]) == cancels("10-15T00:01", 100)
+  expect outcome_of(october_notice(250), [paid(60, "10-02T00:00")]) == cancels("10-15T00:01", 140)
+}
+
+test "the insurer's rule says whether a bad check pays a printed amount" {
+  payments = [bounced(100, "10-02T00:00", "10-08")]
+  lenient = Rules { ..usual_rules, returned_checks: :need_new_notice }
+  expect outcome_of(october_notice(50), payments) == cancels("10-15T00:01", 50)
+  expect outcome_of(october_notice(50), payments, rules: lenient)
+    == :paid(Paid { at: minute("10-02T00:00") })
+}
+
+test "a printed amount doesn't make a notice valid" {
+  expect outcome_of(october_notice(100), [paid(200, "10-01T10:00")]) == :nothing_overdue
+}
+
+test "of notices that differ only in amount, the smaller replaces the larger, or one with none" {
+  most = Usd.units(Int.max_value())
+  (larger, smaller) = each<(Amount?, Amount)>((100.01, 100), (none, 100), (none, most))
+  expect outcomes_of([october_notice(smaller), october_notice(larger)])
+    == [cancels("10-15T00:01", min(smaller, 200)), replaced("10-02")]
 }
 
 fn withdrawn(on: Str, by: Str = "EO 1") -> Outcome {

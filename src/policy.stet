@@ -18,6 +18,16 @@ pub data Rules {
 // A notice of cancellation for nonpayment. `cancels` and `amount` are what's printed on it.
 pub data Notice { mailed: Date, cancels: Minute, amount: Amount? = none }
 
+// Notices go by mailing date, then by the time printed, and then from the largest amount to the
+// smallest. Having no amount counts as largest.
+internal fn Notice.mailing_order(self) -> (Int, Minute, Int) {
+  (
+    @mailed.day_number(),
+    @cancels,
+    if @amount is some(printed) { -printed.units } else { Int.min_value() },
+  )
+}
+
 pub data Loss { id: Text, at: Minute }
 
 // The lists may be in any order.

@@ -14,7 +14,7 @@ import ./grace { after_grace, grace_gives_one_schedule, later_bills_fall_due_no_
 import ./history { Cancellation, are_cancellations_of }
 import ./moratorium { Address, Order, is_protected, names_home }
 import ./notices {
-  asked_for, is_first_chance, is_paid_by, is_void_notice, left_to_pay, replaces, runs_out,
+  asked_for, is_first_chance, is_later, is_paid_by, is_void_notice, left_to_pay, replaces, runs_out,
 }
 import ./policy { Notice, Policy, Rules }
 import ./quote { Demand, Offer, is_canceled_for_good, is_largest_pending }
@@ -214,7 +214,7 @@ pub proof fn paying_a_notice_stops_it(
   prove every notice in policy.notices {
     every at: Minute {
       cleared_since_mailing(notice, at, policy)
-        <= credited(graced.payments, rules.returned_checks, Minute.start_of(notice.mailed), at)
+        <= credited(graced.payments, rules.returned_checks, Minute.start_of(notice.mailed) + 1, at)
     }
   }
 
@@ -242,21 +242,34 @@ pub proof fn paying_the_printed_amount_stops_a_notice(
       }
     }
   }
+
+  spec graced = after_grace(policy, orders)
+  prove every notice in policy.notices {
+    every at: Minute {
+      cleared_from_mailing_day(notice, at, policy)
+        <= credited(graced.payments, rules.returned_checks, Minute.start_of(notice.mailed), at)
+    }
+  }
+
+  prove every notice in policy.notices {
+    every at: Minute {
+      if runs_out(notice, at, graced, rules, orders) and notice.amount is some(printed) {
+        cleared_from_mailing_day(notice, at, policy) < printed
+      }
+    }
+  }
 }
 
 spec fn is_latest_valid(latest: Notice, policy: Policy, rules: Rules) -> Bool {
   policy.notices.has(latest)
     and not is_void_notice(latest, policy, rules)
     and every notice in policy.notices {
-      is_void_notice(notice, policy, rules)
-        or notice.mailed.day_number() < latest.mailed.day_number()
-        or (notice.mailed.day_number() == latest.mailed.day_number()
-          and notice.cancels <= latest.cancels)
+      is_void_notice(notice, policy, rules) or not is_later(notice, latest)
     }
 }
 
-// If I pay what my latest valid notice asks before it takes effect, with checks that don't come
-// back, nothing cancels my policy after that notice's mailing day.
+// If I pay what my latest valid notice asks or prints before it takes effect, with checks that
+// don't come back, nothing cancels my policy after that notice's mailing day.
 pub proof fn paying_the_latest_notice_is_enough(
   policy: Policy,
   rules: Rules,
@@ -270,6 +283,8 @@ pub proof fn paying_the_latest_notice_is_enough(
   require every at: Minute {
     if is_first_chance(at, latest, policy, rules, orders) {
       asked_for(latest, graced) <= cleared_since_mailing(latest, at, policy)
+        or (latest.amount is some(printed)
+          and printed <= cleared_from_mailing_day(latest, at, policy))
     }
   }
 
@@ -315,11 +330,11 @@ pub proof fn a_later_printed_time_stops_a_notice(
   }
 }
 
-// The payments since a notice was mailed that the bank hadn't sent back by this minute.
-spec fn held_since_mailing(notice: Notice, at: Minute, policy: Policy) -> Usd {
+// The payments from one minute through another that the bank hadn't sent back by the end.
+spec fn held_from(from: Minute, at: Minute, policy: Policy) -> Usd {
   policy.payments.sum(payment => {
     has_come_back = payment.returned is some(date) and date.day_number() <= day_of(at)
-    counts = Minute.start_of(notice.mailed) < payment.received <= at and not has_come_back
+    counts = from <= payment.received <= at and not has_come_back
     if counts { payment.amount } else { Usd(0) }
   })
 }
@@ -336,16 +351,18 @@ pub proof fn a_paid_notice_was_paid_with_money_in_hand(
   claim if assess(policy, rules, orders, as_of) returns found {
     every ruling in found.notices {
       if ruling.outcome is :paid(paid) {
-        asked_for(ruling.notice, graced) <= held_since_mailing(ruling.notice, paid.at, policy)
+        mailed = Minute.start_of(ruling.notice.mailed)
+        asked_for(ruling.notice, graced) <= held_from(mailed + 1, paid.at, policy)
+          or (ruling.notice.amount is some(printed)
+            and printed <= held_from(mailed, paid.at, policy))
       }
     }
   }
 
   // Neither rule for returned checks credits one that has come back.
-  prove every notice in policy.notices {
+  prove every from: Minute {
     every at: Minute {
-      credited(policy.payments, rules.returned_checks, Minute.start_of(notice.mailed), at)
-        <= held_since_mailing(notice, at, policy)
+      credited(policy.payments, rules.returned_checks, from, at) <= held_from(from, at, policy)
     }
   }
 }

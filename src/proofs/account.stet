@@ -15,13 +15,15 @@ pub spec fn last_receipt(payments: [Payment], after: Minute, through: Minute) ->
 pub proof fn credit_comes_with_a_receipt(
   payments: [Payment],
   rule: ReturnedChecks,
-  after: Minute,
+  from: Minute,
   through: Minute,
 ) {
-  spec last = last_receipt(payments, after, through)
+  spec last = last_receipt(payments, from, through)
 
-  claim 0 <= credited(payments, rule, after, through) <= credited(payments, rule, after, last)
-  claim if last == after { credited(payments, rule, after, through) == 0 }
+  claim 0 <= credited(payments, rule, from, through) <= credited(payments, rule, from, last)
+  claim if through < from or not has_receipt(payments, last) {
+    credited(payments, rule, from, through) == 0
+  }
 }
 
 proof fn sorted_bills_fall_due_in_order(installments: [Installment], bills: [Installment], i: Int) {
@@ -44,12 +46,14 @@ pub proof fn catching_up_settles(
   installments: [Installment],
   payments: [Payment],
   rule: ReturnedChecks,
-  mailed: Minute,
+  mailing_day: Date,
   caught_up: Minute,
 ) {
+  spec mailed = Minute.start_of(mailing_day)
+
   claim if mailed <= caught_up
       and fallen_due(installments, caught_up) <= honored(payments, rule, caught_up) {
     fallen_due(installments, mailed) - in_hand(payments, mailed)
-      <= credited(payments, rule, mailed, caught_up)
+      <= credited(payments, rule, mailed + 1, caught_up)
   }
 }

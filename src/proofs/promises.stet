@@ -68,10 +68,10 @@ spec fn are_all_lifted(cancellations: [Cancellation]) -> Bool {
   every canceled in cancellations { canceled.reinstatement is not none }
 }
 
-// The payment comes off every notice, from the minute that it's received.
+// The payment comes off every notice that has been mailed, from the minute that it's received.
 proof fn payment_comes_off(trial: Trial, notice: Notice, at: Minute) {
   require adds_payment(trial.policy, trial.payment, trial.paid, trial.now)
-  require Minute.start_of(notice.mailed) <= at
+  require Minute.start_of(notice.mailed) <= min(at, trial.now)
 
   claim left_to_pay(notice, at, trial.paid, trial.rules)
     == left_to_pay(notice, at, trial.policy, trial.rules)
@@ -80,7 +80,7 @@ proof fn payment_comes_off(trial: Trial, notice: Notice, at: Minute) {
 
 // No check comes back after `now`, so the payment settles a notice just if it covers what's left.
 proof fn payment_settles(trial: Trial, notice: Notice, at: Minute) {
-  require trial.policy.has_happened_by(trial.now)
+  require trial.policy.has_happened_by(trial.now), trial.policy.notices.has(notice)
   require adds_payment(trial.policy, trial.payment, trial.paid, trial.now)
   require Minute.start_of(notice.mailed) <= at
 
@@ -99,10 +99,11 @@ proof fn payment_settles(trial: Trial, notice: Notice, at: Minute) {
   }
 }
 
-// A payment at 00:00 on a notice's mailing day can make it void, so that it replaces nothing. But
-// that payment catches the household up, which settles the earlier notices.
+// A payment at 00:00 on a notice's mailing day can make it void, so that it may replace nothing.
+// But that payment catches the household up, which settles the earlier notices.
 proof fn payment_revives_nothing(trial: Trial, notice: Notice, later: Notice) {
-  require trial.policy.has_happened_by(trial.now), trial.policy.notices.has(later)
+  require trial.policy.has_happened_by(trial.now)
+  require trial.policy.notices.has(notice), trial.policy.notices.has(later)
   require adds_payment(trial.policy, trial.payment, trial.paid, trial.now)
 
   spec first = Minute.start_of(notice.mailed)
@@ -118,14 +119,15 @@ proof fn payment_revives_nothing(trial: Trial, notice: Notice, later: Notice) {
       prove honored(trial.paid.payments, trial.rules.returned_checks, mailed)
         == in_hand(trial.paid.payments, mailed)
       catching_up_settles(
-        trial.paid.installments, trial.paid.payments, trial.rules.returned_checks, first, mailed,
+        trial.paid.installments, trial.paid.payments, trial.rules.returned_checks, notice.mailed,
+        mailed,
       )
     }
   }
 }
 
 proof fn payment_counts_for_notice(trial: Trial, notice: Notice, at: Minute) {
-  require trial.policy.has_happened_by(trial.now)
+  require trial.policy.has_happened_by(trial.now), trial.policy.notices.has(notice)
   require adds_payment(trial.policy, trial.payment, trial.paid, trial.now)
 
   spec is_enough = trial.payment.received <= at
@@ -298,11 +300,8 @@ proof fn offer_lifts(trial: Trial, offer: Offer, was: Cancellation, canceled: Ca
   prove canceled.is_justified(trial.paid, trial.rules, trial.orders)
 
   catching_up_settles(
-    trial.paid.installments,
-    trial.paid.payments,
-    trial.rules.returned_checks,
-    Minute.start_of(canceled.notice.mailed),
-    received,
+    trial.paid.installments, trial.paid.payments, trial.rules.returned_checks,
+    canceled.notice.mailed, received,
   )
 
   // No notice runs out once the household has caught up.
