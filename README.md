@@ -114,7 +114,7 @@ A due date means the one that grace has moved it to. A notice is valid if it gav
 - Which event a refusal names.
 - The table of states and their FIPS codes. Every pair of letters is tried with every county prefix, against a second list.
 
-15,000 made-up policies are compared with an independent day-by-day model, and 6,000 of them have orders that may have terms. About a third last over a year, with long windows, at dates across the calendar. The rest are crowded into a month, and in about half of those most checks come back. 5,000 are tried again with an insurer that waits for Monday, half of them with extra orders that begin on a Sunday or a Monday. All of their quotes are tried in full, a cent short and a minute late. test/large.sh runs 100,000 policies through the built command, under an order with and without terms and with the wait for Monday, and test/lost-output.sh gives it a full disk.
+15,000 made-up policies are compared with an independent day-by-day model, and 6,000 of them have orders that may have terms. About a third last over a year, with long windows, at dates across the calendar. The rest are crowded into a month, and in about half of those most checks come back. 5,000 are tried again with an insurer that waits for Monday, half of them with extra orders that begin on a Sunday or a Monday, and 4,000 with amounts on their notices. All of their quotes are tried in full, a cent short and a minute late. test/large.sh runs 100,000 policies through the built command, under an order with and without terms and with the wait for Monday, and test/lost-output.sh gives it a full disk.
 
 ## What's checked at run time
 A state and its counties are checked whenever an address or an order is read, built or changed. So is an order's `grace_through`.

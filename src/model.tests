@@ -21,6 +21,7 @@ pub fn ticks_from(first_day: Int, days: Int) -> List<Minute> {
 pub data FiledNotice {
   notice: Notice,
   left_to_pay: Usd,
+  sent_in: Usd = 0,  // What counts toward a printed amount.
   paid: Minute? = none,
   ran_out: Minute? = none,
   replaced: Date? = none,
@@ -28,6 +29,14 @@ pub data FiledNotice {
 }
 
 fn FiledNotice.is_open(self) -> Bool { @paid is none and @replaced is none and @withdrawn is none }
+
+fn FiledNotice.remainder(self) -> Usd {
+  if @notice.amount is some(printed) and printed - @sent_in < @left_to_pay {
+    printed - @sent_in
+  } else {
+    @left_to_pay
+  }
+}
 
 pub fn FiledNotice.paid_in_time(self) -> Minute? {
   if @replaced is not none { return none }
@@ -74,6 +83,7 @@ fn Clerk.close_books(edit self, day: Date, policy: Policy, orders: [Order]) {
 }
 
 fn Clerk.post(edit self, now: Minute, policy: Policy, rules: Rules) {
+  var just_in = Usd(0)
   for payment in policy.payments {
     if payment.returned is some(date) {
       if date.day_number() == day_number(payment.received) { continue }
@@ -85,6 +95,7 @@ fn Clerk.post(edit self, now: Minute, policy: Policy, rules: Rules) {
           for edit filed in @pile {
             was_credited = filed.notice.mailed.day_number() * 1440 < Int(payment.received)
             if was_credited { filed.left_to_pay += payment.amount }
+            if filed.notice.mailed <= payment.received.date() { filed.sent_in -= payment.amount }
           }
         }
       }
@@ -95,6 +106,7 @@ fn Clerk.post(edit self, now: Minute, policy: Policy, rules: Rules) {
     if is_worthless(payment, rules) {
       @bad_checks += payment.amount
     } else {
+      just_in += payment.amount
       for edit filed in @pile { filed.left_to_pay -= payment.amount }
     }
   }
@@ -105,11 +117,13 @@ fn Clerk.post(edit self, now: Minute, policy: Policy, rules: Rules) {
       @pile.push(FiledNotice { notice, left_to_pay: @balance })
     }
   }
+
+  for edit filed in @pile { filed.sent_in += just_in }
 }
 
 fn Clerk.go_through_pile(edit self, now: Minute, policy: Policy, rules: Rules, orders: [Order]) {
   for edit filed in @pile {
-    if filed.is_open() and filed.left_to_pay <= 0 { filed.paid = now }
+    if filed.is_open() and filed.remainder() <= 0 { filed.paid = now }
 
     is_due = filed.notice.cancels <= now
       and policy.term.from <= now
@@ -124,6 +138,11 @@ fn Clerk.go_through_pile(edit self, now: Minute, policy: Policy, rules: Rules, o
   }
 }
 
+fn only_prints_less(sent: Notice, other: Notice) -> Bool {
+  less = sent.amount else return false
+  sent == Notice { ..other, amount: less } and (other.amount is not some(more) or less < more)
+}
+
 // This waits for the end of the day, when the clerk knows which notices ran out during it.
 fn Clerk.set_aside_replaced(edit self, today: Date, policy: Policy) {
   filed_today = @pile.map(filed => filed.notice).filter(notice => notice.mailed == today)
@@ -133,6 +152,7 @@ fn Clerk.set_aside_replaced(edit self, today: Date, policy: Policy) {
     was_set_aside = filed.replaced is not none or filed.withdrawn is not none
     is_followed = sent_today.any(sent => sent.cancels > filed.notice.cancels)
       or (filed.notice.mailed != today and not filed_today.is_empty())
+      or filed_today.any(sent => only_prints_less(sent, filed.notice))
     if is_followed and not was_paid and filed.ran_out is none and not was_set_aside {
       filed.replaced = today
     }

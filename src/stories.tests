@@ -17,7 +17,8 @@ const usual_stories = short_stories + 3000
 const stories_without_terms = usual_stories + 3000
 const stories_left_to_chance = stories_without_terms + 4500
 const stories_without_waiting = stories_left_to_chance + 1500
-const stories = stories_without_waiting + stories_without_waiting / 3
+const stories_without_amounts = stories_without_waiting + stories_without_waiting / 3
+const stories = stories_without_amounts + stories_without_amounts / 5
 
 // A story lasts 32 steps of `pace` days each. A household that's hard up sends more checks, each
 // for the least amount, and most of them come back.
@@ -96,6 +97,13 @@ data Story { setting: Setting, policy: Policy, rules: Rules, orders: List<Order>
 // A story has a loss at every tick so far.
 fn Story.new(seed: Int) -> Story {
   var rng = random.new(u64(seed))
+
+  // Every fifth story is told again, with amounts on its notices.
+  if seed >= stories_without_amounts {
+    var retold = Story((seed - stories_without_amounts) * 5)
+    retold.print_amounts(edit rng)
+    return retold
+  }
 
   // Every third story is told again, with an insurer that waits for Monday.
   if seed >= stories_without_waiting {
@@ -200,6 +208,23 @@ fn Story.add_storms_on_weekends(edit self, edit rng: Rng) {
   }
 }
 
+// Chance seldom gives notices that differ only in amount, or a payment just as a mailing day
+// begins. So this adds some of each.
+fn Story.print_amounts(edit self, edit rng: Rng) {
+  @policy.notices += @policy.notices.filter(_ => rng.below(4) == 0)
+  for edit notice in @policy.notices {
+    if rng.below(4) != 0 { notice.amount = some_amount(edit rng) }
+    if rng.below(6) == 0 {
+      returned: Date? = if rng.below(3) == 0 { @now.date() } else { none }
+      @policy.payments.push(Payment {
+        received: Minute.start_of(notice.mailed),
+        amount: 50,
+        returned,
+      })
+    }
+  }
+}
+
 fn Story.assess(self) -> Assessment { assess(@policy, @rules, @orders, @now) }
 
 test "the timeline and each loss agree with the model" {
@@ -277,7 +302,7 @@ test "the stories have reinstatements that only a stopped clock allows" {
 
 test "the stories have cancellations that wait for Monday, and then for an order" {
   var for_monday = 0, for_an_order = 0
-  for seed in stories_without_waiting..stories {
+  for seed in stories_without_waiting..stories_without_amounts {
     story = Story(seed)
     for ruling in story.assess().notices {
       unpaid = ruling.outcome.unpaid() else continue
@@ -294,8 +319,28 @@ test "the stories have cancellations that wait for Monday, and then for an order
   expect for_monday >= 100 and for_an_order >= 20
 }
 
+test "the stories have notices that only their printed amounts pay, or replace" {
+  var paid = 0, replaced = 0
+  for seed in stories_without_amounts..stories {
+    var story = Story(seed)
+    printed = story.assess().notices.map(ruling => ruling.outcome)
+    for edit notice in story.policy.notices { notice.amount = none }
+    blank = story.assess().notices.map(ruling => ruling.outcome)
+    if printed.count(outcome => outcome is :paid(_)) > blank.count(outcome => outcome is :paid(_)) {
+      paid += 1
+    }
+
+    if printed.count(outcome => outcome is :replaced(_))
+        > blank.count(outcome => outcome is :replaced(_)) {
+      replaced += 1
+    }
+  }
+
+  expect paid >= 100 and replaced >= 100
+}
+
 test "an insurer that waits for Monday never cancels on a weekend" {
-  for seed in stories_without_waiting..stories {
+  for seed in stories_without_waiting..stories_without_amounts {
     for canceled in Story(seed).assess().cancellations {
       expect (seed, model.is_weekend(canceled.at)) == (seed, false)
     }

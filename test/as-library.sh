@@ -85,6 +85,11 @@ fn main() {
     Console.print("waits until {canceled.at}")
   }
 
+  policy.notices[0].amount = 700
+  if inforce.assess(policy, rules, [order], found.as_of).payment_needed is :stop_cancellation(demand) {
+    Console.print("the printed {demand.amount} will do")
+  }
+
   _ = inforce.assess(policy, rules, [order], minute("2026-09-27T09:00")) catch refusal {
     Console.print("{refusal}")
     return
@@ -101,6 +106,7 @@ pay 1200.00 by 2026-11-23T00:00
 withdrawn on 2026-09-23
 2026-10-01 is deferred to 2026-11-30
 waits until 2026-11-23T12:00
+the printed 700.00 will do
 a loss is dated 2026-09-28T15:10, which is after as_of
 END
 
