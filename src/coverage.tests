@@ -5,6 +5,7 @@ import ./fixtures {
   september_notice, usual_rules,
 }
 import ./losses { Reason }
+import ./moratorium { Pause }
 import ./policy { Loss, Notice }
 import ./timeline { Span }
 
@@ -192,13 +193,19 @@ test "a replaced notice explains a loss during its pause only until it's replace
   expect loss_at(each("10-20T00:00", "11-05T12:00"), [], notices, orders) == (true, :not_canceled)
 }
 
-test "an order that begins during the wait for Monday keeps a loss covered, but isn't a pause" {
+test "an order that begins during the wait for Monday is named, and explains a loss under it" {
+  (at, reason) = each<(Str, Reason)>(
+    ("09-19T15:00", :not_canceled),
+    ("09-20T00:00", :paused_by_order),
+    ("09-21T12:00", :paused_by_order),
+    ("09-30T23:59", :paused_by_order),
+  )
   policy = Policy {
     ..autumn_policy([], [saturday_notice()]),
-    losses: [Loss { id: "roof", at: minute(each("09-19T15:00", "09-21T12:00", "09-30T23:59")) }],
+    losses: [Loss { id: "roof", at: minute(at) }],
   }
 
   found = assess(policy, monday_rules, [order("09-20", "09-30")], minute("12-31T12:00"))
-  expect found.losses[0].in_force and found.losses[0].reason == :not_canceled
-  expect found.notices[0].pause is none
+  expect found.losses[0].in_force and found.losses[0].reason == reason
+  expect found.notices[0].pause == Pause { orders: ["EO 1"], through: minute("09-30T23:59") }
 }

@@ -57,7 +57,7 @@ test "the owner's cases for orders with terms" with scenarios {
 }
 
 test "the owner's cases for waiting until Monday" with scenarios {
-  name = each("saturday", "edges", "payments", "after-order", "term", "replaced", "false")
+  name = each("saturday", "edges", "payments", "after-order", "term", "replaced", "false", "pauses")
   with_tool(() => {
     expect run_command("", input: case_text("monday-{name}.json"))
       == CommandResult { stdout: case_text("monday-{name}.answers") }
