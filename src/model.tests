@@ -26,6 +26,7 @@ pub data FiledNotice {
   ran_out: Minute? = none,
   replaced: Date? = none,
   withdrawn: (Date, Text)? = none,  // The date, and the order's name.
+  held_at: List<Minute> = [],  // The ticks at which an order kept it from canceling the policy.
 }
 
 fn FiledNotice.is_open(self) -> Bool { @paid is none and @replaced is none and @withdrawn is none }
@@ -138,6 +139,12 @@ fn Clerk.go_through_pile(edit self, now: Minute, policy: Policy, rules: Rules, o
   }
 }
 
+fn Clerk.note_held_notices(edit self, now: Minute) {
+  for edit filed in @pile {
+    if filed.is_open() and filed.notice.cancels <= now { filed.held_at.push(now) }
+  }
+}
+
 fn only_prints_less(sent: Notice, other: Notice) -> Bool {
   less = sent.amount else return false
   sent == Notice { ..other, amount: less } and (other.amount is not some(more) or less < more)
@@ -155,6 +162,7 @@ fn Clerk.set_aside_replaced(edit self, today: Date, policy: Policy) {
       or filed_today.any(sent => only_prints_less(sent, filed.notice))
     if is_followed and not was_paid and filed.ran_out is none and not was_set_aside {
       filed.replaced = today
+      filed.held_at.retain(at => at.date() < today)
     }
   }
 }
@@ -174,6 +182,24 @@ fn shelters(order: Order, now: Minute, policy: Policy) -> Bool {
 
 fn is_sheltered(now: Minute, policy: Policy, orders: [Order]) -> Bool {
   orders.any(order => shelters(order, now, policy))
+}
+
+// The orders that shelter the home, in turn, from a notice's own time until it runs out, and on to
+// the end of that protection.
+pub fn FiledNotice.held_by(self, policy: Policy, orders: [Order]) -> List<Order> {
+  end = min(@ran_out else policy.term.until, policy.term.until)
+  var held = List<Order>(), now = max(@notice.cancels, policy.term.from)
+  loop {
+    is_still_held = held.last() is some(last) and shelters(last, now, policy)
+    if not is_still_held
+        and orders.first_where(order => shelters(order, now, policy)) is some(next) {
+      held.push(next)
+    }
+
+    was_sheltered = is_sheltered(now, policy, orders)
+    now = Minute((day_number(now) + 1) * 1440)
+    if now >= end and not was_sheltered { return held }
+  }
 }
 
 pub fn is_weekend(now: Minute) -> Bool {
@@ -217,7 +243,10 @@ pub fn work_through(ticks: [Minute], policy: Policy, rules: Rules, orders: [Orde
       clerk.waited = 0
     }
 
-    if clerk.canceled is none { clerk.covered.add(now) }
+    if clerk.canceled is none {
+      clerk.covered.add(now)
+      if is_due and is_sheltered(now, policy, orders) { clerk.note_held_notices(now) }
+    }
   }
 
   clerk

@@ -7,7 +7,7 @@ import ./coverage { Assessment, assess }
 import ./fixtures { day, home }
 import ./losses { Reason }
 import ./model
-import ./moratorium { Area, Order }
+import ./moratorium { Area, Order, Pause }
 import ./policy { Loss, Notice, Policy, Rules }
 import ./quote { Arrears, Quote }
 import ./timeline { Span }
@@ -267,6 +267,29 @@ test "each notice is paid, replaced or withdrawn just when the model says" {
       }
 
       expect (seed, withdrawn) == (seed, filed?.withdrawn)
+    }
+  }
+}
+
+test "each pause names the orders that hold its notice in the model, and explains just their losses" {
+  for seed in 0..stories {
+    story = Story(seed)
+    found = story.assess()
+    clerk = model.work_through(story.setting.ticks(), story.policy, story.rules, story.orders)
+    for ruling in found.notices {
+      filed = clerk.pile.first_where(filed => filed.notice == ruling.notice)
+      held = filed?.held_by(story.policy, story.orders) else []
+      pause = held.last().map(last => Pause {
+        orders: held.map(order => order.name),
+        through: Minute.end_of(last.through),
+      })
+
+      expect (seed, ruling.pause) == (seed, pause)
+    }
+
+    held_at = Set.of(clerk.pile.flat_map(filed => filed.held_at))
+    for answer in found.losses {
+      expect (seed, answer.reason is :paused_by_order) == (seed, held_at.has(answer.loss.at))
     }
   }
 }
