@@ -1,8 +1,5 @@
 # Notes
 
-## Open question
-- With `waits_for_monday`, an order can begin during the wait and protect the home at noon on Monday. The ticket would cancel at that noon, and rule 2 forbids it, so the cancellation waits for that order to end too. Should the answer name that order? For now it doesn't: a `pause` is still only the protection that runs from the notice's own time, so `takes_effect` is later with nothing to say why, and a loss under that order is in force as `not_canceled`, not `paused_by_order`.
-
 ## Rules that must always hold
 1. A notice that gave too little warning never cancels my policy.
 2. A moratorium protects only the addresses and dates that it names, and my policy is never canceled while one protects it. Only a term that it states, such as grace, has an effect after its last day.
@@ -44,9 +41,10 @@
 - Every order in the file counts, with all of its terms, even if it begins after `as_of`.
 - A reinstatement with no gap covers a loss that happened before the payment. An insurer that never wants this sets `no_gap_days` to 0.
 - The days for reinstating run from the minute that the cancellation took effect, and stop when the term ends. A second notice doesn't restart them.
-- A loss's reason is `paused_by_order` only during an unpaid notice's `pause`, from its own time on. It's `notice_withdrawn` once both the withdrawal's date and the notice's own time have come, and `void_notice` from a void notice's own time on, each only while something is overdue. A cancellation that stands comes first, then a pause, then a withdrawn notice, and then a void one.
+- A loss's reason is `paused_by_order` only during an unpaid notice's `pause`, from its own time on, and while an order protects the home. It's `notice_withdrawn` once both the withdrawal's date and the notice's own time have come, and `void_notice` from a void notice's own time on, each only while something is overdue. A cancellation that stands comes first, then a pause, then a withdrawn notice, and then a void one.
 - Of notices that run out in the same minute, the earlier one cancels. Rulings are listed by when each takes effect, or else by the notice's own time, and then with the earlier notice first.
-- A ruling's `pause` is the protection that runs from the notice's own time. It's shown whole, even if the notice was paid before the order began, or was replaced or withdrawn, or the term ended first, so it doesn't mean that a cancellation was held up. The wait for Monday is no part of it, and nor is an order that begins during the wait.
+- A ruling's `pause` is the protection that runs from the notice's own time, and each stretch of it that begins during a wait for Monday, before the notice runs out. It's shown whole, even if the notice was paid before the order began, or was replaced or withdrawn, or the term ended first, so it doesn't mean that a cancellation was held up. The wait alone is no pause.
+- A pause names the first order in the file that protects the home as a stretch begins, and then the first that does so each time the one that it named ends. So an order that only overlaps those may not be named.
 - If several notices are pending, the quote is the amount that settles them all, by the earliest deadline.
 - An offer to reinstate ends when another installment becomes overdue or the time for no gap runs out. `last_chance` is the final deadline.
 - A payment, returned check, mailing or loss that's dated after `as_of` is refused, as is an unknown field.

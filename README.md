@@ -33,9 +33,9 @@ In an order or an address, the state must be one of the 50 states, DC, AS, GU, M
 | `returned_checks` | With `never_paid`, a bad check neither stops a cancellation nor reinstates. With `need_new_notice`, what it did before it came back stands |
 | `waits_for_monday` | Optional. With `true`, a cancellation that would take effect from 00:00 on Saturday until noon on Monday takes effect at 12:00 on that Monday. `false` is the same as leaving it out |
 
-**A notice that waits for Monday runs out at the new time for every purpose.** A payment by that minute is in time, and the days for reinstating run from it. That includes a cancellation as a term begins or an order ends. The wait isn't a `pause`, and a loss during it is in force. Due dates and the deadlines for reinstating can still fall on a weekend, and holidays are ordinary days.
+**A notice that waits for Monday runs out at the new time for every purpose.** A payment by that minute is in time, and the days for reinstating run from it. That includes a cancellation as a term begins or an order ends. The wait alone isn't a `pause`, and a loss during it is in force. Due dates and the deadlines for reinstating can still fall on a weekend, and holidays are ordinary days.
 
-If an order begins during the wait and protects the home at that noon, the cancellation waits for the order to end too, and for Monday again if need be. `takes_effect` shows that, but the order isn't listed as a `pause`.
+If an order begins during the wait and protects the home at that noon, the cancellation waits for the order to end too, and for Monday again if need be. The `pause` takes in each stretch of protection that begins during a wait, before the notice runs out, even a Sunday alone. It names their orders in turn, and `through` is the last stretch's end. A loss in it is `paused_by_order` only while an order protects the home.
 
 ### An order's terms
 Every order pauses cancellations, on just its own dates. It may also have any of three terms, which apply only to the homes that it names. [examples/relief.json](examples/relief.json) has an order with all three, from September 23 through November 22, and a home for each.
@@ -114,7 +114,7 @@ A due date means the one that grace has moved it to. A notice is valid if it gav
 - Which event a refusal names.
 - The table of states and their FIPS codes. Every pair of letters is tried with every county prefix, against a second list.
 
-15,000 made-up policies are compared with an independent day-by-day model, and 6,000 of them have orders that may have terms. About a third last over a year, with long windows, at dates across the calendar. The rest are crowded into a month, and in about half of those most checks come back. 5,000 are tried again with an insurer that waits for Monday, half of them with extra orders that begin on a Sunday or a Monday, and 4,000 with amounts on their notices. All of their quotes are tried in full, a cent short and a minute late. test/large.sh runs 100,000 policies through the built command, under an order with and without terms and with the wait for Monday, and test/lost-output.sh gives it a full disk.
+15,000 made-up policies, with their pauses, are compared with an independent day-by-day model, and 6,000 of them have orders that may have terms. About a third last over a year, with long windows, at dates across the calendar. The rest are crowded into a month, and in about half of those most checks come back. 5,000 are tried again with an insurer that waits for Monday, half of them with extra orders that begin on a Sunday or a Monday, and 4,000 with amounts on their notices. All of their quotes are tried in full, a cent short and a minute late. test/large.sh runs 100,000 policies through the built command, under an order with and without terms and with the wait for Monday, and test/lost-output.sh gives it a full disk.
 
 ## What's checked at run time
 A state and its counties are checked whenever an address or an order is read, built or changed. So is an order's `grace_through`.

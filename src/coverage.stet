@@ -121,7 +121,7 @@ pub fn assess(policy: Policy, rules: Rules, orders: [Order], as_of: Minute) -> A
   Assessment {
     policy: policy.number,
     as_of,
-    losses: policy.losses.map(loss => answer(loss, history, account)),
+    losses: policy.losses.map(loss => answer(loss, history, account, policy.address, orders)),
     payment_needed: payment_needed(graced, rules, orders, history, as_of),
     timeline: history.timeline,
     notices: history.rulings,

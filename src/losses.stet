@@ -2,7 +2,7 @@
 import ./account { Account, fallen_due, in_hand }
 import ./calendar { Minute }
 import ./history { Cancellation, History, are_cancellations_of, are_rulings_of }
-import ./moratorium { Order }
+import ./moratorium { Address, Order }
 import ./notices { Ruling, is_held_up, is_void_notice, withdrawal_time, withdraws }
 import ./policy { Loss, Policy, Rules }
 
@@ -61,15 +61,27 @@ pub spec fn Reason.is_true_at(
   }
 }
 
-pub fn answer(loss: Loss, history: History, account: Account) -> Answer {
+pub fn answer(
+  loss: Loss,
+  history: History,
+  account: Account,
+  home: Address,
+  orders: [Order],
+) -> Answer {
   Answer {
     loss,
     in_force: history.timeline.covers(loss.at),
-    reason: reason_at(loss.at, history, account),
+    reason: reason_at(loss.at, history, account, home, orders),
   }
 }
 
-fn reason_at(at: Minute, history: History, account: Account) -> Reason {
+fn reason_at(
+  at: Minute,
+  history: History,
+  account: Account,
+  home: Address,
+  orders: [Order],
+) -> Reason {
   if not history.timeline.term.contains(at) { return :outside_term }
 
   lapse = history.cancellations.first_where(
@@ -80,7 +92,10 @@ fn reason_at(at: Minute, history: History, account: Account) -> Reason {
     return if reinstatement.left_gap { :reinstated_after_loss } else { :reinstated_without_gap }
   }
 
-  if history.rulings.any(ruling => is_paused_at(ruling, at)) { return :paused_by_order }
+  // Only on a weekend can a pause have minutes that no order protects.
+  is_paused = history.rulings.any(ruling => is_paused_at(ruling, at))
+    and (at.end_of_weekend() is none or orders.any(order => order.protects(home, at)))
+  if is_paused { return :paused_by_order }
 
   // A withdrawn or void notice only explains anything while the household is behind.
   is_withdrawn =

@@ -79,10 +79,16 @@ pub spec fn is_protected(orders: [Order], address: Address, at: Minute) -> Bool 
   any order in orders { names(order, address, at) }
 }
 
-// An unbroken stretch of protection, which may pass from one order to the next.
+// The protection that holds up a notice, which may pass from one order to the next. Only a wait for
+// Monday can break it into several stretches.
 pub data Pause { orders: List<Text>, through: Minute }
 
-// Returns the pause that holds up a cancellation that's due at `due`, if there is one.
+internal fn Pause.take_in(edit self, later: Pause) {
+  @orders.extend(later.orders)
+  @through = later.through
+}
+
+// Returns the unbroken stretch that holds up a cancellation that's due at `due`, if there is one.
 pub fn find_pause(orders: [Order], address: Address, due: Minute) -> Pause? {
   claim (result is not none) == is_protected(orders, address, due)
 

@@ -194,7 +194,22 @@ pub spec fn runs_out(
   is_first_chance(at, notice, policy, rules, orders) and is_open(notice, at, policy, rules, orders)
 }
 
-// Whether the notice's own time has come by this minute, and orders have protected the home since.
+// Whether the notice's own time has come by this minute, and it has been barred ever since.
+spec fn is_put_off(
+  notice: Notice,
+  at: Minute,
+  policy: Policy,
+  rules: Rules,
+  orders: [Order],
+) -> Bool {
+  notice.cancels <= at and every since: Minute {
+    if notice.cancels <= since <= at and policy.term.from <= since {
+      is_barred(since, policy, rules, orders)
+    }
+  }
+}
+
+// Whether an order protects the home in this minute from an open notice that's been put off.
 pub spec fn is_held_up(
   notice: Notice,
   at: Minute,
@@ -202,11 +217,9 @@ pub spec fn is_held_up(
   rules: Rules,
   orders: [Order],
 ) -> Bool {
-  is_open(notice, at, policy, rules, orders) and notice.cancels <= at and every since: Minute {
-    if notice.cancels <= since <= at and policy.term.from <= since {
-      is_protected(orders, policy.address, since)
-    }
-  }
+  is_open(notice, at, policy, rules, orders)
+    and is_put_off(notice, at, policy, rules, orders)
+    and is_protected(orders, policy.address, at)
 }
 
 // Whether a ruling says just when its notice is void, is held up, is paid, is replaced, is
@@ -274,11 +287,17 @@ spec fn is_first_to_reach(
 }
 
 spec fn Ruling.has_right_pause(self, policy: Policy, rules: Rules, orders: [Order]) -> Bool {
-  every at: Minute {
+  has_true_end = if @pause is some(pause) {
+    is_put_off(@notice, pause.through, policy, rules, orders)
+      and is_protected(orders, policy.address, pause.through)
+  }
+
+  has_true_end and every at: Minute {
     if policy.term.contains(at) {
       is_held_up(@notice, at, policy, rules, orders)
         == (@pause is some(pause)
           and @notice.cancels <= at <= pause.through
+          and is_protected(orders, policy.address, at)
           and (@outcome is not :paid(paid) or at < paid.at)
           and (@outcome is not :replaced(replaced) or day_of(at) < replaced.on.day_number())
           and (@outcome is not :withdrawn(withdrawn) or day_of(at) < withdrawn.on.day_number()))
@@ -453,10 +472,10 @@ fn judge(notice: Notice, next: Notice?, policy: Policy, rules: Rules, orders: [O
   if demanded <= 0 { return Ruling { notice, outcome: :nothing_overdue } }
 
   due = max(notice.cancels, policy.term.from)
-  pause = find_pause(orders, policy.address, due)
+  var pause = find_pause(orders, policy.address, due)
   unpaused = after_pause(due, pause, policy)
   deadline = if rules.waits_for_monday {
-    wait_for_monday(unpaused, policy, orders)
+    wait_for_monday(unpaused, edit pause, policy, orders)
   } else {
     unpaused
   }
@@ -527,9 +546,35 @@ fn after_pause(due: Minute, pause: Pause?, policy: Policy) -> Minute {
   Minute(min(if pause is some(held) { held.through + 1 } else { due }, policy.term.until))
 }
 
-// An order may protect the home by noon on Monday, and may itself end on a weekend, so a
-// cancellation can wait more than once.
-fn wait_for_monday(from: Minute, policy: Policy, orders: [Order]) -> Minute {
+// Whether the pause lasts through each protected minute from one time up to another.
+spec fn is_in_pause(
+  from: Minute,
+  until: Minute,
+  pause: Pause?,
+  policy: Policy,
+  orders: [Order],
+) -> Bool {
+  every at: Minute {
+    if from <= at < until and is_protected(orders, policy.address, at) {
+      pause is some(held) and at <= held.through
+    }
+  }
+}
+
+// Whether the pause ends in a protected minute, and only weekends and orders lead up to that.
+spec fn ends_a_wait(pause: Pause?, from: Minute, policy: Policy, orders: [Order]) -> Bool {
+  held = pause else return false
+  from < policy.term.until
+    and from <= held.through
+    and is_protected(orders, policy.address, held.through)
+    and every at: Minute {
+      if from <= at <= held.through { is_weekend(at) or is_protected(orders, policy.address, at) }
+    }
+}
+
+// An order may begin at any midnight in the wait, and its stretch of protection joins the pause. It
+// may itself end on a weekend, so a cancellation can wait more than once.
+fn wait_for_monday(from: Minute, edit pause: Pause?, policy: Policy, orders: [Order]) -> Minute {
   proved require from <= policy.term.until
   proved require from == policy.term.until or not is_protected(orders, policy.address, from)
 
@@ -544,11 +589,29 @@ fn wait_for_monday(from: Minute, policy: Policy, orders: [Order]) -> Minute {
     }
   }
 
+  // The pause takes in all the protection that the cancellation waits through, and no other.
+  claim is_in_pause(from, result, pause, policy, orders)
+  claim pause == old pause or ends_a_wait(pause, from, policy, orders)
+
   var at = from
   while at < policy.term.until and at.end_of_weekend() is some(noon) {
+    invariant at == policy.term.until or not is_protected(orders, policy.address, at)
+    invariant is_in_pause(from, at, pause, policy, orders)
+    invariant pause == old pause or ends_a_wait(pause, from, policy, orders)
     decreases Int(policy.term.until) - Int(at)
 
-    at = after_pause(noon, find_pause(orders, policy.address, noon), policy)
+    next = min(Minute.end_of(at.date()) + 1, noon)
+    prove every minute: Minute {
+      if at <= minute < next { not is_protected(orders, policy.address, minute) }
+    }
+
+    if next >= policy.term.until { return policy.term.until }
+
+    stretch = find_pause(orders, policy.address, next)
+    at = after_pause(next, stretch, policy)
+    if stretch is some(later) {
+      if edit pause is some(earlier) { earlier.take_in(later) } else { pause = later }
+    }
   }
 
   at

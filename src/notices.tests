@@ -337,3 +337,30 @@ test "an order that begins during the wait for Monday can withdraw the notice" {
   expect monday_outcome([withdrawing(from, from)]) == withdrawn(from)
   expect monday_outcome([withdrawing("09-22", "09-30")]) == cancels("09-21T12:00", 100)
 }
+
+fn monday_pause(orders: [Order], until: Str = "12-31T00:01") -> Pause? {
+  policy = Policy { ..autumn_policy([], [saturday_notice()]), term: span("01-01T00:01", until) }
+  judge_all(policy, monday_rules, orders)[0].pause
+}
+
+test "a pause takes in each stretch of protection that begins during a wait" {
+  orders = [
+    order("10-06", "10-31", name: "too late"),
+    order("10-04", "10-04", name: "a Sunday"),
+    order("09-28", "10-02", name: "second week"),
+    order("09-21", "09-25", name: "first week"),
+    order("09-10", "09-19", name: "at its time"),
+  ]
+  expect monday_pause(orders) == Pause {
+    orders: ["at its time", "first week", "second week", "a Sunday"],
+    through: minute("10-04T23:59"),
+  }
+
+  expect monday_outcome(orders) == cancels("10-05T12:00", 100)
+}
+
+test "a stretch joins the pause, whole, only if it begins before the term ends" {
+  orders = [order("09-20", "9999-12-31")]
+  expect monday_pause(orders, "09-20T00:00") is none
+  expect monday_pause(orders, "09-20T00:01")?.through == minute("9999-12-31T23:59")
+}

@@ -330,7 +330,8 @@ test "the stories have cancellations that wait for Monday, and then for an order
     for ruling in story.assess().notices {
       unpaid = ruling.outcome.unpaid() else continue
       due = max(ruling.notice.cancels, story.policy.term.from)
-      if ruling.pause is not none or unpaid.takes_effect == due { continue }
+      is_paused = story.orders.any(order => order.protects(story.policy.address, due))
+      if is_paused or unpaid.takes_effect == due { continue }
       if Int(unpaid.takes_effect) - Int(due) < 3 * 1440 {
         for_monday += 1
       } else {
