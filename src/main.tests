@@ -95,6 +95,21 @@ test "a notice's amount is checked like a payment's" with scenarios {
   })
 }
 
+test "a policy that's listed twice for one term is refused by its number" with scenarios {
+  with_tool(() => {
+    ran = run_command("", input: case_text("listed-twice.json"))
+    expect ran.exit_code == 1 and ran.stdout == ""
+    expect ran.stderr.contains("policy HO-1042: ") and ran.stderr.contains("overlap")
+  })
+}
+
+test "a policy may be listed for each of two terms that touch" with scenarios {
+  with_tool(() => {
+    expect run_command("", input: case_text("renewed.json"))
+      == CommandResult { stdout: case_text("renewed.answers") }
+  })
+}
+
 test "leaving out waits_for_monday is the same as false" with scenarios {
   input = case_text("monday-false.json").replace(`, "waits_for_monday": false`, "")
   expect not input.contains("waits_for_monday")

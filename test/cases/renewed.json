@@ -1,0 +1,19 @@
+{
+  "as_of": "2026-10-05T09:00",
+  "rules": {"notice_days": 10, "mailing_days": 2, "reinstatement_days": 30, "no_gap_days": 5, "returned_checks": "never_paid"},
+  "orders": [],
+  "policies": [
+    {"number": "HO-1042", "address": {"state": "FL", "county": "12071", "zip": "33901"},
+     "term": {"from": "2026-03-01T00:01", "until": "2027-03-01T00:01"},
+     "installments": [{"due": "2026-09-01", "amount": 100}],
+     "payments": [{"received": "2026-09-01T10:00", "amount": 100}],
+     "notices": [],
+     "losses": [{"id": "L1", "at": "2026-09-28T14:00"}]},
+    {"number": "HO-1042", "address": {"state": "FL", "county": "12071", "zip": "33901"},
+     "term": {"from": "2025-03-01T00:01", "until": "2026-03-01T00:01"},
+     "installments": [{"due": "2025-09-01", "amount": 100}],
+     "payments": [{"received": "2025-09-01T10:00", "amount": 100}],
+     "notices": [],
+     "losses": []}
+  ]
+}
