@@ -28,6 +28,21 @@ pub fn CaseFile.assess(self) -> List<Assessment> fails RefusedPolicy {
     }
   }
 
+  // No moment of a policy gets two answers.
+  claim if succeeds {
+    every i, one in result {
+      every j, other in result {
+        every at: Minute {
+          if one.policy == other.policy
+              and one.timeline.term.contains(at)
+              and other.timeline.term.contains(at) {
+            i == j
+          }
+        }
+      }
+    }
+  }
+
   // A file is only refused if one of its policies is.
   claim if fails {
     any policy in @policies { assess(policy, @rules, @orders, @as_of) fails _ }
