@@ -48,3 +48,4 @@
 - If several notices are pending, the quote is the amount that settles them all, by the earliest deadline.
 - An offer to reinstate ends when another installment becomes overdue or the time for no gap runs out. `last_chance` is the final deadline.
 - A payment, returned check, mailing or loss that's dated after `as_of` is refused, as is an unknown field.
+- A file is refused for a policy that's listed twice before any of its policies is assessed. If several are, the message gives the one whose overlap begins first.

@@ -22,6 +22,8 @@ It reads a case file, or standard input, and prints a line of JSON for each poli
 
 [examples/storm.json](examples/storm.json) shows every field but that one, `waits_for_monday` and an order's optional terms, which are below. Times are local to the home, to the minute. An order's areas are `"statewide"`, `{"county": FIPS code}` or `{"zip": ZIP code}`. An invalid file gets no answers, a message that says where it's wrong, and exit code 1. A wrong option or a file that can't be read gets 2, and answers that couldn't be written get 3.
 
+A file is invalid if two entries have exactly the same `number` and terms that overlap, and the message gives that number. Terms that only touch are fine.
+
 In an order or an address, the state must be one of the 50 states, DC, AS, GU, MP, PR or VI, and a county must begin with that state's two-digit FIPS code. **A county's last three digits, and ZIP codes, are checked for form alone,** so a slip in those can still take away protection.
 
 | Insurer's rule | Meaning |
@@ -58,7 +60,7 @@ For the first and third terms, `false` is the same as leaving it out. An order c
 [NOTES.md](NOTES.md) has the finer rules.
 
 ## The library
-In your own project, run `stet add THIS_FOLDER insurer/inforce`, with any scope in place of `insurer`. Then `import insurer/inforce`, and call `inforce.assess(policy, rules, orders, as_of)`. It uses no clock or file. `CaseFile.parse` reads the same inputs from JSON.
+In your own project, run `stet add THIS_FOLDER insurer/inforce`, with any scope in place of `insurer`. Then `import insurer/inforce`, and call `inforce.assess(policy, rules, orders, as_of)`. It uses no clock or file. `CaseFile.parse` reads the same inputs from JSON, and `CaseFile.assess` answers for a whole file. That's the call which refuses a policy that's listed twice, with `listed_twice`, since `inforce.assess` sees one policy at a time.
 
 An `Address` or an `Order` can't hold an unknown state or another state's county, and code that tries to build one panics. Check data from outside first, with `State.of(code)` and `county.is_in(state)`. `CaseFile.parse` fails with an error that says where.
 
@@ -101,7 +103,7 @@ A due date means the one that grace has moved it to. A notice is valid if it gav
 
 **Refusals and the command**
 - `assess` refuses a policy only for an event after `as_of` or a total that's too large, and always then.
-- `CaseFile.assess` gives each policy its own assessment, in order, under the file's rules and all of its orders.
+- `CaseFile.assess` gives each policy its own assessment, in order, under the file's rules and all of its orders. It refuses a file in which entries with the same number have overlapping terms, and otherwise only one with a policy that `assess` refuses.
 - Once it has accepted its options, the command only exits with 0 if writing its answers reported no error.
 
 **Where the proofs stop.** The claims define words such as "enough warning", "overdue" and "caught up" in spec functions, which follow NOTES.md. They can't show that those rules are the ones that the law asks for. They rely on the standard library's dates, and say nothing about a call that panics or never ends.

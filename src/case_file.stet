@@ -43,9 +43,14 @@ pub fn CaseFile.assess(self) -> List<Assessment> fails RefusedPolicy {
     }
   }
 
-  // A file is only refused if one of its policies is.
+  // A file is only refused if one of its policies is, or is listed twice.
   claim if fails {
-    any policy in @policies { assess(policy, @rules, @orders, @as_of) fails _ }
+    has_overlap(@policies)
+      or any policy in @policies { assess(policy, @rules, @orders, @as_of) fails _ }
+  }
+
+  if find_listed_twice(@policies) is some(number) {
+    fail RefusedPolicy { number, refusal: :listed_twice }
   }
 
   @policies.map(policy => {
@@ -53,4 +58,54 @@ pub fn CaseFile.assess(self) -> List<Assessment> fails RefusedPolicy {
       fail RefusedPolicy { number: policy.number, refusal }
     }
   })
+}
+
+spec fn overlap(one: Policy, other: Policy) -> Bool {
+  one.number == other.number
+    and one.term.from < other.term.until
+    and other.term.from < one.term.until
+}
+
+spec fn has_overlap(policies: [Policy]) -> Bool {
+  any i, one in policies {
+    any j, other in policies { i != j and overlap(one, other) }
+  }
+}
+
+// Returns a number that has overlapping terms, if there is one. In order of their starts, each term
+// only has to be compared with the last one for its number.
+fn find_listed_twice(policies: [Policy]) -> Text? {
+  claim (result is not none) == has_overlap(policies)
+  claim if result is some(number) {
+    any i, one in policies {
+      any j, other in policies { i != j and overlap(one, other) and one.number == number }
+    }
+  }
+
+  positions = List.filled_by(policies.size, i => i).sorted_by(i => policies[i].term.from)
+  var ends = Map<Text, Minute>()
+  for done, i in positions {
+    invariant every k in 0..done {
+      ends.get(policies[positions[k]].number) is some(end)
+        and policies[positions[k]].term.until <= end
+    }
+
+    invariant every number, end in ends {
+      any k in 0..done {
+        policies[positions[k]].number == number and policies[positions[k]].term.until == end
+      }
+    }
+
+    invariant every later in 0..done {
+      every earlier in 0..later {
+        not overlap(policies[positions[earlier]], policies[positions[later]])
+      }
+    }
+
+    policy = policies[i]
+    if ends.get(policy.number) is some(end) and policy.term.from < end { return policy.number }
+    ends[policy.number] = policy.term.until
+  }
+
+  none
 }

@@ -1,3 +1,6 @@
+import ./fixtures { autumn_policy, minute, usual_rules }
+import ./timeline { Span }
+
 // Each place is at the position of its FIPS code, from 00 to 78. A dash is a code that has none.
 const by_fips_code = """
   -  AL AK -  AZ AR CA -  CO CT
@@ -59,4 +62,29 @@ test "of all pairs of letters and county prefixes, just the real ones are accept
 test "a county's last three digits, and a ZIP code, are checked for form alone" {
   expect accepts_address("FL", each("12000", "12999"))
   expect accepts_order("FL", `{"zip": "99501"}`)
+}
+
+// An entry is a policy's number, and the minutes in which its term begins and ends.
+fn refusal_of(entries: [(Str, Int, Int)]) -> RefusedPolicy? {
+  policies = entries.map(((number, from, until)) => Policy {
+    ..autumn_policy([], []),
+    number,
+    term: Span { from: Minute(from), until: Minute(until) },
+  })
+
+  file = CaseFile { as_of: minute("10-05T09:00"), rules: usual_rules, orders: [], policies }
+  _ = file.assess() catch refused { return refused }
+  none
+}
+
+test "terms under one number may not share a minute, wherever they're listed" {
+  (from, until) = each((10, 20), (0, 11), (19, 30), (12, 13), (0, 30))
+  var entries: List<(Str, Int, Int)> = [("HO-1", 10, 20), ("HO-2", 5, 15), ("HO-1", 40, 50)]
+  entries.insert(each(0..4), ("HO-1", from, until))
+  expect refusal_of(entries) == RefusedPolicy { number: "HO-1", refusal: :listed_twice }
+}
+
+test "terms may touch, and numbers have to be exactly the same" {
+  expect refusal_of([("HO-1", 10, 20), ("HO-1", 20, 30), ("HO-1", 0, 10)]) is none
+  expect refusal_of([("HO-1", 10, 20), (each("ho-1", "HO-1 ", "HO1", ""), 10, 20)]) is none
 }

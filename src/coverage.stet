@@ -30,13 +30,17 @@ pub table Event  | noun: Str {
   loss           | "a loss"
 }
 
-pub type Refusal = in_the_future(Event, Minute) | total_too_large
+pub type Refusal =
+  | in_the_future(Event, Minute)
+  | total_too_large
+  | listed_twice  // Only a case file is refused for this.
 
 pub Refusal is Shown {
   fn text(self) -> Text {
     match self {
       :in_the_future(event, at) => "{event.noun} is dated {at}, which is after as_of"
       :total_too_large => "the amounts are too large to add up"
+      :listed_twice => "it's listed twice, with terms that overlap"
     }
   }
 }

@@ -12,8 +12,8 @@ stet add "$library" insurer/inforce
 
 cat > src/main.stet <<'END'
 import insurer/inforce {
-  Address, County, Deferral, Installment, Loss, Minute, Notice, Order, Policy, Rules, Span, State,
-  Withdrawn,
+  Address, CaseFile, County, Deferral, Installment, Loss, Minute, Notice, Order, Policy, Rules, Span,
+  State, Withdrawn,
 }
 import time { Date }
 
@@ -90,6 +90,9 @@ fn main() {
     Console.print("the printed {demand.amount} will do")
   }
 
+  doubled = CaseFile { as_of: found.as_of, rules, orders: [], policies: [policy, policy] }
+  _ = doubled.assess() catch refused { Console.print("{refused}") }
+
   _ = inforce.assess(policy, rules, [order], minute("2026-09-27T09:00")) catch refusal {
     Console.print("{refusal}")
     return
@@ -107,6 +110,7 @@ withdrawn on 2026-09-23
 2026-10-01 is deferred to 2026-11-30
 waits until 2026-11-23T12:00
 the printed 700.00 will do
+policy HO-1: it's listed twice, with terms that overlap
 a loss is dated 2026-09-28T15:10, which is after as_of
 END
 
