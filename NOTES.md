@@ -35,7 +35,7 @@
 - With `never_paid`, a returned check can cancel a policy from a date that has passed. It does so from the time that the notice ran out, even if the check comes back during an order that began later, whether or not it withdraws notices, or after the time to reinstate. An insurer that doesn't want this chooses `need_new_notice`.
 - An order covers the whole of its first and last days, only within its state. It doesn't undo an earlier cancellation or extend a term.
 - A paused cancellation needs no new notice, and takes effect at the midnight when the protection ends, unless it then waits for Monday. A notice may be mailed during an order.
-- The days from an order's first through its `grace_through` are grace days. An installment that's due on one is due instead, for every purpose, on the last day of that unbroken run, which may pass to an order that overlaps it or begins the next day. It may move past the term's end, and is still quoted then.
+- The days from an order's first through its `grace_through` are grace days. An installment that's due on one is due instead, for every purpose, on the last day of that unbroken run, which may pass to an order that overlaps it or begins the next day. It may move past the term's end, and is then quoted only until the term ends.
 - `deferred` lists the installments that moved, paid or not, by old date and then by amount. One that was already due on a run's last day hasn't moved.
 - Only an order with `extends_reinstatement` extends the time to reinstate. The clock for both windows stops while it protects the home, and overlapping orders stop a minute once. A deadline of 00:00 on its first day moves to the midnight when it ends, and one that had passed stays passed.
 - Every order in the file counts, with all of its terms, even if it begins after `as_of`.

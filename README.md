@@ -26,6 +26,11 @@ A file is invalid if two entries have exactly the same `number` and terms that o
 
 In an order or an address, the state must be one of the 50 states, DC, AS, GU, MP, PR or VI, and a county must begin with that state's two-digit FIPS code. **A county's last three digits, and ZIP codes, are checked for form alone,** so a slip in those can still take away protection.
 
+Three things get no warning:
+- **A record that's entered twice counts twice,** such as an installment or a payment.
+- **Last term's notices can cancel this one,** as early as its first minute, if they're listed under it.
+- **Money that's kept after a cancellation isn't flagged,** even if it came too late to reinstate the policy.
+
 | Insurer's rule | Meaning |
 |-|-|
 | `notice_days` | The warning that a notice has to give |
@@ -47,7 +52,7 @@ Every order pauses cancellations, on just its own dates. It may also have any of
     "outcome":{"type":"withdrawn","on":"2026-09-23","order":"EO 1"}
     "in_force":true,"reason":"notice_withdrawn"
 
-**`"grace_through": "2026-11-30"`** makes grace days of those from the order's first through that date, which can't be earlier. An installment that's due on one is due instead on the last day of that unbroken run, which may pass from one order to another. The new date counts everywhere. Earlier installments don't move. If any moved, the line ends as the second home's does:
+**`"grace_through": "2026-11-30"`** makes grace days of those from the order's first through that date, which can't be earlier. An installment that's due on one is due instead on the last day of that unbroken run, which may pass from one order to another. The new date counts everywhere. Earlier installments don't move, and one that moves past the term's end is quoted only until the term ends. If any moved, the line ends as the second home's does:
 
     "deferred":[{"due":"2026-10-01","amount":100.00,"to":"2026-11-30"}]
 
@@ -113,10 +118,10 @@ A due date means the one that grace has moved it to. A notice is valid if it gav
 - The details in a ruling: the names of the orders in a pause, its end if the notice was paid, replaced or withdrawn or the term ended first, the days of warning, which way a void notice is void, and whether a notice that cancels nothing is shown as `paid`. So is which of two notices is named when both run out in the same minute, and the order of the rulings.
 - The order of `deferred`, and that it has an entry for each of several identical installments.
 - That an order for other homes changes nothing else in an answer, such as the rulings or the quote.
-- Which event a refusal names.
+- Which event or policy a refusal names.
 - The table of states and their FIPS codes. Every pair of letters is tried with every county prefix, against a second list.
 
-15,000 made-up policies, with their pauses, are compared with an independent day-by-day model, and 6,000 of them have orders that may have terms. About a third last over a year, with long windows, at dates across the calendar. The rest are crowded into a month, and in about half of those most checks come back. 5,000 are tried again with an insurer that waits for Monday, half of them with extra orders that begin on a Sunday or a Monday, and 4,000 with amounts on their notices. All of their quotes are tried in full, a cent short and a minute late. test/large.sh runs 100,000 policies through the built command, under an order with and without terms and with the wait for Monday, and test/lost-output.sh gives it a full disk.
+15,000 made-up policies, with their pauses, are compared with an independent day-by-day model, and 6,000 of them have orders that may have terms. About a third last over a year, with long windows, at dates across the calendar. The rest are crowded into a month, and in about half of those most checks come back. 5,000 are tried again with an insurer that waits for Monday, half of them with extra orders that begin on a Sunday or a Monday, and 4,000 with amounts on their notices. All of their quotes are tried in full, a cent short and a minute late. test/large.sh runs 100,000 policies through the built command, under an order with and without terms, with the wait for Monday, with printed amounts and with one listed twice, and then one policy with 100,000 notices. test/lost-output.sh gives it a full disk.
 
 ## What's checked at run time
 A state and its counties are checked whenever an address or an order is read, built or changed. So is an order's `grace_through`.

@@ -40,3 +40,31 @@ sed -e 's/"no_gap_days": 5/&, "waits_for_monday": true/' -e 's/2026-09-25T/2026-
   "$PROGRAM" > answers
 test "$(grep -c '"takes_effect":"2026-11-23T12:00"' answers)" = 50000
 test "$(grep -c '"takes_effect":"2026-09-28T12:00"' answers)" = 50000
+
+# Notices that print less than is overdue, and an order that begins during their wait for Monday.
+sed -e 's/"no_gap_days": 5/&, "waits_for_monday": true/' \
+    -e 's/2026-09-25T00:01"/2026-09-26T00:01", "amount": 150/' -e 's/2026-09-23/2026-09-27/' \
+    large.json | "$PROGRAM" > answers
+test "$(grep -c '"pause":{"orders":\["EO"\].*"paused_by_order".*"amount":150.00' answers)" = 50000
+
+# The first policy's number comes up again on the last.
+status=0
+sed 's/"HO-99999"/"HO-0"/' large.json | "$PROGRAM" > answers 2> errors || status=$?
+test $status = 1
+test ! -s answers
+grep -q "policy HO-0: " errors
+
+# One valid notice, 100,000 void reminders, and then a void notice for a later time.
+awk 'BEGIN {
+  print "{\"as_of\": \"2026-10-05T09:00\", \"rules\": {\"notice_days\": 10, \"mailing_days\": 2,"
+  print "\"reinstatement_days\": 30, \"no_gap_days\": 5, \"returned_checks\": \"never_paid\"},"
+  print "\"orders\": [], \"policies\": [{\"number\": \"HO-1\","
+  print "\"address\": {\"state\": \"FL\", \"county\": \"12071\", \"zip\": \"33901\"},"
+  print "\"term\": {\"from\": \"2026-01-01T00:01\", \"until\": \"2027-01-01T00:01\"},"
+  print "\"installments\": [{\"due\": \"2026-09-01\", \"amount\": 200}], \"notices\": ["
+  print "{\"mailed\": \"2026-09-03\", \"cancels\": \"2026-09-15T00:01\"},"
+  for (i = 1; i <= 100000; i++)
+    printf "{\"mailed\": \"2026-09-10\", \"cancels\": \"2026-09-15T00:01\", \"amount\": %d},\n", i
+  print "{\"mailed\": \"2026-09-14\", \"cancels\": \"2026-09-25T00:01\"}]}]}"
+}' | "$PROGRAM" > answers
+grep -q '"type":"replaced","on":"2026-09-14".*"cancellations":\[\]' answers
