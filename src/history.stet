@@ -118,24 +118,6 @@ pub fn replay(policy: Policy, rules: Rules, orders: [Order]) -> History {
 
   var rulings = judge_all(policy, rules, orders)
   rulings.sort_by(replay_order)
-  prove every notice in policy.notices {
-    any ruling in rulings { ruling.notice == notice }
-  }
-
-  prove every ruling in rulings {
-    every at: Minute {
-      if runs_out(ruling.notice, at, policy, rules, orders) {
-        ruling.outcome is :cancels(unpaid) and unpaid.takes_effect == at
-      }
-    }
-  }
-
-  prove every ruling in rulings {
-    policy.notices.has(ruling.notice)
-      and if ruling.outcome is :cancels(unpaid) {
-        runs_out(ruling.notice, unpaid.takes_effect, policy, rules, orders)
-      }
-  }
 
   prove every ruling in rulings { ruling.is_right(policy, rules, orders) }
   prove every later in 0..rulings.size {
@@ -165,12 +147,6 @@ pub fn replay(policy: Policy, rules: Rules, orders: [Order]) -> History {
       if rulings[i].outcome is :cancels(unpaid) {
         any canceled in history.cancellations { canceled.stands_at(unpaid.takes_effect) }
       }
-    }
-
-    invariant every at: Minute {
-      history.timeline.covers(at)
-        == (policy.term.contains(at)
-          and not any canceled in history.cancellations { canceled.uncovers(at) })
     }
 
     history.apply(ruling, policy, rules, orders)

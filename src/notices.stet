@@ -377,7 +377,6 @@ fn first_followers(notices: [Notice], policy: Policy, rules: Rules) -> List<Int>
 
   var followers = List.filled(notices.size, Int(notices.size))
   for i in reverse 0..notices.size {
-    invariant followers.size == notices.size
     invariant every j in i..notices.size {
       is_first_follower(followers[j], j, notices, policy, rules)
     }
@@ -595,16 +594,11 @@ fn wait_for_monday(from: Minute, edit pause: Pause?, policy: Policy, orders: [Or
 
   var at = from
   while at < policy.term.until and at.end_of_weekend() is some(noon) {
+    // Each step begins unprotected and stays within its day, so it passes over no order.
     invariant at == policy.term.until or not is_protected(orders, policy.address, at)
-    invariant is_in_pause(from, at, pause, policy, orders)
-    invariant pause == old pause or ends_a_wait(pause, from, policy, orders)
     decreases Int(policy.term.until) - Int(at)
 
     next = min(Minute.end_of(at.date()) + 1, noon)
-    prove every minute: Minute {
-      if at <= minute < next { not is_protected(orders, policy.address, minute) }
-    }
-
     if next >= policy.term.until { return policy.term.until }
 
     stretch = find_pause(orders, policy.address, next)

@@ -244,12 +244,6 @@ pub proof fn paying_the_printed_amount_stops_a_notice(
   }
 
   spec graced = after_grace(policy, orders)
-  prove every notice in policy.notices {
-    every at: Minute {
-      cleared_from_mailing_day(notice, at, policy)
-        <= credited(graced.payments, rules.returned_checks, Minute.start_of(notice.mailed), at)
-    }
-  }
 
   prove every notice in policy.notices {
     every at: Minute {

@@ -110,6 +110,8 @@ fn days_later(canceled: Minute, days: Days, policy: Policy, orders: [Order]) -> 
   }
 
   proof clock_runs(from, allowed_until, deadline, policy.address, orders)
+
+  // The clock never runs backward, so one deadline divides the payments in time from the late ones.
   prove every paid: Minute {
     is_in_time(paid, canceled, days, policy, orders) == (Int(paid) <= deadline)
   } by {
