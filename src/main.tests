@@ -13,6 +13,20 @@ fn with_tool(scene: fn()) {
   scenarios.run(main, autostart: false, files: [("storm.json", storm)], scene)
 }
 
+fn expect_answers(input: Str, answers: Str) {
+  with_tool(() => {
+    expect run_command("", input: input) == CommandResult { stdout: answers }
+  })
+}
+
+fn expect_refusal(input: Str, mentions: [Str]) {
+  with_tool(() => {
+    ran = run_command("", input: input)
+    expect ran.exit_code == 1 and ran.stdout == ""
+    for mention in mentions { expect ran.stderr.contains(mention) }
+  })
+}
+
 test "each policy gets a line of JSON" with scenarios {
   with_tool(() => {
     lines = run_command("storm.json").stdout.lines().map(line => Text(line))
@@ -26,58 +40,32 @@ test "each policy gets a line of JSON" with scenarios {
 }
 
 test "the whole answer, for several orders and an insurer with long windows" with scenarios {
-  with_tool(() => {
-    expect run_command("", input: two_storms)
-      == CommandResult { stdout: two_storms_answers.replace("\n  ", "").replace("\n ", "") }
-  })
+  expect_answers(two_storms, two_storms_answers.replace("\n  ", "").replace("\n ", ""))
 }
 
-// The owner gave these case files, and the answers that each must get.
+// The owner's cases. Beside each NAME.json is either NAME.answers, with all that the command must
+// print, or NAME.refusal, with a line for each thing that its message must mention.
 const cases = embed "../test/cases/"
 
-fn case_text(name: Str) -> Text {
-  (_, bytes) = cases.first_where(((file, _)) => file == name) else panic("no such case")
+fn find_case(file: Str) -> Text? {
+  (_, bytes) = try cases.first_where(((name, _)) => name == file)
   bytes.utf8_lossy()
 }
 
-test "the owner's cases for orders with terms" with scenarios {
-  name = each(
-    "withdrawn",
-    "withdrawn-or-left-alone",
-    "withdrawn-by-several",
-    "grace",
-    "grace-from-several",
-    "extended",
-    "all-terms",
-  )
-  with_tool(() => {
-    expect run_command("", input: case_text("{name}.json"))
-      == CommandResult { stdout: case_text("{name}.answers") }
-  })
+fn case_text(file: Str) -> Text { find_case(file) else panic("test/cases has no {file}") }
+
+fn case_names() -> List<Text> {
+  Set.of(cases.map(((file, _)) => Text(file.cut_last('.').0))).keys()
 }
 
-test "the owner's cases for waiting until Monday" with scenarios {
-  name = each("saturday", "edges", "payments", "after-order", "term", "replaced", "false", "pauses")
-  with_tool(() => {
-    expect run_command("", input: case_text("monday-{name}.json"))
-      == CommandResult { stdout: case_text("monday-{name}.answers") }
-  })
-}
-
-test "the owner's cases for a notice that replaces another" with scenarios {
-  name = each("by-short", "after-bad-check", "or-left-alone")
-  with_tool(() => {
-    expect run_command("", input: case_text("replaced-{name}.json"))
-      == CommandResult { stdout: case_text("replaced-{name}.answers") }
-  })
-}
-
-test "the owner's cases for a notice that prints an amount" with scenarios {
-  name = each("paid", "quoted")
-  with_tool(() => {
-    expect run_command("", input: case_text("amount-{name}.json"))
-      == CommandResult { stdout: case_text("amount-{name}.answers") }
-  })
+test "each of the owner's cases gets its answers, or is refused" with scenarios {
+  name = each(case_names())
+  input = case_text("{name}.json")
+  if find_case("{name}.refusal") is some(mentions) {
+    expect_refusal(input, mentions.lines())
+  } else {
+    expect_answers(input, case_text("{name}.answers"))
+  }
 }
 
 test "a notice's amount is checked like a payment's" with scenarios {
@@ -88,52 +76,19 @@ test "a notice's amount is checked like a payment's" with scenarios {
     ("true", "must be a number"),
   )
   input = case_text("amount-zero.json").replace(`"amount": 0`, `"amount": ` + amount)
-  with_tool(() => {
-    ran = run_command("", input: input)
-    expect ran.exit_code == 1 and ran.stdout == ""
-    expect ran.stderr.contains("policies[0].notices[0].amount") and ran.stderr.contains(why)
-  })
-}
-
-test "a policy that's listed twice for one term is refused by its number" with scenarios {
-  with_tool(() => {
-    ran = run_command("", input: case_text("listed-twice.json"))
-    expect ran.exit_code == 1 and ran.stdout == ""
-    expect ran.stderr.contains("policy HO-1042: ") and ran.stderr.contains("overlap")
-  })
-}
-
-test "a policy may be listed for each of two terms that touch" with scenarios {
-  with_tool(() => {
-    expect run_command("", input: case_text("renewed.json"))
-      == CommandResult { stdout: case_text("renewed.answers") }
-  })
+  expect_refusal(input, ["policies[0].notices[0].amount", why])
 }
 
 test "leaving out waits_for_monday is the same as false" with scenarios {
   input = case_text("monday-false.json").replace(`, "waits_for_monday": false`, "")
   expect not input.contains("waits_for_monday")
-  with_tool(() => {
-    expect run_command("", input: input)
-      == CommandResult { stdout: case_text("monday-false.answers") }
-  })
+  expect_answers(input, case_text("monday-false.answers"))
 }
 
 test "any other value for waits_for_monday is refused and located" with scenarios {
   value = each(`"yes"`, `"true"`, "1", "0", "null", "[]")
-  with_tool(() => {
-    ran = run_command("", input: case_text("monday-not-a-bool.json").replace(`"yes"`, value))
-    expect ran.exit_code == 1 and ran.stdout == ""
-    expect ran.stderr.contains("rules.waits_for_monday")
-  })
-}
-
-test "grace that ends before its order begins is refused and located" with scenarios {
-  with_tool(() => {
-    ran = run_command("", input: case_text("grace-too-early.json"))
-    expect ran.exit_code == 1 and ran.stdout == ""
-    expect ran.stderr.contains("orders[1]") and ran.stderr.contains("grace_through")
-  })
+  input = case_text("monday-not-a-bool.json").replace(`"yes"`, value)
+  expect_refusal(input, ["rules.waits_for_monday"])
 }
 
 test "the example with all three terms gives what README.md shows" with scenarios {
@@ -188,11 +143,7 @@ test "a mistake in the file is located, and nothing is answered" with scenarios 
     ("750}", "92233720368547758.07}", "policy HO-1003: the amounts are too large to add up"),
     ("2026-10-02", "2062-10-02", "policy HO-1003: a loss is dated 2062-10-02T06:00"),
   )
-  with_tool(() => {
-    ran = run_command("", input: storm.replace(right, wrong))
-    expect ran.exit_code == 1 and ran.stdout == ""
-    expect ran.stderr.contains(place)
-  })
+  expect_refusal(storm.replace(right, wrong), [place])
 }
 
 test "an unknown state, or another state's county, is refused and located" with scenarios {
@@ -202,11 +153,7 @@ test "an unknown state, or another state's county, is refused and located" with 
     (`"FL", "county": "12071"`, `"LF", "county": "12071"`, "policies[0].address.state"),
     (`"county": "12071", "zip"`, `"county": "21071", "zip"`, "policies[0].address"),
   )
-  with_tool(() => {
-    ran = run_command("", input: storm.replace(right, wrong))
-    expect ran.exit_code == 1 and ran.stdout == ""
-    expect ran.stderr.contains(place)
-  })
+  expect_refusal(storm.replace(right, wrong), [place])
 }
 
 test "a file that's missing" with scenarios {

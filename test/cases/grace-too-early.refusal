@@ -1,0 +1,2 @@
+orders[1]
+grace_through

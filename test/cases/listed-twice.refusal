@@ -1,0 +1,2 @@
+policy HO-1042: it's listed twice
+overlap

@@ -1,0 +1,1 @@
+rules.waits_for_monday
