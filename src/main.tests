@@ -156,10 +156,19 @@ test "an unknown state, or another state's county, is refused and located" with 
   expect_refusal(storm.replace(right, wrong), [place])
 }
 
-test "a file that's missing" with scenarios {
+test "a case file may be in another folder" with scenarios {
   with_tool(() => {
-    expect run_command("x")
-      == CommandResult { exit_code: 2, stderr: "inforce: \"x\": no such file or folder\n" }
+    scenarios.write_file("claims/october.json", case_text("lapses-twice.json"))
+    expect run_command("claims/october.json")
+      == CommandResult { stdout: case_text("lapses-twice.answers") }
+  })
+}
+
+test "a file that's missing" with scenarios {
+  file = each("x", "missing.json")
+  with_tool(() => {
+    expect run_command(file)
+      == CommandResult { exit_code: 2, stderr: "inforce: \"{file}\": no such file or folder\n" }
   })
 }
 

@@ -1,0 +1,1 @@
+HO-2
