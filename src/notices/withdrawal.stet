@@ -1,0 +1,44 @@
+// Finds the order that withdraws a notice.
+part of notices
+
+// If any order withdraws the notice, this one does, since the others come to it no sooner.
+fn first_withdrawal(notice: Notice, policy: Policy, orders: [Order]) -> Withdrawn? {
+  claim if result is some(first) {
+    any i, order in orders {
+      first.order == order.name
+        and is_first_to_reach(i, Minute.start_of(first.on), notice, policy, orders)
+    }
+  } else {
+    every order in orders { not reaches(order, notice, policy) }
+  }
+
+  var first: Withdrawn? = none
+  spec var position = 0
+  for done, order in orders {
+    invariant if first is some(found) {
+      0 <= position < done
+        and found.order == orders[position].name
+        and is_first_to_reach(position, Minute.start_of(found.on), notice, policy, orders[..done])
+    } else {
+      every i in 0..done { not reaches(orders[i], notice, policy) }
+    }
+
+    if not order.withdraws_notices or order.through < notice.mailed { continue }
+    on = max(order.from, notice.mailed)
+    if (first is not some(found) or on < found.on) and order.applies_to(policy.address) {
+      first = Withdrawn { on, order: order.name }
+      spec position = done
+    }
+  }
+
+  first
+}
+
+// Whether a notice was unpaid and hadn't run out when this day began, and wasn't replaced before
+// it.
+fn can_withdraw_on(date: Date, deadline: Minute, paid: Minute?, replaced: Date?) -> Bool {
+  midnight = Minute.start_of(date)
+  midnight < deadline
+    and (paid is not some(at) or midnight < at)
+    and (replaced is not some(on) or midnight <= Minute.start_of(on))
+}

@@ -1,0 +1,61 @@
+// The terms that only the proofs about notices use.
+part of notices
+
+spec fn are_in_mailing_order(notices: [Notice]) -> Bool {
+  every later in 0..notices.size {
+    every earlier in 0..later { not is_later(notices[earlier], notices[later]) }
+  }
+}
+
+// Whether `next` is the position of the first notice that follows the one at `i`, or else the end.
+spec fn is_first_follower(
+  next: Int,
+  i: Int,
+  notices: [Notice],
+  policy: Policy,
+  rules: Rules,
+) -> Bool {
+  0 <= i < next <= notices.size
+    and (next == notices.size or follows(notices[next], notices[i], policy, rules))
+    and every j in i + 1..next { not follows(notices[j], notices[i], policy, rules) }
+}
+
+// Whether `next` is the first to be mailed of the notices that follow this one.
+spec fn is_next(next: Notice?, notice: Notice, policy: Policy, rules: Rules) -> Bool {
+  is_first = every later in policy.notices {
+    if follows(later, notice, policy, rules) {
+      next is some(first) and first.mailed.day_number() <= later.mailed.day_number()
+    }
+  }
+
+  is_first
+    and if next is some(first) {
+      policy.notices.has(first) and follows(first, notice, policy, rules)
+    }
+}
+
+// Whether the pause lasts through each protected minute from one time up to another.
+spec fn is_in_pause(
+  from: Minute,
+  until: Minute,
+  pause: Pause?,
+  policy: Policy,
+  orders: [Order],
+) -> Bool {
+  every at: Minute {
+    if from <= at < until and is_protected(orders, policy.address, at) {
+      pause is some(held) and at <= held.through
+    }
+  }
+}
+
+// Whether the pause ends in a protected minute, and only weekends and orders lead up to that.
+spec fn ends_a_wait(pause: Pause?, from: Minute, policy: Policy, orders: [Order]) -> Bool {
+  held = pause else return false
+  from < policy.term.until
+    and from <= held.through
+    and is_protected(orders, policy.address, held.through)
+    and every at: Minute {
+      if from <= at <= held.through { is_weekend(at) or is_protected(orders, policy.address, at) }
+    }
+}
