@@ -1,4 +1,7 @@
 // Decides whether a notice cancels the policy, and when. Start at `judge`.
+//
+// A function named `compute_x` is the running code for the spec function `x`. They're written
+// separately, so that one slip can't change both.
 
 // What the claims mean. These parts never run.
 part notices/definitions, notices/right_ruling, proofs/notices
@@ -22,7 +25,7 @@ pub data Unpaid { takes_effect: Minute, amount: Usd }
 pub type Outcome =
   | too_little_warning(Warning)
   | nothing_overdue       // No installment was overdue on the day that it was mailed.
-  | paid(Paid)            // What it asked for was paid in time.
+  | paid(Paid)            // All that was overdue, or else its printed amount, was paid in time.
   | replaced(Replaced)    // A later notice was mailed while this one was still open.
   | withdrawn(Withdrawn)  // An order withdrew it while it was still open.
   | term_ends_first
@@ -51,8 +54,7 @@ fn Warning.is_short(self) -> Bool { @days_given < @days_needed }
 fn is_valid(notice: Notice, policy: Policy, rules: Rules) -> Bool {
   claim result == not is_void_notice(notice, policy, rules)
 
-  not Warning.of(notice, rules).is_short()
-    and policy.account(rules).overdue(Minute.start_of(notice.mailed)) > 0
+  not Warning.of(notice, rules).is_short() and compute_asked_for(notice, policy.account(rules)) > 0
 }
 
 // Judges each of a policy's notices. It's for the replay to say which find it already canceled.
@@ -64,22 +66,28 @@ pub fn judge_all(policy: Policy, rules: Rules, orders: [Order]) -> List<Ruling> 
   }
 
   mailings = policy.notices.sorted_by(notice => notice.mailing_order())
-  followers = first_followers(mailings, policy, rules)
+  follower_positions = find_follower_positions(mailings, policy, rules)
   policy.notices.map(notice => {
     position = mailings.partition_point(other => other.mailing_order() < notice.mailing_order())
-    next = mailings.get(followers[position])
+    follower = mailings.get(follower_positions[position])
 
     // These make the proof quicker and steadier.
     prove position < mailings.size and mailings[position].mailing_order() == notice.mailing_order()
-    prove is_next(next, notice, policy, rules)
+    prove is_first_follower(follower, notice, policy, rules)
 
-    judge(notice, next, policy, rules, orders)
+    judge(notice, follower, policy, rules, orders)
   })
 }
 
-// If any notice replaces this one, `next` does, since the others were mailed no sooner.
-fn judge(notice: Notice, next: Notice?, policy: Policy, rules: Rules, orders: [Order]) -> Ruling {
-  proved require is_next(next, notice, policy, rules)
+// If any notice replaces this one, `follower` does, since the others were mailed no sooner.
+fn judge(
+  notice: Notice,
+  follower: Notice?,
+  policy: Policy,
+  rules: Rules,
+  orders: [Order],
+) -> Ruling {
+  proved require is_first_follower(follower, notice, policy, rules)
 
   claim result.notice == notice
   claim result.is_right(policy, rules, orders)
@@ -112,9 +120,9 @@ fn judge(notice: Notice, next: Notice?, policy: Policy, rules: Rules, orders: [O
   }
 
   account = policy.account(rules)
-  mailed = Minute.start_of(notice.mailed)
-  demanded = account.overdue(mailed)
-  if demanded <= 0 { return Ruling { notice, outcome: :nothing_overdue } }
+  spec mailed = Minute.start_of(notice.mailed)
+  asked_amount = compute_asked_for(notice, account)
+  if asked_amount <= 0 { return Ruling { notice, outcome: :nothing_overdue } }
 
   due = max(notice.cancels, policy.term.from)
   var pause = find_pause(orders, policy.address, due)
@@ -125,8 +133,9 @@ fn judge(notice: Notice, next: Notice?, policy: Policy, rules: Rules, orders: [O
     unpaused
   }
 
-  paid =
-    account.first_receipt(at => at <= deadline and remainder(notice, demanded, account, at) <= 0)
+  paid = account.first_receipt(
+    at => at <= deadline and compute_left_to_pay(notice, asked_amount, account, at) <= 0
+  )
 
   // Credit only grows when a payment arrives, so no other minute can be the first.
   prove every at: Minute {
@@ -154,7 +163,7 @@ fn judge(notice: Notice, next: Notice?, policy: Policy, rules: Rules, orders: [O
       == (Minute.end_of(later.mailed) < deadline)
   }
 
-  replaced: Date? = if next is some(later) and is_open_on(later.mailed, deadline, paid) {
+  replaced: Date? = if follower is some(later) and is_open_on(later.mailed, deadline, paid) {
     later.mailed
   } else {
     none
@@ -172,7 +181,7 @@ fn judge(notice: Notice, next: Notice?, policy: Policy, rules: Rules, orders: [O
   } else {
     :cancels(Unpaid {
       takes_effect: deadline,
-      amount: remainder(notice, demanded, account, deadline),
+      amount: compute_left_to_pay(notice, asked_amount, account, deadline),
     })
   }
 

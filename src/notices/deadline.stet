@@ -33,11 +33,11 @@ fn wait_for_monday(from: Minute, edit pause: Pause?, policy: Policy, orders: [Or
     invariant at == policy.term.until or not is_protected(orders, policy.address, at)
     decreases Int(policy.term.until) - Int(at)
 
-    next = min(Minute.end_of(at.date()) + 1, noon)
-    if next >= policy.term.until { return policy.term.until }
+    step_end = min(Minute.end_of(at.date()) + 1, noon)
+    if step_end >= policy.term.until { return policy.term.until }
 
-    stretch = find_pause(orders, policy.address, next)
-    at = after_pause(next, stretch, policy)
+    stretch = find_pause(orders, policy.address, step_end)
+    at = after_pause(step_end, stretch, policy)
     if stretch is some(later) {
       if edit pause is some(earlier) { earlier.take_in(later) } else { pause = later }
     }

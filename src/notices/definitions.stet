@@ -1,4 +1,4 @@
-// The rules for notices, as the claims word them. Nothing here runs, or shares code with what does.
+// The rules for notices, as the claims word them. Nothing here runs.
 part of notices
 
 pub spec fn gave_enough_warning(notice: Notice, rules: Rules) -> Bool {
@@ -30,13 +30,14 @@ pub spec fn is_first_chance(
     }
 }
 
-// What was overdue at the start of the day that the notice was mailed.
+// A notice asks for all that was overdue at the start of its mailing day, whatever amount it
+// prints.
 pub spec fn asked_for(notice: Notice, policy: Policy) -> Usd {
   mailed = Minute.start_of(notice.mailed)
   fallen_due(policy.installments, mailed) - in_hand(policy.payments, mailed)
 }
 
-// What's left of that, or of the printed amount if that's less.
+// What's left of what the notice asks for, or of the amount that it prints if less is left of that.
 pub spec fn left_to_pay(notice: Notice, at: Minute, policy: Policy, rules: Rules) -> Usd {
   mailed = Minute.start_of(notice.mailed)
   of_asked =
@@ -55,7 +56,7 @@ pub spec fn is_void_notice(notice: Notice, policy: Policy, rules: Rules) -> Bool
 }
 
 // Whether `later` was mailed after the notice, or with it and for a later time, or differs only in
-// asking for less.
+// printing a smaller amount. One that prints none counts as printing the largest.
 pub spec fn is_later(later: Notice, notice: Notice) -> Bool {
   if notice.mailed.day_number() != later.mailed.day_number() {
     notice.mailed.day_number() < later.mailed.day_number()

@@ -1,39 +1,41 @@
 // Finds the later notice that replaces an earlier one.
 part of notices
 
-fn can_replace(later: Notice, notice: Notice, policy: Policy, rules: Rules) -> Bool {
+fn compute_follows(later: Notice, notice: Notice, policy: Policy, rules: Rules) -> Bool {
   claim result == follows(later, notice, policy, rules)
 
   notice.mailing_order() < later.mailing_order()
     and (notice.cancels < later.cancels or is_valid(later, policy, rules))
 }
 
-// If one notice can't replace another, then neither can those that can't replace the first.
-// Skipping them keeps this linear, however many void notices there are.
-fn first_followers(notices: [Notice], policy: Policy, rules: Rules) -> List<Int> {
+// Returns the position of each notice's first follower, or the list's size if it has none. If B
+// doesn't follow A, then neither does any notice before B's first follower. Skipping those keeps
+// this linear, however many void notices there are.
+fn find_follower_positions(notices: [Notice], policy: Policy, rules: Rules) -> List<Int> {
   proved require are_in_mailing_order(notices)
 
   claim result.size == notices.size
-  claim every i, next in result { is_first_follower(next, i, notices, policy, rules) }
+  claim every i, position in result { is_first_follower_at(position, i, notices, policy, rules) }
 
-  var followers = List.filled(notices.size, Int(notices.size))
+  var positions = List.filled(notices.size, Int(notices.size))
   for i in reverse 0..notices.size {
     invariant every j in i..notices.size {
-      is_first_follower(followers[j], j, notices, policy, rules)
+      is_first_follower_at(positions[j], j, notices, policy, rules)
     }
 
-    var next = i + 1
-    while next < notices.size and not can_replace(notices[next], notices[i], policy, rules) {
-      invariant i < next <= notices.size
-      invariant every j in i + 1..next { not follows(notices[j], notices[i], policy, rules) }
+    var position = i + 1
+    while position < notices.size
+        and not compute_follows(notices[position], notices[i], policy, rules) {
+      invariant i < position <= notices.size
+      invariant every j in i + 1..position { not follows(notices[j], notices[i], policy, rules) }
 
-      next = followers[next]
+      position = positions[position]
     }
 
-    followers[i] = next
+    positions[i] = position
   }
 
-  followers
+  positions
 }
 
 // Whether a notice was unpaid when this day began, and runs out on a later day.

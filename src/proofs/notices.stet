@@ -7,29 +7,30 @@ spec fn are_in_mailing_order(notices: [Notice]) -> Bool {
   }
 }
 
-// Whether `next` is the position of the first notice that follows the one at `i`, or else the end.
-spec fn is_first_follower(
-  next: Int,
+// Whether the first notice that follows the one at `i` is at `position`, which is the end if none
+// does.
+spec fn is_first_follower_at(
+  position: Int,
   i: Int,
   notices: [Notice],
   policy: Policy,
   rules: Rules,
 ) -> Bool {
-  0 <= i < next <= notices.size
-    and (next == notices.size or follows(notices[next], notices[i], policy, rules))
-    and every j in i + 1..next { not follows(notices[j], notices[i], policy, rules) }
+  0 <= i < position <= notices.size
+    and (position == notices.size or follows(notices[position], notices[i], policy, rules))
+    and every j in i + 1..position { not follows(notices[j], notices[i], policy, rules) }
 }
 
-// Whether `next` is the first to be mailed of the notices that follow this one.
-spec fn is_next(next: Notice?, notice: Notice, policy: Policy, rules: Rules) -> Bool {
+// Whether `follower` is the first to be mailed of the notices that follow this one.
+spec fn is_first_follower(follower: Notice?, notice: Notice, policy: Policy, rules: Rules) -> Bool {
   is_first = every later in policy.notices {
     if follows(later, notice, policy, rules) {
-      next is some(first) and first.mailed.day_number() <= later.mailed.day_number()
+      follower is some(first) and first.mailed.day_number() <= later.mailed.day_number()
     }
   }
 
   is_first
-    and if next is some(first) {
+    and if follower is some(first) {
       policy.notices.has(first) and follows(first, notice, policy, rules)
     }
 }
