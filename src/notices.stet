@@ -120,7 +120,6 @@ fn judge(
   }
 
   account = policy.account(rules)
-  spec mailed = Minute.start_of(notice.mailed)
   asked_amount = compute_asked_for(notice, account)
   if asked_amount <= 0 { return Ruling { notice, outcome: :nothing_overdue } }
 
@@ -143,8 +142,18 @@ fn judge(
       paid is some(first) and first <= at
     }
   } by {
-    credit_comes_with_a_receipt(policy.payments, rules.returned_checks, mailed, at)
-    credit_comes_with_a_receipt(policy.payments, rules.returned_checks, mailed + 1, at)
+    credit_comes_with_a_receipt(
+      policy.payments,
+      rules.returned_checks,
+      printed_counts_from(notice),
+      at,
+    )
+    credit_comes_with_a_receipt(
+      policy.payments,
+      rules.returned_checks,
+      asked_counts_from(notice),
+      at,
+    )
   }
 
   prove every at: Minute {

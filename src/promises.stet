@@ -5,8 +5,7 @@ part proofs/promises, proofs/other_homes
 
 import time { Date }
 import ./account {
-  Installment, Payment, Usd, billed_through, catching_up_settles, credited, fallen_due, has_receipt,
-  honored, in_hand,
+  Installment, Payment, Usd, billed_through, credited, fallen_due, has_receipt, honored, in_hand,
 }
 import ./calendar { Minute, day_of }
 import ./coverage { Assessment, assess }
@@ -14,7 +13,8 @@ import ./grace { after_grace, grace_gives_one_schedule, later_bills_fall_due_no_
 import ./history { Cancellation, are_cancellations_of }
 import ./moratorium { Address, Order, is_protected, names_home }
 import ./notices {
-  asked_for, is_first_chance, is_later, is_paid_by, is_void_notice, left_to_pay, replaces, runs_out,
+  asked_counts_from, asked_for, is_first_chance, is_later, is_paid_by, is_void_notice, left_to_pay,
+  printed_counts_from, replaces, runs_out,
 }
 import ./policy { Notice, Policy, Rules }
 import ./quote { Demand, Offer, is_canceled_for_good, is_largest_pending }
@@ -28,19 +28,9 @@ spec fn cleared_through(date: Date, policy: Policy) -> Usd {
   })
 }
 
-spec fn cleared_since_mailing(notice: Notice, through: Minute, policy: Policy) -> Usd {
+spec fn cleared_between(from: Minute, through: Minute, policy: Policy) -> Usd {
   policy.payments.sum(payment => {
-    counts =
-      payment.returned is none and Minute.start_of(notice.mailed) < payment.received <= through
-    if counts { payment.amount } else { Usd(0) }
-  })
-}
-
-// This takes in a payment at 00:00 on the mailing day.
-spec fn cleared_from_mailing_day(notice: Notice, through: Minute, policy: Policy) -> Usd {
-  policy.payments.sum(payment => {
-    counts =
-      payment.returned is none and Minute.start_of(notice.mailed) <= payment.received <= through
+    counts = payment.returned is none and from <= payment.received <= through
     if counts { payment.amount } else { Usd(0) }
   })
 }
@@ -205,7 +195,7 @@ pub proof fn paying_a_notice_stops_it(
 
   claim if assess(policy, rules, orders, as_of) returns found {
     every canceled in found.cancellations {
-      cleared_since_mailing(canceled.notice, canceled.at, policy)
+      cleared_between(asked_counts_from(canceled.notice), canceled.at, policy)
         < asked_for(canceled.notice, graced)
     }
   }
@@ -213,15 +203,15 @@ pub proof fn paying_a_notice_stops_it(
   // A payment that cleared is credited under either rule for returned checks.
   prove every notice in policy.notices {
     every at: Minute {
-      cleared_since_mailing(notice, at, policy)
-        <= credited(graced.payments, rules.returned_checks, Minute.start_of(notice.mailed) + 1, at)
+      cleared_between(asked_counts_from(notice), at, policy)
+        <= credited(graced.payments, rules.returned_checks, asked_counts_from(notice), at)
     }
   }
 
   prove every notice in policy.notices {
     every at: Minute {
       if runs_out(notice, at, graced, rules, orders) {
-        cleared_since_mailing(notice, at, policy) < asked_for(notice, graced)
+        cleared_between(asked_counts_from(notice), at, policy) < asked_for(notice, graced)
       }
     }
   }
@@ -238,7 +228,7 @@ pub proof fn paying_the_printed_amount_stops_a_notice(
   claim if assess(policy, rules, orders, as_of) returns found {
     every canceled in found.cancellations {
       if canceled.notice.amount is some(printed) {
-        cleared_from_mailing_day(canceled.notice, canceled.at, policy) < printed
+        cleared_between(printed_counts_from(canceled.notice), canceled.at, policy) < printed
       }
     }
   }
@@ -248,7 +238,7 @@ pub proof fn paying_the_printed_amount_stops_a_notice(
   prove every notice in policy.notices {
     every at: Minute {
       if runs_out(notice, at, graced, rules, orders) and notice.amount is some(printed) {
-        cleared_from_mailing_day(notice, at, policy) < printed
+        cleared_between(printed_counts_from(notice), at, policy) < printed
       }
     }
   }
@@ -276,9 +266,9 @@ pub proof fn paying_the_latest_notice_is_enough(
   require is_latest_valid(latest, graced, rules)
   require every at: Minute {
     if is_first_chance(at, latest, policy, rules, orders) {
-      asked_for(latest, graced) <= cleared_since_mailing(latest, at, policy)
+      asked_for(latest, graced) <= cleared_between(asked_counts_from(latest), at, policy)
         or (latest.amount is some(printed)
-          and printed <= cleared_from_mailing_day(latest, at, policy))
+          and printed <= cleared_between(printed_counts_from(latest), at, policy))
     }
   }
 
@@ -345,10 +335,10 @@ pub proof fn a_paid_notice_was_paid_with_money_in_hand(
   claim if assess(policy, rules, orders, as_of) returns found {
     every ruling in found.notices {
       if ruling.outcome is :paid(paid) {
-        mailed = Minute.start_of(ruling.notice.mailed)
-        asked_for(ruling.notice, graced) <= held_from(mailed + 1, paid.at, policy)
+        asked_for(ruling.notice, graced)
+            <= held_from(asked_counts_from(ruling.notice), paid.at, policy)
           or (ruling.notice.amount is some(printed)
-            and printed <= held_from(mailed, paid.at, policy))
+            and printed <= held_from(printed_counts_from(ruling.notice), paid.at, policy))
       }
     }
   }

@@ -37,13 +37,20 @@ pub spec fn asked_for(notice: Notice, policy: Policy) -> Usd {
   fallen_due(policy.installments, mailed) - in_hand(policy.payments, mailed)
 }
 
+// Payments count toward what a notice asks for from 00:01 on its mailing day. One at 00:00 has
+// already come off what was overdue, and mustn't count twice.
+pub spec fn asked_counts_from(notice: Notice) -> Minute { Minute.start_of(notice.mailed) + 1 }
+
+// Payments count toward a printed amount from 00:00, since nothing has come off that.
+pub spec fn printed_counts_from(notice: Notice) -> Minute { Minute.start_of(notice.mailed) }
+
 // What's left of what the notice asks for, or of the amount that it prints if less is left of that.
 pub spec fn left_to_pay(notice: Notice, at: Minute, policy: Policy, rules: Rules) -> Usd {
-  mailed = Minute.start_of(notice.mailed)
-  of_asked =
-    asked_for(notice, policy) - credited(policy.payments, rules.returned_checks, mailed + 1, at)
+  toward_asked = credited(policy.payments, rules.returned_checks, asked_counts_from(notice), at)
+  toward_printed = credited(policy.payments, rules.returned_checks, printed_counts_from(notice), at)
+  of_asked = asked_for(notice, policy) - toward_asked
   printed = notice.amount else return of_asked
-  min(of_asked, printed - credited(policy.payments, rules.returned_checks, mailed, at))
+  min(of_asked, printed - toward_printed)
 }
 
 // Once a notice is paid it stays paid, whatever comes back.

@@ -5,11 +5,12 @@ fn compute_asked_for(notice: Notice, account: Account) -> Usd {
   account.overdue(Minute.start_of(notice.mailed))
 }
 
-// `asked_amount` is what was overdue at 00:00 on the mailing day, so it already allows for a
-// payment in that minute. A printed amount doesn't.
+// A payment at 00:00 has already come off what the notice asks for, but not off what it prints.
+fn compute_asked_counts_from(notice: Notice) -> Minute { Minute.start_of(notice.mailed) + 1 }
+fn compute_printed_counts_from(notice: Notice) -> Minute { Minute.start_of(notice.mailed) }
+
 fn compute_left_to_pay(notice: Notice, asked_amount: Usd, account: Account, at: Minute) -> Usd {
-  mailed = Minute.start_of(notice.mailed)
-  of_asked = asked_amount - account.paid_between(mailed + 1, at)
+  of_asked = asked_amount - account.paid_between(compute_asked_counts_from(notice), at)
   printed = notice.amount else return of_asked
-  min(of_asked, printed - account.paid_between(mailed, at))
+  min(of_asked, printed - account.paid_between(compute_printed_counts_from(notice), at))
 }

@@ -40,20 +40,3 @@ proof fn sorted_bills_fall_due_in_order(installments: [Installment], bills: [Ins
   spec midnight = Minute.start_of(bills[i].due)
   prove fallen_due(bills[i..], midnight) == 0
 }
-
-// A household that catches up has paid whatever an earlier notice asked for.
-pub proof fn catching_up_settles(
-  installments: [Installment],
-  payments: [Payment],
-  rule: ReturnedChecks,
-  mailing_day: Date,
-  caught_up: Minute,
-) {
-  spec mailed = Minute.start_of(mailing_day)
-
-  claim if mailed <= caught_up
-      and fallen_due(installments, caught_up) <= honored(payments, rule, caught_up) {
-    fallen_due(installments, mailed) - in_hand(payments, mailed)
-      <= credited(payments, rule, mailed + 1, caught_up)
-  }
-}

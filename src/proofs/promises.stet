@@ -34,6 +34,17 @@ proof fn nothing_is_overdue(policy: Policy, at: Minute) {
   }
 }
 
+// A household that catches up has paid whatever an earlier notice asked for.
+proof fn catching_up_settles(notice: Notice, caught_up: Minute, policy: Policy, rules: Rules) {
+  spec rule = rules.returned_checks
+
+  claim if Minute.start_of(notice.mailed) <= caught_up
+      and fallen_due(policy.installments, caught_up) <= honored(policy.payments, rule, caught_up) {
+    asked_for(notice, policy)
+      <= credited(policy.payments, rule, asked_counts_from(notice), caught_up)
+  }
+}
+
 // A policy's assessments, before and after one more payment.
 spec data Trial {
   policy: Policy,
@@ -118,10 +129,7 @@ proof fn payment_revives_nothing(trial: Trial, notice: Notice, later: Notice) {
     if asked_for(later, trial.paid) <= 0 < asked_for(later, trial.policy) {
       prove honored(trial.paid.payments, trial.rules.returned_checks, mailed)
         == in_hand(trial.paid.payments, mailed)
-      catching_up_settles(
-        trial.paid.installments, trial.paid.payments, trial.rules.returned_checks, notice.mailed,
-        mailed,
-      )
+      catching_up_settles(notice, mailed, trial.paid, trial.rules)
     }
   }
 }
@@ -299,10 +307,7 @@ proof fn offer_lifts(trial: Trial, offer: Offer, was: Cancellation, canceled: Ca
   payment_does_no_harm(trial, canceled)
   prove canceled.is_justified(trial.paid, trial.rules, trial.orders)
 
-  catching_up_settles(
-    trial.paid.installments, trial.paid.payments, trial.rules.returned_checks,
-    canceled.notice.mailed, received,
-  )
+  catching_up_settles(canceled.notice, received, trial.paid, trial.rules)
 
   // No notice runs out once the household has caught up.
   prove canceled.at < received
