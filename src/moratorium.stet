@@ -83,9 +83,12 @@ pub spec fn is_protected(orders: [Order], address: Address, at: Minute) -> Bool 
 // Monday can break it into several stretches.
 pub data Pause { orders: List<Text>, through: Minute }
 
-internal fn Pause.take_in(edit self, later: Pause) {
-  @orders.extend(later.orders)
-  @through = later.through
+internal fn join_pauses(take earlier: Pause?, take later: Pause?) -> Pause? {
+  first = take earlier else return later
+  second = take later else return first
+  var orders = first.orders
+  orders.append(second.orders)
+  Pause { orders, through: second.through }
 }
 
 // Returns the unbroken stretch that holds up a cancellation that's due at `due`, if there is one.

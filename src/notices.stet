@@ -13,7 +13,7 @@ import json { Json }
 import time { Date }
 import ./account { Account, Usd, credit_comes_with_a_receipt, credited, fallen_due, in_hand }
 import ./calendar { Minute, day_of, is_weekend }
-import ./moratorium { Order, Pause, find_pause, is_protected, names_home }
+import ./moratorium { Order, Pause, find_pause, is_protected, join_pauses, names_home }
 import ./policy { Notice, Policy, Rules }
 
 pub data Warning { days_given: Int, days_needed: Int }
@@ -123,15 +123,7 @@ fn judge(
   asked_amount = compute_asked_for(notice, account)
   if asked_amount <= 0 { return Ruling { notice, outcome: :nothing_overdue } }
 
-  due = max(notice.cancels, policy.term.from)
-  var pause = find_pause(orders, policy.address, due)
-  unpaused = after_pause(due, pause, policy)
-  deadline = if rules.waits_for_monday {
-    wait_for_monday(unpaused, edit pause, policy, orders)
-  } else {
-    unpaused
-  }
-
+  Wait { until: deadline, pause } = find_wait(notice, policy, rules, orders)
   paid = account.first_receipt(
     at => at <= deadline and compute_left_to_pay(notice, asked_amount, account, at) <= 0
   )
@@ -162,11 +154,6 @@ fn judge(
     }
   }
 
-  prove every at: Minute {
-    if is_first_chance(at, notice, policy, rules, orders) { at == deadline }
-  }
-
-  prove if deadline < policy.term.until { is_first_chance(deadline, notice, policy, rules, orders) }
   prove every later in policy.notices {
     outlasts(notice, later.mailed, policy, rules, orders)
       == (Minute.end_of(later.mailed) < deadline)

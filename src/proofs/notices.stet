@@ -60,3 +60,29 @@ spec fn ends_a_wait(pause: Pause?, from: Minute, policy: Policy, orders: [Order]
       if from <= at <= held.through { is_weekend(at) or is_protected(orders, policy.address, at) }
     }
 }
+
+// Whether the wait ends at the notice's first chance, or else with the term, and its pause has just
+// the protection that puts the notice off.
+spec fn is_wait_of(
+  wait: Wait,
+  notice: Notice,
+  policy: Policy,
+  rules: Rules,
+  orders: [Order],
+) -> Bool {
+  due = max(notice.cancels, policy.term.from)
+  has_true_end = if wait.pause is some(pause) {
+    is_put_off(notice, pause.through, policy, rules, orders)
+      and is_protected(orders, policy.address, pause.through)
+  }
+
+  is_barred_until_then = every at: Minute {
+    if due <= at < wait.until { is_barred(at, policy, rules, orders) }
+  }
+
+  has_true_end
+    and is_barred_until_then
+    and is_in_pause(due, wait.until, wait.pause, policy, orders)
+    and (wait.until == policy.term.until
+      or is_first_chance(wait.until, notice, policy, rules, orders))
+}
