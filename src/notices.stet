@@ -79,7 +79,7 @@ pub fn judge_all(policy: Policy, rules: Rules, orders: [Order]) -> List<Ruling> 
   })
 }
 
-// If any notice replaces this one, `follower` does, since the others were mailed no sooner.
+// Decides what becomes of one notice. `follower` is the first that `follows` it, if any does.
 fn judge(
   notice: Notice,
   follower: Notice?,
@@ -90,7 +90,14 @@ fn judge(
   proved require is_first_follower(follower, notice, policy, rules)
 
   claim result.notice == notice
-  claim result.is_right(policy, rules, orders)
+  claim result.is_right(policy, rules, orders) by {
+    // These are far quicker to prove one at a time.
+    prove result.has_right_pause(policy, rules, orders)
+    prove result.has_right_replacement(policy, rules, orders)
+    prove result.has_right_withdrawal(policy, rules, orders)
+    prove result.has_right_demand(policy, rules, orders)
+  }
+
   claim (result.outcome is :too_little_warning(_)) == not gave_enough_warning(notice, rules)
   claim (result.outcome is :nothing_overdue)
     == (gave_enough_warning(notice, rules) and asked_for(notice, policy) <= 0)
@@ -124,50 +131,11 @@ fn judge(
   if asked_amount <= 0 { return Ruling { notice, outcome: :nothing_overdue } }
 
   Wait { until: deadline, pause } = find_wait(notice, policy, rules, orders)
-  paid = account.first_receipt(
-    at => at <= deadline and compute_left_to_pay(notice, asked_amount, account, at) <= 0
-  )
-
-  // Credit only grows when a payment arrives, so no other minute can be the first.
-  prove every at: Minute {
-    if at <= deadline and left_to_pay(notice, at, policy, rules) <= 0 {
-      paid is some(first) and first <= at
-    }
-  } by {
-    credit_comes_with_a_receipt(
-      policy.payments,
-      rules.returned_checks,
-      printed_counts_from(notice),
-      at,
-    )
-    credit_comes_with_a_receipt(
-      policy.payments,
-      rules.returned_checks,
-      asked_counts_from(notice),
-      at,
-    )
-  }
-
-  prove every at: Minute {
-    if at <= deadline {
-      is_paid_by(notice, at, policy, rules) == (paid is some(first) and first <= at)
-    }
-  }
-
-  prove every later in policy.notices {
-    outlasts(notice, later.mailed, policy, rules, orders)
-      == (Minute.end_of(later.mailed) < deadline)
-  }
-
-  replaced: Date? = if follower is some(later) and is_open_on(later.mailed, deadline, paid) {
-    later.mailed
-  } else {
-    none
-  }
-
-  outcome: Outcome = if first_withdrawal(notice, policy, orders) is some(withdrawn)
-      and can_withdraw_on(withdrawn.on, deadline, paid, replaced) {
-    :withdrawn(withdrawn)
+  paid = find_payment(notice, asked_amount, account, deadline)
+  replaced = find_replacement(follower, deadline, paid)
+  withdrawn = find_withdrawal(notice, deadline, paid, replaced, policy, orders)
+  outcome: Outcome = if withdrawn is some(withdrawal) {
+    :withdrawn(withdrawal)
   } else if replaced is some(on) {
     :replaced(Replaced { on })
   } else if paid is some(at) {
@@ -175,18 +143,12 @@ fn judge(
   } else if deadline == policy.term.until {
     :term_ends_first
   } else {
-    :cancels(Unpaid {
-      takes_effect: deadline,
-      amount: compute_left_to_pay(notice, asked_amount, account, deadline),
-    })
+    amount = compute_left_to_pay(notice, asked_amount, account, deadline)
+    :cancels(Unpaid { takes_effect: deadline, amount })
   }
 
-  // These are far quicker to prove one at a time.
-  spec ruling = Ruling { notice, pause, outcome }
-  prove ruling.has_right_pause(policy, rules, orders)
-  prove ruling.has_right_replacement(policy, rules, orders)
-  prove ruling.has_right_withdrawal(policy, rules, orders)
-  prove ruling.has_right_demand(policy, rules, orders)
+  proof wait_settles_the_dates(Wait { until: deadline, pause }, notice, policy, rules, orders)
+  proof first_receipt_pays(paid, deadline, notice, policy, rules)
 
   Ruling { notice, pause, outcome }
 }

@@ -14,3 +14,10 @@ fn compute_left_to_pay(notice: Notice, asked_amount: Usd, account: Account, at: 
   printed = notice.amount else return of_asked
   min(of_asked, printed - account.paid_between(compute_printed_counts_from(notice), at))
 }
+
+// Returns the minute in which the notice was paid, if that was by its deadline.
+fn find_payment(notice: Notice, asked_amount: Usd, account: Account, deadline: Minute) -> Minute? {
+  account.first_receipt(
+    at => at <= deadline and compute_left_to_pay(notice, asked_amount, account, at) <= 0
+  )
+}

@@ -38,7 +38,11 @@ fn find_follower_positions(notices: [Notice], policy: Policy, rules: Rules) -> L
   positions
 }
 
-// Whether a notice was unpaid when this day began, and runs out on a later day.
-fn is_open_on(date: Date, deadline: Minute, paid: Minute?) -> Bool {
-  Minute.end_of(date) < deadline and (paid is not some(at) or Minute.start_of(date) < at)
+// Returns the date on which a notice is replaced, unless an order withdraws it. It has to be unpaid
+// as its follower's mailing day begins, and run out on a later day. If the first follower comes too
+// late, so do the others.
+fn find_replacement(follower: Notice?, deadline: Minute, paid: Minute?) -> Date? {
+  on = try follower?.mailed
+  is_unpaid = paid is not some(at) or Minute.start_of(on) < at
+  if is_unpaid and Minute.end_of(on) < deadline { on } else { none }
 }

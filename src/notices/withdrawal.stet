@@ -1,6 +1,24 @@
 // Finds the order that withdraws a notice.
 part of notices
 
+// A notice has to be unpaid and not have run out as the withdrawal's day begins, and not have been
+// replaced before that day.
+fn find_withdrawal(
+  notice: Notice,
+  deadline: Minute,
+  paid: Minute?,
+  replaced: Date?,
+  policy: Policy,
+  orders: [Order],
+) -> Withdrawn? {
+  first = try first_withdrawal(notice, policy, orders)
+  midnight = Minute.start_of(first.on)
+  is_in_time = midnight < deadline
+    and (paid is not some(at) or midnight < at)
+    and (replaced is not some(on) or midnight <= Minute.start_of(on))
+  if is_in_time { first } else { none }
+}
+
 // If any order withdraws the notice, this one does, since the others come to it no sooner.
 fn first_withdrawal(notice: Notice, policy: Policy, orders: [Order]) -> Withdrawn? {
   claim if result is some(first) {
@@ -32,13 +50,4 @@ fn first_withdrawal(notice: Notice, policy: Policy, orders: [Order]) -> Withdraw
   }
 
   first
-}
-
-// Whether a notice was unpaid and hadn't run out when this day began, and wasn't replaced before
-// it.
-fn can_withdraw_on(date: Date, deadline: Minute, paid: Minute?, replaced: Date?) -> Bool {
-  midnight = Minute.start_of(date)
-  midnight < deadline
-    and (paid is not some(at) or midnight < at)
-    and (replaced is not some(on) or midnight <= Minute.start_of(on))
 }

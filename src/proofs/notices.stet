@@ -1,4 +1,4 @@
-// The terms that only the proofs about notices use.
+// The terms and lemmas that only the proofs about notices use.
 part of notices
 
 spec fn are_in_mailing_order(notices: [Notice]) -> Bool {
@@ -85,4 +85,59 @@ spec fn is_wait_of(
     and is_in_pause(due, wait.until, wait.pause, policy, orders)
     and (wait.until == policy.term.until
       or is_first_chance(wait.until, notice, policy, rules, orders))
+}
+
+// Credit only grows when a payment arrives, so if `paid` is the first receipt that's enough, no
+// other minute can come before it.
+proof fn first_receipt_pays(
+  paid: Minute?,
+  deadline: Minute,
+  notice: Notice,
+  policy: Policy,
+  rules: Rules,
+) {
+  spec rule = rules.returned_checks
+
+  require asked_for(notice, policy) > 0
+  require if paid is some(first) { left_to_pay(notice, first, policy, rules) <= 0 }
+  require every payment in policy.payments {
+    if payment.received <= deadline and left_to_pay(notice, payment.received, policy, rules) <= 0 {
+      paid is some(first) and first <= payment.received
+    }
+  }
+
+  claim every at: Minute {
+    if at <= deadline and left_to_pay(notice, at, policy, rules) <= 0 {
+      paid is some(first) and first <= at
+    }
+  } by {
+    credit_comes_with_a_receipt(policy.payments, rule, printed_counts_from(notice), at)
+    credit_comes_with_a_receipt(policy.payments, rule, asked_counts_from(notice), at)
+  }
+
+  claim every at: Minute {
+    if at <= deadline {
+      is_paid_by(notice, at, policy, rules) == (paid is some(first) and first <= at)
+    }
+  }
+}
+
+// A notice has only one first chance, so the end of its wait says which days it outlasts.
+proof fn wait_settles_the_dates(
+  wait: Wait,
+  notice: Notice,
+  policy: Policy,
+  rules: Rules,
+  orders: [Order],
+) {
+  require is_wait_of(wait, notice, policy, rules, orders)
+
+  claim every at: Minute {
+    if is_first_chance(at, notice, policy, rules, orders) { at == wait.until }
+  }
+
+  claim every later in policy.notices {
+    outlasts(notice, later.mailed, policy, rules, orders)
+      == (Minute.end_of(later.mailed) < wait.until)
+  }
 }
