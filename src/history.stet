@@ -1,7 +1,7 @@
 // Replays a policy's notices in order, to find its cancellations and its timeline.
 import ./calendar { Minute }
 import ./moratorium { Order }
-import ./notices { Ruling, gave_enough_warning, is_first_chance, judge_all, runs_out }
+import ./notices { Ruling, judge_all, runs_out }
 import ./policy { Notice, Policy, Rules }
 import ./reinstatement { Reinstatement, find_reinstatement, is_due_reinstatement }
 import ./timeline { Span, Timeline }
@@ -96,15 +96,6 @@ fn replay_order(ruling: Ruling) -> (Minute, (Int, Minute, Int)) {
 
 pub fn replay(policy: Policy, rules: Rules, orders: [Order]) -> History {
   claim result.timeline.term == policy.term
-
-  // Each cancellation comes from a notice with enough warning, and waits just as long as orders
-  // say.
-  claim every cancellation in result.cancellations {
-    policy.notices.has(cancellation.notice)
-      and gave_enough_warning(cancellation.notice, rules)
-      and is_first_chance(cancellation.at, cancellation.notice, policy, rules, orders)
-  }
-
   claim are_rulings_of(result.rulings, policy, rules, orders)
   claim are_marked(result.rulings, result.cancellations)
   claim are_cancellations_of(result.cancellations, policy, rules, orders)

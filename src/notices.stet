@@ -90,6 +90,7 @@ fn judge(
   proved require is_first_follower(follower, notice, policy, rules)
 
   claim result.notice == notice
+  claim result.outcome is not :already_canceled(_)  // `is_right` allows it in place of `cancels`.
   claim result.is_right(policy, rules, orders) by {
     // These are far quicker to prove one at a time.
     prove result.has_right_pause(policy, rules, orders)
@@ -101,18 +102,6 @@ fn judge(
   claim (result.outcome is :too_little_warning(_)) == not gave_enough_warning(notice, rules)
   claim (result.outcome is :nothing_overdue)
     == (gave_enough_warning(notice, rules) and asked_for(notice, policy) <= 0)
-
-  // A notice cancels exactly if it's valid and runs out, without being paid, replaced or withdrawn.
-  claim if result.outcome is :cancels(unpaid) {
-    runs_out(notice, unpaid.takes_effect, policy, rules, orders)
-      and unpaid.amount == left_to_pay(notice, unpaid.takes_effect, policy, rules)
-  }
-
-  claim every at: Minute {
-    if runs_out(notice, at, policy, rules, orders) {
-      result.outcome is :cancels(unpaid) and unpaid.takes_effect == at
-    }
-  }
 
   // A notice only outlasts the term if orders, or the wait for Monday, bar what was left of it.
   claim if result.outcome is :term_ends_first {

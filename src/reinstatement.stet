@@ -165,12 +165,6 @@ pub fn find_reinstatement(
   rules: Rules,
   orders: [Order],
 ) -> Reinstatement? {
-  claim if result is some(found) { canceled < found.paid < policy.term.until }
-  claim if result is some(found) {
-    is_in_time(found.paid, canceled, rules.reinstatement_days, policy, orders)
-      and found.left_gap == not is_in_time(found.paid, canceled, rules.no_gap_days, policy, orders)
-  }
-
   claim is_due_reinstatement(result, canceled, policy, rules, orders)
 
   account = policy.account(rules)

@@ -46,7 +46,6 @@ internal fn Timeline.last(self) -> Period { @periods[@periods.size - 1] }
 
 // Gaps are added in order, so each one is cut out of the last period.
 internal fn Timeline.add_gap(edit self, gap: Span) {
-  require @last().is_covered and @last().span.from <= gap.from and gap.until <= @term.until
   proved require @last().is_covered and @last().span.from <= gap.from and gap.until <= @term.until
 
   claim every at: Minute {
