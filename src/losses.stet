@@ -92,10 +92,7 @@ fn reason_at(
     return if reinstatement.left_gap { :reinstated_after_loss } else { :reinstated_without_gap }
   }
 
-  // Only on a weekend can a pause have minutes that no order protects.
-  is_paused = history.rulings.any(ruling => is_paused_at(ruling, at))
-    and (at.end_of_weekend() is none or orders.any(order => order.protects(home, at)))
-  if is_paused { return :paused_by_order }
+  if is_paused_at(at, history.rulings, home, orders) { return :paused_by_order }
 
   // A withdrawn or void notice only explains anything while the household is behind.
   is_withdrawn =
@@ -106,7 +103,19 @@ fn reason_at(
   if seemed_canceled and account.overdue(at) > 0 { :void_notice } else { :not_canceled }
 }
 
-fn is_paused_at(ruling: Ruling, at: Minute) -> Bool {
+// Whether an order protects the home in this minute, during the pause of a notice that's still
+// open.
+fn is_paused_at(at: Minute, rulings: [Ruling], home: Address, orders: [Order]) -> Bool {
+  if not rulings.any(ruling => is_in_open_pause(ruling, at)) { return false }
+
+  // This test is only for speed. A pause's unprotected minutes all fall in a wait for Monday, so on
+  // a weekday there's no need to search the orders, which may list thousands of areas.
+  if at.end_of_weekend() is none { return true }
+
+  orders.any(order => order.protects(home, at))
+}
+
+fn is_in_open_pause(ruling: Ruling, at: Minute) -> Bool {
   pause = ruling.pause else return false
   is_settled = ruling.outcome is :paid(paid) and paid.at <= at
   is_replaced = ruling.outcome is :replaced(replaced) and Minute.start_of(replaced.on) <= at
