@@ -74,6 +74,7 @@ pub const usual_rules = Rules {
   returned_checks: :never_paid,
 }
 
+pub const lenient_rules = Rules { ..usual_rules, returned_checks: :need_new_notice }
 pub const monday_rules = Rules { ..usual_rules, waits_for_monday: true }
 
 pub fn notice(mailed: Str, cancels: Str, amount: Amount? = none) -> Notice {
@@ -94,4 +95,13 @@ pub fn autumn_policy(payments: [Payment], notices: [Notice]) -> Policy {
     payments,
     notices,
   }
+}
+
+// The same bills with nothing paid, under another term.
+pub fn unpaid_policy(
+  notices: [Notice],
+  from: Str = "01-01T00:01",
+  until: Str = "12-31T00:01",
+) -> Policy {
+  Policy { ..autumn_policy([], notices), term: span(from, until) }
 }

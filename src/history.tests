@@ -1,7 +1,7 @@
 import ./account { Payment }
 import ./fixtures {
-  autumn_policy, bounced, covered, gap, minute, notice, order, paid, september_notice, span,
-  usual_rules,
+  autumn_policy, bounced, covered, gap, lenient_rules, minute, notice, order, paid,
+  september_notice, unpaid_policy, usual_rules,
 }
 
 fn history_of(
@@ -50,9 +50,8 @@ test "an insurer may always leave a gap, or never reinstate" {
 
 test "the insurer's rule says whether a returned check undoes a reinstatement" {
   payments = [bounced(100, "09-16T10:00", "09-22")]
-  lenient = Rules { ..usual_rules, returned_checks: :need_new_notice }
   expect reinstatement_by(payments) is none
-  expect reinstatement_by(payments, lenient)?.paid == minute("09-16T10:00")
+  expect reinstatement_by(payments, lenient_rules)?.paid == minute("09-16T10:00")
 }
 
 test "a payment after the term reinstates nothing" {
@@ -95,11 +94,7 @@ test "an order doesn't revive a policy that was canceled before it began" {
 
 test "of two notices that run out in the same minute, the one that was mailed first cancels" {
   first = notice("09-03", "09-20T00:01")
-  policy = Policy {
-    ..autumn_policy([], [notice("09-20", "09-20T00:00"), first]),
-    term: span("09-20T00:01", "12-31T00:01"),
-  }
-
+  policy = unpaid_policy([notice("09-20", "09-20T00:00"), first], from: "09-20T00:01")
   history = replay(policy, Rules { ..usual_rules, notice_days: 0, mailing_days: 0 }, [])
   expect history.rulings[1].outcome is :already_canceled(unpaid)
     and unpaid.takes_effect == first.cancels

@@ -1,7 +1,7 @@
 import ./account { Amount, Payment, ReturnedChecks }
 import ./fixtures {
-  autumn_policy, bounced, day, minute, monday_rules, notice, order, paid, saturday_notice,
-  september_notice, span, usual_rules, withdrawing,
+  autumn_policy, bounced, day, lenient_rules, minute, monday_rules, notice, order, paid,
+  saturday_notice, september_notice, unpaid_policy, usual_rules, withdrawing,
 }
 
 fn outcome_of(
@@ -62,9 +62,8 @@ test "a notice doesn't ask for an installment that falls due after it's mailed" 
 
 test "the insurer's rule says whether a bad check stops a cancellation" {
   payments = [bounced(100, "09-12T10:00", each("09-13", "09-20"))]
-  lenient = Rules { ..usual_rules, returned_checks: :need_new_notice }
   expect outcome_of(september_notice(), payments) == cancels("09-15T00:01", 100)
-  expect outcome_of(september_notice(), payments, rules: lenient)
+  expect outcome_of(september_notice(), payments, rules: lenient_rules)
     == :paid(Paid { at: minute("09-12T10:00") })
 }
 
@@ -76,16 +75,15 @@ test "under either rule, a bad check for part of the amount doesn't count once i
 
 test "one check that bounces twice doesn't pay a notice for twice its amount" {
   payments = [bounced(50, "09-04T10:00", "09-07"), bounced(50, "09-08T10:00", "09-11")]
-  lenient = Rules { ..usual_rules, returned_checks: :need_new_notice }
-  expect outcome_of(september_notice(), payments, rules: lenient) == cancels("09-15T00:01", 100)
+  expect outcome_of(september_notice(), payments, rules: lenient_rules)
+    == cancels("09-15T00:01", 100)
 }
 
 test "a check helps to pay a notice only until the day that it's returned" {
   first = bounced(70, "09-05T10:00", "09-09")
-  lenient = Rules { ..usual_rules, returned_checks: :need_new_notice }
-  expect outcome_of(september_notice(), [first, paid(30, "09-08T23:59")], rules: lenient)
+  expect outcome_of(september_notice(), [first, paid(30, "09-08T23:59")], rules: lenient_rules)
     == :paid(Paid { at: minute("09-08T23:59") })
-  expect outcome_of(september_notice(), [first, paid(30, "09-09T00:00")], rules: lenient)
+  expect outcome_of(september_notice(), [first, paid(30, "09-09T00:00")], rules: lenient_rules)
     == cancels("09-15T00:01", 70)
 }
 
@@ -108,11 +106,7 @@ test "the term may end before a notice can take effect" {
 }
 
 test "a notice for a time before the term cancels it from its start" {
-  policy = Policy {
-    ..autumn_policy([], [september_notice()]),
-    term: span("09-20T00:01", "12-31T00:01"),
-  }
-
+  policy = unpaid_policy([september_notice()], from: "09-20T00:01")
   expect judge_all(policy, usual_rules, [])[0].outcome == cancels("09-20T00:01", 100)
 }
 
@@ -204,11 +198,7 @@ test "a notice is replaced only before the day that it runs out" {
 }
 
 test "a notice for a time before the term can be replaced until the term begins" {
-  policy = Policy {
-    ..autumn_policy([], [september_notice(), notice("09-19", "10-05T00:01")]),
-    term: span("09-20T00:01", "12-31T00:01"),
-  }
-
+  policy = unpaid_policy([september_notice(), notice("09-19", "10-05T00:01")], from: "09-20T00:01")
   expect judge_all(policy, usual_rules, [])[0].outcome == replaced("09-19")
 }
 
@@ -238,9 +228,8 @@ test "a printed amount counts payments from 00:00 on its mailing day, and none b
 
 test "the insurer's rule says whether a bad check pays a printed amount" {
   payments = [bounced(100, "10-02T00:00", "10-08")]
-  lenient = Rules { ..usual_rules, returned_checks: :need_new_notice }
   expect outcome_of(october_notice(50), payments) == cancels("10-15T00:01", 50)
-  expect outcome_of(october_notice(50), payments, rules: lenient)
+  expect outcome_of(october_notice(50), payments, rules: lenient_rules)
     == :paid(Paid { at: minute("10-02T00:00") })
 }
 
@@ -281,20 +270,15 @@ test "a notice is withdrawn unless it has run out when the order begins" {
 test "a notice can be withdrawn until the minute that the term ends" {
   (until, outcome) =
     each<(Str, Outcome)>(("12-31T00:01", withdrawn("12-31")), ("12-31T00:00", :term_ends_first))
-  policy = Policy {
-    ..autumn_policy([], [notice("12-01", "2027-01-15T00:01")]),
-    term: span("01-01T00:01", until),
-  }
-
+  policy = unpaid_policy([notice("12-01", "2027-01-15T00:01")], until: until)
   expect judge_all(policy, usual_rules, [withdrawing("12-31", "9999-12-31")])[0].outcome == outcome
 }
 
 test "an order leaves alone a notice that stays paid, or that a bad check let run out" {
   payments = [bounced(100, "09-14T10:00", "09-20")]
   orders = [withdrawing("09-16", "10-31")]
-  lenient = Rules { ..usual_rules, returned_checks: :need_new_notice }
   expect outcome_of(september_notice(), payments, orders) == cancels("09-15T00:01", 100)
-  expect outcome_of(september_notice(), payments, orders, lenient)
+  expect outcome_of(september_notice(), payments, orders, lenient_rules)
     == :paid(Paid { at: minute("09-14T10:00") })
 }
 
@@ -339,7 +323,7 @@ test "an order that begins during the wait for Monday can withdraw the notice" {
 }
 
 fn monday_pause(orders: [Order], until: Str = "12-31T00:01") -> Pause? {
-  policy = Policy { ..autumn_policy([], [saturday_notice()]), term: span("01-01T00:01", until) }
+  policy = unpaid_policy([saturday_notice()], until: until)
   judge_all(policy, monday_rules, orders)[0].pause
 }
 
