@@ -106,6 +106,16 @@ fn reason_at(
 // Whether an order protects the home in this minute, during the pause of a notice that's still
 // open.
 fn is_paused_at(at: Minute, rulings: [Ruling], home: Address, orders: [Order]) -> Bool {
+  claim every policy: Policy {
+    every rules: Rules {
+      if policy.address == home
+          and policy.term.contains(at)
+          and are_rulings_of(rulings, policy, rules, orders) {
+        result == any notice in policy.notices { is_held_up(notice, at, policy, rules, orders) }
+      }
+    }
+  }
+
   if not rulings.any(ruling => is_in_open_pause(ruling, at)) { return false }
 
   // This test is only for speed. A pause's unprotected minutes all fall in a wait for Monday, so on
