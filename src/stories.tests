@@ -12,27 +12,51 @@ import ./policy { Loss, Notice, Policy, Rules }
 import ./quote { Arrears, Quote }
 import ./timeline { Span }
 
-const short_stories = 3000
-const usual_stories = short_stories + 3000
-const stories_without_terms = usual_stories + 3000
-const stories_left_to_chance = stories_without_terms + 4500
-const stories_without_waiting = stories_left_to_chance + 1500
-const stories_without_amounts = stories_without_waiting + stories_without_waiting / 3
-const stories = stories_without_amounts + stories_without_amounts / 5
+// The first three kinds have plain orders, and differ in their setting. The next two borrow those
+// settings. The last two retell stories of the kinds above them.
+table Kind          | count: Int {
+  crowded           | 3000  // It all happens within a month.
+  long              | 3000  // It lasts over a year, and its insurer's windows are as much longer.
+  hard_up           | 3000  // It's crowded, and most of its checks come back.
+  order_terms       | 4500  // Its orders may withdraw notices, give grace or stop the clock.
+  storm_after_lapse | 1500  // The same, and one stops the clock soon after a cancellation.
+  monday            | 5000  // Its insurer waits for Monday.
+  printed_amounts   | 4000  // Its notices print amounts.
+}
+
+// Each story has a seed of its own. They're handed out from 0, in the order of the table.
+fn Kind.first_seed(self) -> Int { Kind.all[..Int(self)].sum(kind => kind.count) }
+
+fn Kind.of(seed: Int) -> Kind {
+  Kind.all.last_where(kind => kind.first_seed() <= seed) else panic("not a seed")
+}
+
+fn seeds_of(kinds: [Kind]) -> List<Int> {
+  kinds.flat_map(kind => List.filled_by(kind.count, i => kind.first_seed() + i))
+}
+
+// The stories that a kind retells are evenly spaced among all those above it.
+fn Kind.retold_seed(self, seed: Int) -> Int { (seed - @first_seed()) * @first_seed() / @count }
 
 // A story lasts 32 steps of `pace` days each. A household that's hard up sends more checks, each
 // for the least amount, and most of them come back.
 data Setting { first_day: Int, pace: Int, is_hard_up: Bool = false }
 
-// A long story lasts over a year, and its insurer's windows are as much longer. It takes in the
-// calendar's first day, the start of 1970 or a leap day, or else it falls in the last years.
 fn Setting.of(seed: Int) -> Setting {
-  // The stories whose orders have terms go through the other stories' settings again.
-  if seed >= stories_without_terms { return Setting.of(seed * 7 % stories_without_terms) }
-  if seed < short_stories { return Setting { first_day: 0, pace: 1 } }
-  if seed >= usual_stories { return Setting { first_day: 0, pace: 1, is_hard_up: true } }
-  first_day = day(["0000-01-01", "1969-06-01", "2027-09-01", "9998-01-01"][seed % 4])
-  Setting { first_day: first_day.day_number(), pace: 15 }
+  match Kind.of(seed) {
+    :crowded => Setting { first_day: 0, pace: 1 }
+    :hard_up => Setting { first_day: 0, pace: 1, is_hard_up: true }
+    :long => {
+      // It takes in the calendar's first day, the start of 1970 or a leap day, or else it falls in
+      // the last years.
+      first_day = day(["0000-01-01", "1969-06-01", "2027-09-01", "9998-01-01"][seed % 4])
+      Setting { first_day: first_day.day_number(), pace: 15 }
+    }
+    // These borrow the setting of a story with plain orders. Each kind has too few seeds to reach
+    // all three settings one seed at a time, so they go in strides of 7.
+    :order_terms | :storm_after_lapse => Setting.of(seed * 7 % Kind.order_terms.first_seed())
+    :monday | :printed_amounts => panic("a retold story keeps its setting")
+  }
 }
 
 fn Setting.days(self) -> Int { 32 * @pace }
@@ -94,25 +118,34 @@ fn Setting.with_some_terms(self, take order: Order, edit rng: Rng) -> Order {
 
 data Story { setting: Setting, policy: Policy, rules: Rules, orders: List<Order>, now: Minute }
 
-// A story has a loss at every tick so far.
 fn Story.new(seed: Int) -> Story {
   var rng = random.new(u64(seed))
-
-  // Every fifth story is told again, with amounts on its notices.
-  if seed >= stories_without_amounts {
-    var retold = Story((seed - stories_without_amounts) * 5)
-    retold.print_amounts(edit rng)
-    return retold
+  kind = Kind.of(seed)
+  var story = if kind is :monday | :printed_amounts {
+    Story(kind.retold_seed(seed))
+  } else {
+    Story.without_orders(seed, edit rng)
   }
 
-  // Every third story is told again, with an insurer that waits for Monday.
-  if seed >= stories_without_waiting {
-    var retold = Story((seed - stories_without_waiting) * 3)
-    retold.rules.waits_for_monday = true
-    if rng.below(2) == 0 { retold.add_storms_on_weekends(edit rng) }
-    return retold
+  match kind {
+    :crowded | :long | :hard_up => story.add_plain_orders(edit rng)
+    :order_terms => story.add_orders_with_terms(edit rng)
+    :storm_after_lapse => {
+      story.add_orders_with_terms(edit rng)
+      story.add_storm_after_lapse(edit rng)
+    }
+    :monday => {
+      story.rules.waits_for_monday = true
+      if rng.below(2) == 0 { story.add_storms_on_weekends(edit rng) }
+    }
+    :printed_amounts => story.print_amounts(edit rng)
   }
 
+  story
+}
+
+// A story has a loss at every tick so far.
+fn Story.without_orders(seed: Int, edit rng: Rng) -> Story {
   setting = Setting.of(seed)
   now = setting.some_time_on(setting.some_days(8, 32, edit rng), edit rng)
   no_gap_days = setting.some_days(0, 4, edit rng)
@@ -149,18 +182,18 @@ fn Story.new(seed: Int) -> Story {
     losses: setting.ticks().filter(at => at <= now).map(at => Loss { id: "", at }),
   }
 
-  orders = if seed < stories_without_terms {
-    List.filled_by(rng.below(4), _ => setting.some_order(edit rng))
-  } else {
-    List.filled_by(
-      1 + rng.below(6),
-      _ => setting.with_some_terms(setting.some_order(edit rng), edit rng),
-    )
-  }
+  Story { setting, policy, rules, orders: [], now }
+}
 
-  var story = Story { setting, policy, rules, orders, now }
-  if seed >= stories_left_to_chance { story.add_storm_after_lapse(edit rng) }
-  story
+fn Story.add_plain_orders(edit self, edit rng: Rng) {
+  @orders = List.filled_by(rng.below(4), _ => @setting.some_order(edit rng))
+}
+
+fn Story.add_orders_with_terms(edit self, edit rng: Rng) {
+  @orders = List.filled_by(
+    1 + rng.below(6),
+    _ => @setting.with_some_terms(@setting.some_order(edit rng), edit rng),
+  )
 }
 
 // Chance seldom stops the clock between a cancellation and a payment. So this adds an early notice,
@@ -229,7 +262,7 @@ fn Story.assess(self) -> Assessment { assess(@policy, @rules, @orders, @now) }
 
 test "the timeline and each loss agree with the model" {
   var reasons = Set<Reason>()
-  for seed in 0..stories {
+  for seed in seeds_of(Kind.all) {
     story = Story(seed)
     found = story.assess()
     ticks = story.setting.ticks()
@@ -251,7 +284,7 @@ test "the timeline and each loss agree with the model" {
 }
 
 test "each notice is paid, replaced or withdrawn just when the model says" {
-  for seed in 0..stories {
+  for seed in seeds_of(Kind.all) {
     story = Story(seed)
     pile = model.work_through(story.setting.ticks(), story.policy, story.rules, story.orders).pile
     for ruling in story.assess().notices {
@@ -272,7 +305,7 @@ test "each notice is paid, replaced or withdrawn just when the model says" {
 }
 
 test "each pause names the orders that hold its notice in the model, and explains just their losses" {
-  for seed in 0..stories {
+  for seed in seeds_of(Kind.all) {
     story = Story(seed)
     found = story.assess()
     clerk = model.work_through(story.setting.ticks(), story.policy, story.rules, story.orders)
@@ -296,7 +329,7 @@ test "each pause names the orders that hold its notice in the model, and explain
 
 test "the long stories have reinstatements that only a long window allows" {
   var without_gap = 0, with_gap = 0
-  for seed in short_stories..usual_stories {
+  for seed in seeds_of([:long]) {
     for canceled in Story(seed).assess().cancellations {
       lifted = canceled.reinstatement else continue
       days = (Int(lifted.paid) - Int(canceled.at)) / 1440
@@ -310,7 +343,7 @@ test "the long stories have reinstatements that only a long window allows" {
 
 test "the stories have reinstatements that only a stopped clock allows" {
   var without_gap = 0, with_gap = 0
-  for seed in stories_without_terms..stories_without_waiting {
+  for seed in seeds_of([:order_terms, :storm_after_lapse]) {
     story = Story(seed)
     for canceled in story.assess().cancellations {
       lifted = canceled.reinstatement else continue
@@ -325,7 +358,7 @@ test "the stories have reinstatements that only a stopped clock allows" {
 
 test "the stories have cancellations that wait for Monday, and then for an order" {
   var for_monday = 0, for_an_order = 0
-  for seed in stories_without_waiting..stories_without_amounts {
+  for seed in seeds_of([:monday]) {
     story = Story(seed)
     for ruling in story.assess().notices {
       unpaid = ruling.outcome.unpaid() else continue
@@ -345,7 +378,7 @@ test "the stories have cancellations that wait for Monday, and then for an order
 
 test "the stories have notices that only their printed amounts pay, or replace" {
   var paid = 0, replaced = 0
-  for seed in stories_without_amounts..stories {
+  for seed in seeds_of([:printed_amounts]) {
     var story = Story(seed)
     printed = story.assess().notices.map(ruling => ruling.outcome)
     for edit notice in story.policy.notices { notice.amount = none }
@@ -364,7 +397,7 @@ test "the stories have notices that only their printed amounts pay, or replace" 
 }
 
 test "an insurer that waits for Monday never cancels on a weekend" {
-  for seed in stories_without_waiting..stories_without_amounts {
+  for seed in seeds_of([:monday]) {
     for canceled in Story(seed).assess().cancellations {
       expect (seed, model.is_weekend(canceled.at)) == (seed, false)
     }
@@ -372,7 +405,7 @@ test "an insurer that waits for Monday never cancels on a weekend" {
 }
 
 test "the order of the records makes no difference" {
-  for seed in 0..stories {
+  for seed in seeds_of(Kind.all) {
     var story = Story(seed)
     before = story.assess()
     story.policy.installments.reverse()
@@ -383,7 +416,7 @@ test "the order of the records makes no difference" {
 }
 
 test "an order that doesn't name the home changes nothing in its answer" {
-  for seed in 0..stories {
+  for seed in seeds_of(Kind.all) {
     var story = Story(seed)
     before = story.assess()
     story.orders.retain(order => model.is_for_home(order, story.policy))
@@ -392,7 +425,7 @@ test "an order that doesn't name the home changes nothing in its answer" {
 }
 
 test "a household that pays each installment on its due date is never canceled" {
-  for seed in 0..stories {
+  for seed in seeds_of(Kind.all) {
     var story = Story(seed)
     story.now = Minute.end_of(story.setting.date(story.setting.days()))
     story.policy.payments += story.policy.installments.map(bill => Payment {
@@ -411,7 +444,7 @@ fn Story.due_after_grace(self, bill: Installment) -> Date {
 }
 
 test "a household that pays each installment as its grace ends is never canceled" {
-  for seed in stories_without_terms..stories {
+  for seed in seeds_of([:order_terms, :storm_after_lapse, :monday, :printed_amounts]) {
     var story = Story(seed)
     story.now = Minute.end_of(story.setting.date(story.setting.days() + 8 * story.setting.pace))
     story.policy.payments += story.policy.installments.map(bill => Payment {
@@ -424,7 +457,7 @@ test "a household that pays each installment as its grace ends is never canceled
 }
 
 test "the installments that are listed as deferred are those that wait in the model" {
-  for seed in 0..stories {
+  for seed in seeds_of(Kind.all) {
     story = Story(seed)
     moved = story.policy.installments
       .map(bill => (bill.due, bill.amount, story.due_after_grace(bill)))
@@ -500,7 +533,7 @@ fn Story.has_true_quote(self) -> Bool {
 
 test "paying what's quoted keeps a household insured, and a cent less doesn't" {
   var demands = 0, offers = 0
-  for seed in 0..stories {
+  for seed in seeds_of(Kind.all) {
     story = Story(seed)
     expect (seed, story.has_true_quote()) == (seed, true)
 
