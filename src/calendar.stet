@@ -39,6 +39,10 @@ pub fn Minute.at(date: Date, clock: ClockTime) -> Minute {
 
 pub fn Minute.date(self) -> Date { Date.from_day_number(Int(self).floor_div(minutes_per_day)) }
 
+internal fn Minute.end_of_day(self) -> Minute {
+  Minute((Int(self).floor_div(minutes_per_day) + 1) * minutes_per_day - 1)
+}
+
 // If this minute is from 00:00 on a Saturday until noon on Monday, returns that noon. The calendar
 // ends on a Friday, so there always is one.
 internal fn Minute.end_of_weekend(self) -> Minute? {

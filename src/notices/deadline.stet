@@ -54,7 +54,7 @@ fn wait_for_monday(from: Minute, policy: Policy, orders: [Order]) -> Wait {
       or not is_protected(orders, policy.address, wait.until)
     decreases Int(policy.term.until) - Int(wait.until)
 
-    step_end = min(Minute.end_of(wait.until.date()) + 1, noon)
+    step_end = min(wait.until.end_of_day() + 1, noon)
     if step_end >= policy.term.until { return Wait { until: policy.term.until, pause: wait.pause } }
     wait = wait.followed_by(wait_for_orders(step_end, policy, orders))
   }
