@@ -1,82 +1,224 @@
 # In Force That Day
 
-A library that replays a home policy's installments, payments, returned checks, cancellation notices and emergency orders. It returns a timeline of coverage, the answer for each loss and the payment needed to stay insured.
+After a storm, a catastrophe team meets households whose policies seem to have been canceled for nonpayment. This library says whether each policy was in force at the moment of a loss. It replays the installments, payments, returned checks, cancellation notices and emergency orders under the insurer's rules. It returns a timeline of coverage, an answer for each loss and the payment that's needed to stay insured. A small command does the same for a file of policies.
 
-## The command
+Read [Limits](#limits) before you rely on an answer. [NOTES.md](NOTES.md) has the rules that must always hold, and the finer ones that this page leaves out.
 
-    stet build
-    tmp/main examples/storm.json
+## Running the command
+Run `stet build` in this folder, which makes `tmp/main`. That reads a case file from the path that you give it, or else from standard input. In this example, a notice was to cancel the policy on September 25, but an emergency order began on the 23rd.
 
-It reads a case file, or standard input, and prints a line of JSON for each policy. The first home in the example is under a moratorium, so its line includes:
+```sh
+tmp/main <<'END'
+{
+  "as_of": "2026-10-05T09:00",
+  "rules": {"notice_days": 10, "mailing_days": 2, "reinstatement_days": 30, "no_gap_days": 5,
+            "returned_checks": "never_paid"},
+  "orders": [{"name": "EO 1", "state": "FL", "areas": [{"county": "12071"}],
+              "from": "2026-09-23", "through": "2026-11-22"}],
+  "policies": [{
+    "number": "HO-1",
+    "address": {"state": "FL", "county": "12071", "zip": "33901"},
+    "term": {"from": "2026-03-01T00:01", "until": "2027-03-01T00:01"},
+    "installments": [{"due": "2026-09-01", "amount": 1200}],
+    "notices": [{"mailed": "2026-09-12", "cancels": "2026-09-25T00:01"}],
+    "losses": [{"id": "roof", "at": "2026-09-28T15:10"}]
+  }]
+}
+END
+```
 
-    "in_force":true,"reason":"paused_by_order"
-    "payment_needed":{"type":"stop_cancellation","amount":1200.00,"pay_by":"2026-11-23T00:00"}
+It prints one line of JSON for each policy, which is broken up here to fit.
 
-**A cancellation or a gap that begins after `as_of` hasn't happened.** It's what will happen if nothing more is paid.
+```json
+{"policy":"HO-1","as_of":"2026-10-05T09:00",
+ "timeline":{"term":{"from":"2026-03-01T00:01","until":"2027-03-01T00:01"},"periods":[
+   {"span":{"from":"2026-03-01T00:01","until":"2026-11-23T00:00"},"is_covered":true},
+   {"span":{"from":"2026-11-23T00:00","until":"2027-03-01T00:01"},"is_covered":false}]},
+ "notices":[{"notice":{"mailed":"2026-09-12","cancels":"2026-09-25T00:01"},
+   "pause":{"orders":["EO 1"],"through":"2026-11-22T23:59"},
+   "outcome":{"type":"cancels","takes_effect":"2026-11-23T00:00","amount":1200.00}}],
+ "cancellations":[{"notice":{"mailed":"2026-09-12","cancels":"2026-09-25T00:01"},
+   "at":"2026-11-23T00:00"}],
+ "losses":[{"loss":{"id":"roof","at":"2026-09-28T15:10"},"in_force":true,"reason":"paused_by_order"}],
+ "payment_needed":{"type":"stop_cancellation","amount":1200.00,"pay_by":"2026-11-23T00:00"}}
+```
 
-**An answer or a quote counts on every check that hasn't come back yet.** With `never_paid`, one that's returned later can take away coverage for a loss that has already happened.
+The policy was in force when the roof was damaged, because the order had paused the cancellation. The household stays insured if it pays $1,200 by 00:00 on November 23. The folder [examples](examples) has larger files, which you can run as in `tmp/main examples/storm.json`.
 
-**A later valid notice replaces one that's still unpaid,** if it's mailed before the day on which that one runs out. The earlier one's outcome is then `{"type":"replaced","on":"2026-09-10"}`. **So does a void notice, but only if it prints a later time.** It stays void, so it takes a new valid notice to cancel the policy.
+An invalid file gets no answers, a message that says where it's wrong, and exit code 1. A wrong option or a file that can't be read gets 2, and answers that couldn't be written get 3.
 
-**A notice may carry the `"amount"` that's printed on it,** which is checked like a payment's. Paying either that or all that was overdue on its mailing day stops it, and its outcome and the quote use whichever remainder is smaller. The rest is still owed, and reinstating still takes all that's overdue. **Without an `amount`, only all that was overdue will do.**
+## Using the library
+In your own project, run `stet add THIS_FOLDER insurer/inforce`, with any scope in place of `insurer`. This program assesses the same policy with no order.
 
-[examples/storm.json](examples/storm.json) shows every field but that one, `waits_for_monday` and an order's optional terms, which are below. Times are local to the home, to the minute. An order's areas are `"statewide"`, `{"county": FIPS code}` or `{"zip": ZIP code}`. An invalid file gets no answers, a message that says where it's wrong, and exit code 1. A wrong option or a file that can't be read gets 2, and answers that couldn't be written get 3.
+```stet
+import insurer/inforce { Address, Installment, Loss, Minute, Notice, Policy, Rules, Span }
+import time { Date }
 
-A file is invalid if two entries have exactly the same `number` and terms that overlap, and the message gives that number. Terms that only touch are fine.
+fn day(text: Str) -> Date { Date.parse(text) else panic("not a date") }
+fn minute(text: Str) -> Minute { Minute.read(text) else panic("not a minute") }
 
-In an order or an address, the state must be one of the 50 states, DC, AS, GU, MP, PR or VI, and a county must begin with that state's two-digit FIPS code. **A county's last three digits, and ZIP codes, are checked for form alone,** so a slip in those can still take away protection.
+fn main() {
+  rules = Rules {
+    notice_days: 10,
+    mailing_days: 2,
+    reinstatement_days: 30,
+    no_gap_days: 5,
+    returned_checks: :never_paid,
+  }
 
-Three things get no warning:
-- **A record that's entered twice counts twice,** such as an installment or a payment.
-- **Last term's notices can cancel this one,** as early as its first minute, if they're listed under it.
-- **Money that's kept after a cancellation isn't flagged,** even if it came too late to reinstate the policy.
+  policy = Policy {
+    number: "HO-1",
+    address: Address { state: "FL", county: "12071", zip: "33901" },
+    term: Span { from: minute("2026-03-01T00:01"), until: minute("2027-03-01T00:01") },
+    installments: [Installment { due: day("2026-09-01"), amount: 1200 }],
+    notices: [Notice { mailed: day("2026-09-12"), cancels: minute("2026-09-25T00:01") }],
+    losses: [Loss { id: "roof", at: minute("2026-09-28T15:10") }],
+  }
 
-| Insurer's rule | Meaning |
+  found = inforce.assess(policy, rules, orders: [], as_of: minute("2026-10-05T09:00"))
+  for answer in found.losses { Console.print("{answer.loss.id}: {answer.reason}") }
+}
+```
+
+It prints:
+
+```text
+roof: canceled
+```
+
+`assess` uses no clock or file, and fails with a `Refusal` if it can't answer. `CaseFile.parse` reads a case file, and `CaseFile.assess` answers for all of it. Only that last call refuses a policy that's listed twice, since `assess` sees one policy at a time. The types have the same fields as the JSON, and [inforce.stet](inforce.stet) lists all that a caller can use.
+
+Code panics if it builds an `Address` or an `Order` with an unknown state or another state's county, or an order whose `grace_through` is before its `from`. So check places that come from outside first, with `State.of(code)` and `county.is_in(state)`.
+
+## What a case file holds
+A case file has the insurer's `rules`, a list of emergency `orders`, a list of `policies`, and `as_of`, which is the time up to which the records are complete. Times are local to the home, and go to the minute. Amounts are dollars and whole cents, and must be more than zero.
+
+### The insurer's rules
+| Field | Meaning |
 |-|-|
-| `notice_days` | The warning that a notice has to give |
-| `mailing_days` | Days in the mail, which are needed on top of that |
-| `reinstatement_days` | How long after a cancellation paying all that's overdue reinstates the policy |
-| `no_gap_days` | The first part of that time, in which the reinstatement leaves no gap |
-| `returned_checks` | With `never_paid`, a bad check neither stops a cancellation nor reinstates. With `need_new_notice`, what it did before it came back stands |
-| `waits_for_monday` | Optional. With `true`, a cancellation that would take effect from 00:00 on Saturday until noon on Monday takes effect at 12:00 on that Monday. `false` is the same as leaving it out |
+| `notice_days` | A notice has to give this many days of warning. |
+| `mailing_days` | It needs this many more for the mail. |
+| `reinstatement_days` | For this many days after a cancellation, paying all that's overdue reinstates the policy. |
+| `no_gap_days` | In this first part of that time, the reinstatement leaves no gap in coverage. |
+| `returned_checks` | With `"never_paid"`, a bad check neither stops a cancellation nor reinstates. With `"need_new_notice"`, what it did before it came back stands. |
+| `waits_for_monday` | If this is `true`, a cancellation that would take effect from 00:00 on Saturday until noon on Monday takes effect at that noon. Leaving it out is the same as `false`. |
 
-**A notice that waits for Monday runs out at the new time for every purpose.** A payment by that minute is in time, and the days for reinstating run from it. That includes a cancellation as a term begins or an order ends. The wait alone isn't a `pause`, and a loss during it is in force. Due dates and the deadlines for reinstating can still fall on a weekend, and holidays are ordinary days.
+### A policy
+| Field | Meaning |
+|-|-|
+| `number` | This names the policy in its answer. |
+| `address` | It has a two-letter `state`, a `county` by its five-digit FIPS code, and a five-digit `zip`. |
+| `term` | It begins at `from`, and stops just short of `until`. |
+| `installments` | Each has a `due` date and an `amount`. |
+| `payments` | Each has the time that it was `received` and an `amount`. A bad check also has the date that it was `returned`. |
+| `notices` | Each has the date that it was `mailed` and the time that it says it `cancels`. It may have the `amount` that's printed on it. |
+| `losses` | Each has an `id` and the time `at` which it happened. |
 
-If an order begins during the wait and protects the home at that noon, the cancellation waits for the order to end too, and for Monday again if need be. The `pause` takes in each stretch of protection that begins during a wait, before the notice runs out, even a Sunday alone. It names their orders in turn, and `through` is the last stretch's end. A loss in it is `paused_by_order` only while an order protects the home.
+The lists may be in any order, and the last three may be left out.
 
-### An order's terms
-Every order pauses cancellations, on just its own dates. It may also have any of three terms, which apply only to the homes that it names. [examples/relief.json](examples/relief.json) has an order with all three, from September 23 through November 22, and a home for each.
+A notice is *valid* if it gave enough warning and something was overdue at the start of its mailing day, and otherwise it's *void*. It *asks* for all that was overdue then. Paying either that or its printed `amount` in time stops it, though any rest is still owed. A valid notice *runs out* at its own time, or after any pause and any wait for Monday.
 
-**`"withdraws_notices": true`** withdraws each valid notice that's mailed by the order's last day, unless that notice has already been paid or replaced, or has run out. That happens on the order's first day, or on the mailing day if that's later. The premium is still owed, but it takes a new notice, mailed after the order, to cancel the policy. The first home is still insured after the order ends:
+### An order
+An order has a `name`, a `state`, its `areas` in that state, and its first and last days, `from` and `through`. An area is `"statewide"`, `{"county": "12071"}` or `{"zip": "33950"}`. On those days the order *protects* the homes in those areas, which pauses their cancellations.
 
-    "outcome":{"type":"withdrawn","on":"2026-09-23","order":"EO 1"}
-    "in_force":true,"reason":"notice_withdrawn"
+It may also have any of three terms, for the same homes. [examples/relief.json](examples/relief.json) has a home for each.
 
-**`"grace_through": "2026-11-30"`** makes grace days of those from the order's first through that date, which can't be earlier. An installment that's due on one is due instead on the last day of that unbroken run, which may pass from one order to another. The new date counts everywhere. Earlier installments don't move, and one that moves past the term's end is quoted only until the term ends. If any moved, the line ends as the second home's does:
+| Term | Meaning |
+|-|-|
+| `"withdraws_notices": true` | It withdraws each valid notice that's mailed by its last day and is still open. The premium is still owed, but it takes a new notice, mailed after the order, to cancel the policy. |
+| `"grace_through": "2026-11-30"` | An installment that's due from its first day through this date is due on this date instead. Earlier installments don't move. |
+| `"extends_reinstatement": true` | The clock for `reinstatement_days` and `no_gap_days` stops while it protects the home. The cancellation stands until the household pays. |
 
-    "deferred":[{"due":"2026-10-01","amount":100.00,"to":"2026-11-30"}]
+For the first and third, `false` is the same as leaving it out.
 
-**`"extends_reinstatement": true`** stops the clock for `reinstatement_days` and `no_gap_days` while the order protects the home. The cancellation stands until the household pays, a deadline that had passed stays passed, and the term's end still closes both windows. The third home was canceled on September 21, and each of its deadlines is 61 days later than it would have been:
+### What makes a file invalid
+- A field is unknown, missing or of the wrong form.
+- A payment, a returned check, a mailing or a loss is dated after `as_of`.
+- A state isn't one of the 50 states, DC, AS, GU, MP, PR or VI, or a county doesn't begin with its state's two-digit FIPS code.
+- Two policies have exactly the same `number` and terms that overlap. The message gives the number. Terms that only touch are fine.
+- A term, an order or its grace ends before it begins, an order has no areas, a check is returned before it's received, or `no_gap_days` is more than `reinstatement_days`.
+- A policy's amounts are too large to add up.
 
-    "pay_by":"2026-11-26T00:01","leaves_gap":false,"last_chance":"2026-12-21T00:01"
+## Reading an answer
+| Field | Meaning |
+|-|-|
+| `losses` | Each loss has `in_force`, which is the answer, and a `reason`. |
+| `payment_needed` | This is the quote, which says what the household has to pay as of `as_of`. |
+| `timeline` | Its `periods` divide the term into covered periods and gaps. |
+| `notices` | Each notice has a ruling, with its `outcome`. If orders protect the home when it would run out, its `pause` names them and says `through` when. |
+| `cancellations` | Each has its `notice` and the time `at` which it takes effect. If it was lifted, its `reinstatement` says when it was `paid` and whether that `left_gap`. |
+| `deferred` | Each installment that grace moved has its old `due` date, its `amount` and the date that it moved `to`. This is left out if none moved. |
 
-For the first and third terms, `false` is the same as leaving it out. An order counts even if it begins after `as_of`.
+### The reason for a loss
+| Reason | In force | Meaning |
+|-|-|-|
+| `not_canceled` | Yes | The policy wasn't canceled, and no reason below applies. |
+| `void_notice` | Yes | The household was behind and a notice's time had come, but that notice was void. |
+| `notice_withdrawn` | Yes | The household was behind and a notice's time had come, but an order had withdrawn it. |
+| `paused_by_order` | Yes | An order was holding up a cancellation. |
+| `reinstated_without_gap` | Yes | The policy stood canceled, but a later payment reinstated it with no gap. |
+| `reinstated_after_loss` | No | The loss fell in the gap between a cancellation and a reinstatement. |
+| `canceled` | No | The policy was canceled, and hasn't been reinstated. |
+| `outside_term` | No | The loss was before or after the term. |
 
-[NOTES.md](NOTES.md) has the finer rules.
+### The outcome of a notice
+| Type | Meaning |
+|-|-|
+| `too_little_warning` | It's void, since its `days_given` are fewer than the `days_needed`. |
+| `nothing_overdue` | It's void, since nothing was overdue at the start of its mailing day. |
+| `paid` | It was paid in time, `at` this minute. |
+| `replaced` | It was still unpaid when a later notice was mailed, `on` a day before it ran out. The later one was valid, or printed a later time. |
+| `withdrawn` | This `order` withdrew it `on` this date. |
+| `term_ends_first` | The term ends before it can cancel the policy. |
+| `cancels` | It cancels the policy at `takes_effect`, with `amount` left to pay. |
+| `already_canceled` | It runs out unpaid in the same way, but the policy already stands canceled. |
 
-## The library
-In your own project, run `stet add THIS_FOLDER insurer/inforce`, with any scope in place of `insurer`. Then `import insurer/inforce`, and call `inforce.assess(policy, rules, orders, as_of)`. It uses no clock or file. `CaseFile.parse` reads the same inputs from JSON, and `CaseFile.assess` answers for a whole file. That's the call which refuses a policy that's listed twice, with `listed_twice`, since `inforce.assess` sees one policy at a time.
+### The quote
+| Type | Meaning |
+|-|-|
+| `paid_in_full` | Every installment is paid. |
+| `next_installment` | Nothing is overdue, and this `amount` is next `due` on this date. |
+| `overdue` | The household is behind by this `amount`, but no notice so far will cancel its policy. |
+| `stop_cancellation` | Paying this `amount` by `pay_by` stops a coming cancellation. |
+| `reinstate` | The policy is canceled, and paying this `amount` by `pay_by` reinstates it. `leaves_gap` says whether that leaves a gap. After that it may cost more or leave a gap, until `last_chance`. |
+| `too_late_to_reinstate` | The policy is canceled, and no payment can reinstate it. |
+| `term_over` | The term has ended. |
 
-An `Address` or an `Order` can't hold an unknown state or another state's county, and code that tries to build one panics. Check data from outside first, with `State.of(code)` and `county.is_in(state)`. `CaseFile.parse` fails with an error that says where.
+## Limits
+Many of these follow the rules, but could still hurt a household.
 
-`Rules` has the field `waits_for_monday`, and a `Notice` has `amount`, which can be left out. An `Order` has the three terms as fields of the same names, which can be left out. Building one whose `grace_through` is before its `from` panics too. An assessment's `deferred` is empty if nothing moved.
+**An answer can change.**
+- A cancellation or a gap that begins after `as_of` hasn't happened. It's what will happen if nothing more is paid.
+- An answer or a quote counts on every check that hasn't come back yet. With `never_paid`, one that's returned later can take away coverage for a loss that has already happened. If it comes back after the time to reinstate, making it good that same day doesn't help.
 
-[inforce.stet](inforce.stet) lists all that a caller can use, and [test/as-library.sh](test/as-library.sh) has a whole program that calls it.
+**Some mistakes in a file get no warning.**
+- A county's last three digits, and ZIP codes, are checked for form alone, so a slip in those can take away protection.
+- A record that's entered twice, such as an installment or a payment, counts twice.
+- Last term's notices, or one with a mistyped year, can cancel this term as early as its first minute if they're listed under it.
+
+**A household that relies on one notice can be canceled by another.**
+- A notice that's mailed on or after the day that an earlier one runs out doesn't replace it. Paying the new one on time can still leave a loss uncovered.
+- A later valid notice replaces an earlier one even if it names an earlier time, so it can shorten the time to pay.
+- A later valid notice that prints more raises the amount to pay. Paying the earlier one's amount after that mailing isn't enough.
+- A void reminder for the same time doesn't lower the amount to pay, even if it prints less.
+
+**Money is taken strictly.**
+- There's no least amount, so one cent that's unpaid can cancel a policy.
+- If a notice has no `amount` in the file, only all that was overdue will stop it.
+- Money that's kept after a cancellation isn't flagged, even if it came too late to reinstate the policy.
+- A quote can ask for money sooner than it's needed. If several notices are pending, it's the amount that settles them all, by the earliest deadline.
+- An installment that grace moves past the term's end leaves the quote when the term ends. After that only `deferred` shows it, and doesn't say whether it was paid.
+
+**Deadlines can come sooner than a household expects.**
+- Only cancellations wait for Monday. Due dates and the deadlines for reinstating can fall on a weekend, and holidays are ordinary days. With 5 days for no gap, a cancellation at noon on Monday puts that deadline on a Saturday.
+- The term's end cuts short the time to reinstate, including the days with no gap, even under an order that extends that time. A payment just after the term doesn't cover a loss just before its end.
+
+**Long lists of orders or ZIP codes are slow,** since each policy searches them. 100,000 policies take about five times as long with 1,000 orders as with one, and about seven times as long if an order lists 41,000 ZIP codes.
 
 ## What's proved
 These hold for every assessment that `assess` returns, whatever the insurer's rules, the orders and the dates. Most of the claims are in [src/coverage.stet](src/coverage.stet) and [src/promises.stet](src/promises.stet).
 
-A due date means the one that grace has moved it to. A notice is valid if it gave enough warning and something was overdue at the start of its mailing day. What a notice "asks" is all that was overdue then. It's paid by that, or by its printed `amount` if it has one.
+A due date here means the one that grace has moved it to.
 
 **Coverage**
 - Nobody is without coverage during their term unless one of their notices gave enough warning and its time had come.
@@ -114,16 +256,18 @@ A due date means the one that grace has moved it to. A notice is valid if it gav
 **Where the proofs stop.** The claims define words such as "enough warning", "overdue" and "caught up" in spec functions, which follow NOTES.md. They can't show that those rules are the ones that the law asks for. They rely on the standard library's dates, and say nothing about a call that panics or never ends.
 
 ## What's only tested
-- Reading and writing the JSON and its times, that `main` prints the assessments that it was given, and the messages and other exit codes. The command's whole output for [examples/two-storms.json](examples/two-storms.json) is compared with answers that were worked out by hand. The files in [test/cases](test/cases) are compared with the owner's answers.
-- The details in a ruling: the names of the orders in a pause, its end if the notice was paid, replaced or withdrawn or the term ended first, the days of warning, which way a void notice is void, and whether a notice that cancels nothing is shown as `paid`. So is which of two notices is named when both run out in the same minute, and the order of the rulings.
-- The order of `deferred`, and that it has an entry for each of several identical installments.
-- That an order for other homes changes nothing else in an answer, such as the rulings or the quote.
-- Which event or policy a refusal names.
-- The table of states and their FIPS codes. Every pair of letters is tried with every county prefix, against a second list.
+- Reading and writing the JSON is only tested, as are the messages, the other exit codes, and that the command prints the assessments that it was given.
+- So are some details of a ruling. These are the names of the orders in a pause, the days of warning, which way a void notice is void, and whether a notice that cancels nothing is shown as `paid`. A pause's end is only tested if the notice was paid, replaced or withdrawn, or the term ended first.
+- So are the order of the rulings, which of two notices is named when both run out in the same minute, the order of `deferred`, and that it has an entry for each of several identical installments.
+- That an order for other homes changes no coverage is proved, but that it changes nothing else, such as the rulings or the quote, is only tested.
+- Which event or policy a refusal names is only tested.
+- The table of states and their FIPS codes is tested against a second list, with every pair of letters and every county prefix.
+- Sums of money are guarded against overflow as they run. `assess` first refuses totals that are too large, and that this leaves no guard to fail is only tested.
 
-15,000 made-up policies, with their pauses, are compared with an independent day-by-day model, and 6,000 of them have orders that may have terms. About a third last over a year, with long windows, at dates across the calendar. The rest are crowded into a month, and in about half of those most checks come back. 5,000 are tried again with an insurer that waits for Monday, half of them with extra orders that begin on a Sunday or a Monday, and 4,000 with amounts on their notices. All of their quotes are tried in full, a cent short and a minute late. test/large.sh runs 100,000 policies through the built command, under an order with and without terms, with the wait for Monday, with printed amounts and with one listed twice, and then one policy with 100,000 notices. test/lost-output.sh gives it a full disk.
-
-## What's checked at run time
 A state and its counties are checked whenever an address or an order is read, built or changed. So is an order's `grace_through`.
 
-Sums of money are guarded against overflow. `assess` first refuses totals that are too large, and that this leaves no guard to fail is only tested.
+## Running the checks
+Run `stet prove --thorough`, and then `stet test --thorough --scripts`. Besides each module's own tests, that runs these:
+- [src/stories.tests](src/stories.tests) makes up 24,000 policies of seven kinds, and compares them with the independent day-by-day model in [src/model.tests](src/model.tests). It also tries their quotes in full, a cent short and a minute late.
+- Every file in [test/cases](test/cases) is compared with the owner's answers. To add a case, put `NAME.json` there, with either `NAME.answers` or `NAME.refusal`. The answers for [examples/two-storms.json](examples/two-storms.json) were worked out by hand.
+- The scripts in [test](test) run the two examples on this page, call the library from another project, and give the built command 100,000 policies, a policy with 100,000 notices, and a full disk.

@@ -91,7 +91,7 @@ test "any other value for waits_for_monday is refused and located" with scenario
   expect_refusal(input, ["rules.waits_for_monday"])
 }
 
-test "the example with all three terms gives what README.md shows" with scenarios {
+test "the example with all three terms has a home for each" with scenarios {
   with_tool(() => {
     lines = run_command("", input: relief).stdout.lines().map(line => Text(line))
     expect lines[0].contains(`{"type":"withdrawn","on":"2026-09-23","order":"EO 1"}`)
