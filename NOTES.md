@@ -6,7 +6,7 @@
 3. Covered periods and gaps fill my policy's term exactly, without overlapping.
 4. The answer for my loss is what the timeline shows at that moment.
 5. If I pay each installment by its due date, as grace has moved it, I don't lose coverage.
-6. If I pay what a notice asks or prints before it takes effect, and none of my checks comes back, it never cancels my policy. If it's my latest valid notice, nothing cancels my policy after its mailing day.
+6. If I pay what a notice asks or prints before it takes effect, with payments that aren't returned, it never cancels my policy. If it's my latest valid notice, nothing cancels my policy after its mailing day.
 7. If I pay the amount that I'm quoted by its deadline, and none of my checks comes back afterward, I stay insured. A cent less wouldn't do.
 8. A notice never becomes paid through a check that has already come back.
 9. A notice never cancels my policy if one that prints a later time was mailed with or after it, before the day it runs out.
