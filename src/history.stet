@@ -117,13 +117,15 @@ pub fn replay(policy: Policy, rules: Rules, orders: [Order]) -> History {
 
   var history = History { rulings: [], cancellations: [], timeline: Timeline(policy.term) }
   for done, ruling in rulings {
-    invariant history.timeline.term == policy.term
+    // `apply` requires this.
+    invariant history.timeline.term == policy.term and history.is_ready_for_a_gap()
+
     invariant history.rulings.size == done and every i in 0..done {
       history.rulings[i].notice == rulings[i].notice
         and history.rulings[i].is_right(policy, rules, orders)
     }
 
-    invariant history.is_ready_for_a_gap()
+    // The rulings so far match the cancellations, which are all justified.
     invariant are_marked(history.rulings, history.cancellations)
     invariant are_apart(history.cancellations)
     invariant every canceled in history.cancellations {

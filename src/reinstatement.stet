@@ -116,6 +116,7 @@ fn days_later(canceled: Minute, days: Days, policy: Policy, orders: [Order]) -> 
     is_in_time(paid, canceled, days, policy, orders) == (Int(paid) <= deadline)
   } by {
     if Int(paid) <= deadline {
+      // An earlier payment has used no more of the time than one at the deadline.
       less_time_runs_no_longer(from, deadline, from, Int(paid), policy.address, orders)
     } else {
       less_time_runs_no_longer(from, Int(paid), from, deadline + 1, policy.address, orders)
